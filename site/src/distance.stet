@@ -1,0 +1,113 @@
+// Edit distance between two sentences, counted in characters, and the score that follows from it.
+
+// How alike two sentences are, in percent.
+pub type Score = Int where 0 <= it <= 100
+
+// Levenshtein's definition: the fewest insertions, deletions and replacements that turn the first
+// `i` characters of `a` into the first `j` of `b`.
+spec fn fewest_edits(a: [Char], b: [Char], i: Int, j: Int) -> Int {
+  require 0 <= i <= a.size and 0 <= j <= b.size
+  claim max(i - j, j - i) <= result <= max(i, j)
+  decreases i + j
+
+  if i == 0 or j == 0 { return i + j }
+  replacing = fewest_edits(a, b, i - 1, j - 1) + Int(a[i - 1] != b[j - 1])
+  min(replacing, min(fewest_edits(a, b, i - 1, j), fewest_edits(a, b, i, j - 1)) + 1)
+}
+
+spec fn is_row(row: [Int], a: [Char], b: [Char], i: Int) -> Bool {
+  0 <= i <= a.size
+    and row.size == b.size + 1
+    and every j in 0..=b.size { row[j] == fewest_edits(a, b, i, j) }
+}
+
+// Row `i` of the table has the distance from the first `i` characters of `a` to each prefix of `b`.
+// This turns it into the next row.
+fn advance(edit row: List<Int>, a: [Char], b: [Char], i: Int) {
+  proved require i < a.size and is_row(row, a, b, i)
+  claim is_row(row, a, b, i + 1)
+
+  var diagonal = row[0]
+  row[0] = i + 1
+  for j in 0..b.size {
+    invariant row.size == b.size + 1 and diagonal == fewest_edits(a, b, i, j)
+    invariant every k in 0..=j { row[k] == fewest_edits(a, b, i + 1, k) }
+    invariant every k in j + 1..=b.size { row[k] == fewest_edits(a, b, i, k) }
+
+    above = row[j + 1]
+    row[j + 1] = min(diagonal + Int(a[i] != b[j]), min(above, row[j]) + 1)
+    diagonal = above
+  }
+}
+
+// Reading one more character of each sentence never lowers the distance.
+proof fn diagonals_rise(a: [Char], b: [Char], i: Int, j: Int) {
+  require 0 <= i < a.size and 0 <= j < b.size
+  claim fewest_edits(a, b, i, j) <= fewest_edits(a, b, i + 1, j + 1)
+  decreases i + j
+
+  if i > 0 { diagonals_rise(a, b, i - 1, j) }
+  if j > 0 { diagonals_rise(a, b, i, j - 1) }
+}
+
+proof fn last_diagonal_rises(a: [Char], b: [Char], unread: Int) {
+  require 0 <= unread <= min(a.size, b.size)
+  claim fewest_edits(a, b, a.size - unread, b.size - unread) <= fewest_edits(a, b, a.size, b.size)
+  decreases unread
+
+  if unread > 0 {
+    diagonals_rise(a, b, a.size - unread, b.size - unread)
+    last_diagonal_rises(a, b, unread - 1)
+  }
+}
+
+proof fn only_equals_need_no_edits(a: [Char], b: [Char], size: Int) {
+  require 0 <= size <= min(a.size, b.size)
+  claim (fewest_edits(a, b, size, size) == 0) == every i in 0..size { a[i] == b[i] }
+  decreases size
+
+  if size > 0 { only_equals_need_no_edits(a, b, size - 1) }
+}
+
+// Returns the distance, unless it's over `limit`. Most pairs of sentences are nothing alike, and
+// this gives up on them after a few rows.
+fn within(a: [Char], b: [Char], limit: Int) -> Int? {
+  spec edits = fewest_edits(a, b, a.size, b.size)
+  claim if result is some(found) { found == edits and edits <= limit } else { edits > limit }
+
+  if (a.size - b.size).abs() > limit { return none }
+  var row = List.filled_by(b.size + 1, j => Int(j))
+  for i in 0..a.size {
+    invariant is_row(row, a, b, i)
+
+    unread = a.size - i
+    if unread <= b.size and row[b.size - unread] > limit {
+      proof last_diagonal_rises(a, b, unread)
+      return none
+    }
+
+    advance(edit row, a, b, i)
+  }
+
+  if row[b.size] <= limit { row[b.size] } else { none }
+}
+
+// The share of the longer sentence that needs no edit, or none if that's under `least`. It's
+// rounded down, so a single edit in a very long sentence still scores under 100.
+pub fn score(a: [Char], b: [Char], least: Score) -> Score? {
+  spec size = max(a.size, b.size)
+  spec exact = if size == 0 {
+    100
+  } else {
+    100 * (size - fewest_edits(a, b, a.size, b.size)) / size
+  }
+
+  claim if result is some(found) { found == exact and exact >= least } else { exact < least }
+  claim (result == 100) == (a == b)
+
+  proof only_equals_need_no_edits(a, b, min(a.size, b.size))
+  longest = max(a.size, b.size)
+  if longest == 0 { return 100 }
+  edits = try within(a, b, longest * (100 - least) / 100)
+  100 * (longest - edits) / longest
+}

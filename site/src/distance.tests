@@ -1,0 +1,29 @@
+fn edits(a: Str, b: Str) -> Int? { within(a.chars.list(), b.chars.list(), 100) }
+
+fn percent(a: Str, b: Str, least: Score = 0) -> Score? {
+  score(a.chars.list(), b.chars.list(), least)
+}
+
+expect edits("kitten", "sitting") == 3
+expect edits("", "arm") == 3 and edits("arm", "") == 3
+expect edits("ab", "ba") == 2
+
+test "a Japanese character is one edit, though it takes three bytes" {
+  expect edits("モータを交換", "モーターを交換") == 1
+  expect percent("モータを交換", "モーターを交換") == 85
+}
+
+test "one edit in a long sentence isn't rounded up to a perfect score" {
+  expect percent("a".repeat(300), "a".repeat(301)) == 99
+}
+
+test "only equal sentences score 100, whichever comes first" (a: Text, b: Text) {
+  expect percent(a, a) == 100
+  expect (percent(a, b) == 100) == (a == b)
+  expect percent(a, b) == percent(b, a)
+}
+
+test "a score that's exactly the least wanted is kept" {
+  expect percent("bolt", "belt", least: 75) == 75
+  expect percent("bolt", "belt", least: 76) is none
+}
