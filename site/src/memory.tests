@@ -1,0 +1,31 @@
+import ./release { Sentence, Translation }
+
+fn closest_in(language: Language, text: Text, in_german: List<Text>) -> Match? {
+  next = Release {
+    languages: [:german, :french],
+    sentences: [Sentence { manual: :safety, number: 1, text }],
+    past: in_german.map(source => Translation { language: :german, source, target: "" }),
+  }
+
+  Memory(next, Neighbors(next), []).closest(text, language)
+}
+
+test "the closest past sentence wins, wherever it's listed" {
+  found =
+    closest_in(:german, "Check the belt.", ["Check the gate.", "Check the bolt.", "Check a belt."])
+  expect found == Match { source: "Check the bolt.", score: 93 }
+}
+
+test "one language's translations don't help another" {
+  expect closest_in(:french, "Check the belt.", ["Check the belt."]) is none
+}
+
+test "a match needs 75%" {
+  expect closest_in(:german, "belt", ["bolt"])?.score == 75
+  expect closest_in(:german, "Check the belt.", ["Check the door."]) is none  // That's 73%.
+}
+
+test "a tie goes to the sentence with the same numbers" {
+  expect closest_in(:german, "Use 4 bolts.", ["Use 6 bolts.", "Use 4 belts."])?.source
+    == "Use 4 belts."
+}
