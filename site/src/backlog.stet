@@ -1,0 +1,102 @@
+// All that's left to translate, with each sentence matched against the memory. Nothing here depends
+// on what's selected, or on the rates.
+import ./memory { Match, Memory, Neighbors }
+import ./numbers
+import ./release { Language, Manual, Release, Sentence }
+
+// How close a sentence is to a past translation. Repeats aren't a band: every copy of a sentence is
+// in the same one, so choosing a band never parts a repeat from the copy that pays for it.
+pub table Band | label: Str {
+  exact        | "100%"
+  high         | "95–99%"
+  medium       | "85–94%"
+  low          | "75–84%"
+  no_match     | "Under 75%"
+}
+
+fn band_of(closest: Match?) -> Band {
+  claim (result == :no_match) == (closest is none)
+
+  found = closest else return :no_match
+  match found.score {
+    100 => :exact
+    95..=99 => :high
+    85..=94 => :medium
+    else => :low
+  }
+}
+
+// One sentence, to go into one language.
+pub type Segment {
+  pub readonly sentence: Sentence,
+  pub readonly language: Language,
+  pub readonly closest: Match?,
+  pub readonly characters: Size,
+  pub readonly needs_review: Bool,
+}
+  // Workload is counted in the source's characters, and not in its bytes.
+  claim @characters == @sentence.text.char_count()
+  // The score plays no part in this. Even a perfect match from elsewhere in the manuals can't hide
+  // that this sentence gave another number in the last release.
+  claim @needs_review
+    == (@sentence.previous is some(previous) and numbers.differ(previous, @sentence.text)
+      or @closest is some(found) and numbers.differ(found.source, @sentence.text))
+
+pub fn Segment.new(sentence: Sentence, language: Language, closest: Match?) -> Segment {
+  claim result.sentence == sentence and result.language == language and result.closest == closest
+
+  needs_review = wording_with_other_numbers(sentence, closest) is not none
+  Segment { sentence, language, closest, characters: sentence.text.char_count(), needs_review }
+}
+
+// The earlier wording that sends a sentence to review, if there is one.
+pub fn wording_with_other_numbers(sentence: Sentence, closest: Match?) -> Text? {
+  if sentence.previous is some(previous) and numbers.differ(previous, sentence.text) {
+    return previous
+  }
+
+  if closest is some(found) and numbers.differ(found.source, sentence.text) { return found.source }
+  none
+}
+
+pub fn Segment.band(self) -> Band { band_of(@closest) }
+
+pub fn Segment.id(self) -> Text { "{@sentence.id()} {@language.label}" }
+
+pub fn Segment.is_copy_of(self, other: Segment) -> Bool {
+  @language == other.language and @sentence.text == other.sentence.text
+}
+
+pub spec fn copies_agree(segments: [Segment]) -> Bool {
+  every a in segments {
+    every b in segments {
+      if a.is_copy_of(b) { a.closest == b.closest }
+    }
+  }
+}
+
+spec fn are_matched_in(segments: [Segment], known: Memory) -> Bool {
+  every it in segments { it.closest == known.closest(it.sentence.text, it.language) }
+}
+
+// The segments are in the release's order.
+pub type Backlog { pub readonly segments: List<Segment> }
+  claim copies_agree(@segments)
+
+// A `finished` manual leaves the backlog, and joins the memory that the others are matched against.
+pub fn Backlog.new(next: Release, neighbors: Neighbors, finished: [Manual]) -> Backlog {
+  known = Memory(next, neighbors, finished)
+  var segments = List<Segment>()
+  for sentence in next.sentences {
+    invariant are_matched_in(segments, known)
+
+    if finished.has(sentence.manual) { continue }
+    for language in next.languages {
+      invariant are_matched_in(segments, known)
+
+      segments.push(Segment(sentence, language, known.closest(sentence.text, language)))
+    }
+  }
+
+  Backlog { segments }
+}

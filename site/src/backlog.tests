@@ -1,0 +1,46 @@
+import ./sample { backlog_of, small_release }
+
+test "each band begins where its label says" {
+  (score, band) = each(
+    (100, Band.exact),
+    (99, Band.high),
+    (95, Band.high),
+    (94, Band.medium),
+    (85, Band.medium),
+    (84, Band.low),
+    (75, Band.low),
+  )
+  expect band_of(Match { source: "", score }) == band
+}
+
+test "each sentence is matched in each language" {
+  segments = backlog_of(small_release()).segments
+  expect segments.filter(it => it.language == :german).map(it => it.band())
+    == [:exact, :no_match, :medium, :no_match, :no_match, :medium, :no_match]
+  expect segments.filter(it => it.language == :french).map(it => it.band())
+    == [:exact, :no_match, :no_match, :no_match, :no_match, :medium, :no_match]
+}
+
+test "changed numbers go to review even in a language that has no match" {
+  segments = backlog_of(small_release()).segments
+  expect segments.filter(it => it.needs_review).map(it => it.id())
+    == ["SAF-03 German", "SAF-03 French"]
+}
+
+test "changed numbers go to review even with a perfect match" {
+  sentence = Sentence { manual: :safety, number: 1, text: "最大12kg", previous: "最大10kg" }
+  segment = Segment(sentence, :german, Match { source: "最大12kg", score: 100 })
+  expect segment.needs_review and segment.characters == 6
+}
+
+test "an added sentence goes to review if its match has other numbers" {
+  sentence = Sentence { manual: :safety, number: 1, text: "Wait 5 minutes." }
+  expect Segment(sentence, :german, Match { source: "Wait 3 minutes.", score: 93 }).needs_review
+  expect not Segment(sentence, :german, Match { source: "Wait 5 minutes!", score: 93 }).needs_review
+}
+
+test "a finished manual leaves the backlog, and the others match against it" {
+  german =
+    backlog_of(small_release(), finished: [:safety]).segments.filter(it => it.language == :german)
+  expect german.map(it => it.band()) == [:exact, :exact, :medium, :high]
+}
