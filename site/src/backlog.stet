@@ -67,7 +67,7 @@ pub fn Segment.is_copy_of(self, other: Segment) -> Bool {
   @language == other.language and @sentence.text == other.sentence.text
 }
 
-pub spec fn copies_agree(segments: [Segment]) -> Bool {
+spec fn copies_agree(segments: [Segment]) -> Bool {
   every a in segments {
     every b in segments {
       if a.is_copy_of(b) { a.closest == b.closest }

@@ -1,0 +1,53 @@
+// The part of a release that's being sized.
+import ./backlog { Band, Segment }
+import ./release { Language, Manual }
+
+// Something that can be clicked, to narrow the selection.
+pub type Facet = manual(Manual) | language(Language) | band(Band) | review
+
+pub fn Facet.label(self) -> Text {
+  match self {
+    :manual(manual) => manual.label
+    :language(language) => language.label
+    :band(band) => band.label
+    :review => "Numbers changed"
+  }
+}
+
+pub fn Facet.has(self, segment: Segment) -> Bool {
+  match self {
+    :manual(manual) => segment.sentence.manual == manual
+    :language(language) => segment.language == language
+    :band(band) => segment.band() == band
+    :review => segment.needs_review
+  }
+}
+
+pub table are_same_kind(a: Facet, b: Facet) -> Bool {
+  :manual(_)   | :manual(_)   => true
+  :language(_) | :language(_) => true
+  :band(_)     | :band(_)     => true
+  :review      | :review      => true
+  _            | _            => false
+}
+
+// With nothing picked, it has the whole release.
+pub data Selection { picked: List<Facet> = [] }
+
+// Picks of one kind widen each other, and picks of different kinds narrow each other.
+pub fn Selection.has(self, segment: Segment) -> Bool {
+  @picked.all(pick => @picked.any(other => are_same_kind(pick, other) and other.has(segment)))
+}
+
+// A facet is left out when others of its kind are picked, and it isn't.
+pub fn Selection.leaves_out(self, facet: Facet) -> Bool {
+  not @picked.has(facet) and @picked.any(pick => are_same_kind(pick, facet))
+}
+
+pub fn Selection.toggled(self, facet: Facet) -> Selection {
+  if @picked.has(facet) {
+    return Selection { picked: @picked.filter(pick => pick != facet) }
+  }
+
+  Selection { picked: @picked + [facet] }
+}
