@@ -22,8 +22,8 @@ pub fn next_release(seed: Int, source: Source) -> Release {
   var rng = random.new(seed), written = List<Revision>()
   var sentences = List<Sentence>(), last_release = Map<Text, Phrase>()
   for manual in Manual.all {
-    for number in 1..=rng.between(28, 44) {
-      revision = next_revision(edit rng, manual, written)
+    for at, revision in write_manual(edit rng, manual, edit written) {
+      // The vision kit is a new product, so its manual has no earlier release.
       var previous: Text? = none
       if revision.before is some(before) and manual != :vision {
         wording = old_wording(before.written_in(source.language), revision.has_old_spelling)
@@ -31,14 +31,8 @@ pub fn next_release(seed: Int, source: Source) -> Release {
         previous = wording
       }
 
-      sentences.push(Sentence {
-        manual,
-        number,
-        text: revision.now.written_in(source.language),
-        previous,
-      })
-
-      written.push(revision)
+      text = revision.now.written_in(source.language)
+      sentences.push(Sentence { manual, number: at + 1, text, previous })
     }
   }
 
@@ -49,6 +43,25 @@ pub fn next_release(seed: Int, source: Source) -> Release {
   }
 }
 
+// Manuals share many sentences with each other, but one seldom repeats itself.
+fn write_manual(
+  edit rng: random.Rng,
+  manual: Manual,
+  edit written: List<Revision>,
+) -> List<Revision> {
+  var kept = List<Revision>(), texts = Set<Text>()
+  for _ in 0..rng.between(32, 56) {
+    revision = next_revision(edit rng, manual, written)
+    text = revision.now.written_in(:japanese)
+    if texts.has(text) and rng.chance(0.9) { continue }
+    texts.add(text)
+    written.push(revision)
+    kept.push(revision)
+  }
+
+  kept
+}
+
 // Writers copy a sentence that they already have, so one part never gets two different numbers.
 fn next_revision(edit rng: random.Rng, manual: Manual, written: [Revision]) -> Revision {
   is_introduced = rng.chance(if manual == :vision { 0.7 } else { 0.22 })
@@ -57,7 +70,7 @@ fn next_revision(edit rng: random.Rng, manual: Manual, written: [Revision]) -> R
   part = pick(edit rng, parts_for(instruction))
   if written.first_where(it => it.now.part == part and it.now.instruction == instruction)
       is some(earlier) {
-    return if rng.chance(0.6) { earlier } else { for_another_occasion(edit rng, earlier) }
+    return if rng.chance(0.4) { earlier } else { for_another_occasion(edit rng, earlier) }
   }
 
   now = Phrase {
