@@ -1,0 +1,25 @@
+.dashboard {
+  display: grid;
+  grid-template-columns: minmax(0, 1fr);
+  gap: 1rem;
+  max-width: 84rem;
+  margin: 0 auto;
+  padding: 1.25rem clamp(0.75rem, 2.5vw, 2rem) 3rem;
+}
+
+.masthead { display: flex; flex-wrap: wrap; align-items: center; gap: 0.75rem; }
+.masthead hgroup { flex: 1 1 16rem; }
+.masthead h1 { font-size: clamp(1.25rem, 4vw, 1.75rem); line-height: 1.1; }
+.masthead p { margin: 0.15rem 0 0; }
+.tools { --gap: 0.5rem; }
+
+.seal {
+  display: grid;
+  place-items: center;
+  width: 2.9rem;
+  height: 2.9rem;
+  border-radius: 50%;
+  background: var(--new);
+  color: white;
+  font-size: 1.4rem;
+}

@@ -1,0 +1,27 @@
+import test_tabs { css, open_tab }
+import ./model { first_entries }
+
+with test_tabs
+
+test "the headline, the legend and the funnel agree with the plain model" {
+  tab = open_tab("/")
+  entries = model.charged(first_entries)
+  (all_work, whole) = (entries.sum(it => it.work), entries.sum(it => it.characters()))
+  expect tab.texts(css(".total strong")) == [all_work.with_commas()]
+  expect tab.has_text(
+    css(".context"),
+    "That's {(100 * all_work + whole / 2) / whole}% of the {whole.with_commas()} that",
+  )
+
+  for class in Class.all {
+    own = entries.filter(it => it.class == class.name)
+    (work, characters) = (own.sum(it => it.work), own.sum(it => it.characters()))
+    expect tab.texts(css(".legend .is-{class.name} dd"))
+      == ["{characters.with_commas()} → {work.with_commas()}", "{own.size} sentences"]
+    for (bar, size) in [("text", characters), ("work", work)] {
+      width = tab.attribute(css(".funnel .is-{class.name} .{bar}"), "width")?.to_float()
+        else panic("it has a width")
+      expect (width * F64(whole) / 100.0).round() == F64(size)
+    }
+  }
+}
