@@ -18,7 +18,7 @@
   :root { --glide: 0s; }
 }
 
-body { background: var(--paper); }
+html, body { background: var(--paper); }
 
 .panel {
   min-width: 0;
@@ -37,3 +37,7 @@ body { background: var(--paper); }
 .is-new { --class: var(--new); }
 
 .swatch { display: inline-block; flex: none; width: 0.7rem; height: 0.7rem; border-radius: 2px; background: var(--class); }
+
+.panel > header { display: flex; flex-wrap: wrap; align-items: baseline; justify-content: space-between; gap: 0.25rem 1rem; }
+.hint { color: var(--muted-foreground); font-size: 0.8rem; }
+.for-review { color: var(--review); }

@@ -23,3 +23,21 @@
   color: white;
   font-size: 1.4rem;
 }
+
+.selection {
+  position: sticky;
+  top: 0;
+  z-index: 10;
+  display: flex;
+  flex-wrap: wrap;
+  align-items: center;
+  gap: 0.35rem;
+  min-height: 2.75rem;
+  margin: -0.75rem 0;
+  padding: 0.4rem 0.25rem;
+  background: var(--paper);
+  outline: none;
+}
+.selection .muted { flex: 1; }
+.pick { border-radius: 1rem; background: var(--primary); color: var(--primary-foreground); }
+.running { margin-inline-start: auto; font-variant-numeric: tabular-nums; }

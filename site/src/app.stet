@@ -1,4 +1,5 @@
 import icons { Icon }
+import ./charts { Charts }
 import ./dashboard
 import ./invent { Source }
 import ./summary { Summary }
@@ -6,7 +7,9 @@ import ./summary { Summary }
 view Page() {
   <main class="dashboard">
     <Masthead/>
+    <SelectionBar/>
     <Summary/>
+    <Charts/>
   </main>
 }
 
@@ -30,4 +33,28 @@ view Masthead() {
       </button>
     </div>
   </header>
+}
+
+// This stays at the top of the window, since everything below follows it.
+view SelectionBar() {
+  <div class="selection" role="group" aria-label="Selection" tabindex="-1">
+    <b>"Sizing"</b>
+    if dashboard.chosen.picked.is_empty() {
+      <span class="muted">"everything. Click a manual, language or band to narrow it."</span>
+    } else {
+      for facet in dashboard.chosen.picked key facet {
+        <button
+          class="small pick"
+          aria-label="Remove {facet.label()}"
+          on.click={dashboard.toggle(facet)}
+        >
+          {facet.label()}<Icon name={icons.x}/>
+        </button>
+      }
+      <button class="small ghost" on.click={dashboard.select_everything()}>
+        "Clear selection"
+      </button>
+    }
+    <span class="running" role="status"><b>{dashboard.sums.all.work.with_commas()}</b>" left"</span>
+  </div>
 }

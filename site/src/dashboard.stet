@@ -4,18 +4,27 @@ import ./estimate
 import ./invent { Source }
 import ./memory { Neighbors }
 import ./rates { Rates }
-import ./selection { Selection }
+import ./selection { Facet, Selection }
 import ./totals { Totals }
 
 pub var source = Source.japanese
 pub var seed = 1
+pub var chosen = Selection {}
+pub var prices = Rates {}
 
 pub live release = invent.next_release(@seed, @source)
 pub live neighbors = Neighbors(@release)
 pub live remaining = Backlog(@release, @neighbors, [])
-pub live lines = estimate.lines(@remaining, Selection {}, Rates {})
+pub live lines = estimate.lines(@remaining, @chosen, @prices)
 pub live sums = Totals(@lines)
 
-pub fn set_source(chosen: Source) { @source = chosen }
+pub fn toggle(facet: Facet) { @chosen = @chosen.toggled(facet) }
+
+pub fn select_everything() { @chosen = Selection {} }
+
+pub fn set_source(next: Source) {
+  @source = next
+  @chosen.picked.retain(pick => pick != :language(next.language))
+}
 
 pub fn invent_another() { @seed += 1 }

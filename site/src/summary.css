@@ -9,6 +9,8 @@
   letter-spacing: -0.02em;
 }
 b { color: var(--foreground); }
+.reviews { margin-top: auto; background: color-mix(in srgb, var(--review) 11%, transparent); }
+.reviews[aria-pressed="true"] { background: var(--review); color: var(--card); }
 
 figure { display: grid; gap: 0.25rem; margin: 0; }
 .edge { color: var(--muted-foreground); font-size: 0.75rem; text-align: center; }

@@ -1,4 +1,5 @@
 // The headline figure, and a drawing of how the source text shrinks to it.
+import icons { Icon }
 import ./dashboard
 import ./estimate { Class }
 import ./totals { Totals, percent }
@@ -18,6 +19,13 @@ pub view Summary() {
           " of the {@all.characters.with_commas()} that it would take with no matches or repeats."
         }
       </p>
+      <button
+        class="reviews for-review"
+        aria-pressed={dashboard.chosen.picked.has(:review)}
+        on.click={dashboard.toggle(:review)}
+      >
+        <Icon name={icons.hash}/>"{dashboard.sums.reviews} to review for changed numbers"
+      </button>
     </div>
     <figure>
       <Legend sums={dashboard.sums}/>

@@ -1,0 +1,92 @@
+import test_tabs { BrowserTab, css, open_tab }
+import ./model { Entry, first_entries, first_release }
+
+with test_tabs
+
+fn figure(entries: [Entry]) -> Text {
+  "{entries.sum(it => it.work).with_commas()} / {entries.sum(it => it.characters()).with_commas()}"
+}
+
+fn expect_total(tab: BrowserTab, entries: [Entry]) {
+  work = model.work(entries).with_commas()
+  expect tab.texts(css(".running b, .total strong")) == [work, work]
+}
+
+fn expect_languages_and_bands(tab: BrowserTab, entries: [Entry]) {
+  priced = model.charged(entries)
+  expect tab.texts(css("#languages .figure"))
+    == first_release.languages.map(language => figure(priced.filter(it => it.language == language)))
+  expect tab.texts(css("#bands .figure"))
+    == [(100, 100), (95, 99), (85, 94), (75, 84), (0, 74)].map(
+      ((low, high)) => figure(priced.filter(it => low <= it.score <= high))
+    )
+}
+
+test "every bar's figures agree with the plain model" {
+  tab = open_tab("/")
+  priced = model.charged(first_entries)
+  expect tab.texts(css("#manuals .figure"))
+    == Manual.all.map(manual => figure(priced.filter(it => it.sentence.manual == manual)))
+  expect_languages_and_bands(tab, first_entries)
+}
+
+test "a manual that's clicked pays for its own repeats, and a second click lets it go" {
+  tab = open_tab("/")
+  alone = first_entries.filter(it => it.sentence.manual == :vision)
+  share =
+    model.charged(first_entries).filter(it => it.sentence.manual == :vision).sum(it => it.work)
+  expect model.work(alone) > share
+  tab.click("Vision kit")
+  expect_total(tab, alone)
+  expect_languages_and_bands(tab, alone)
+  tab.click("Vision kit")
+  expect_total(tab, first_entries)
+}
+
+test "a faded bar says how much it would add" {
+  tab = open_tab("/")
+  tab.click("Vision kit")
+  alone = first_entries.filter(it => it.sentence.manual == :vision)
+  both = first_entries.filter(it => it.sentence.manual is :vision | :installation)
+  expect tab.texts(css("#manuals .figure b"))[1]
+    == "+{(model.work(both) - model.work(alone)).with_commas()}"
+  tab.click("Installation")
+  expect_total(tab, both)
+}
+
+test "picks of different kinds narrow each other, and can be taken back" {
+  tab = open_tab("/")
+  tab.click("German")
+  tab.click("85–94%")
+  close = first_entries.filter(it => 85 <= it.score <= 94)
+  expect_total(tab, close.filter(it => it.language == :german))
+  tab.click("Remove German")
+  expect_total(tab, close)
+  tab.click("{close.count(it => it.needs_review)} to review for changed numbers")
+  expect_total(tab, close.filter(it => it.needs_review))
+  tab.click("Clear selection")
+  expect_total(tab, first_entries)
+}
+
+test "English is dropped from the selection when it becomes the source" {
+  tab = open_tab("/")
+  tab.click("English")
+  tab.click("Safety")
+  tab.click("From English")
+  expect tab.texts(css(".pick")) == ["Safety"]
+}
+
+test "the bars of a chart are drawn to one scale" {
+  tab = open_tab("/")
+  priced = model.charged(first_entries)
+  safety = priced.filter(it => it.sentence.manual == :safety).sum(it => it.characters())
+  scale = tab.bounding_box(css("#manuals .bar:first-child .track")).width / F64(safety)
+  for at, manual in Manual.all {
+    for class in ["similar", "new"] {
+      work =
+        priced.filter(it => it.sentence.manual == manual and it.class == class).sum(it => it.work)
+      drawn = tab.bounding_box(css("#manuals .bar:nth-child({at + 1}) .is-{class}")).width
+      expect (drawn - scale * F64(work)).abs() < 0.5
+    }
+  }
+}
