@@ -111,3 +111,17 @@ pub fn score(a: [Char], b: [Char], least: Score) -> Score? {
   edits = try within(a, b, longest * (100 - least) / 100)
   100 * (longest - edits) / longest
 }
+
+// The whole table, from which the edits themselves can be read back.
+pub fn all_rows(a: [Char], b: [Char]) -> List<List<Int>> {
+  var row = List.filled_by(b.size + 1, j => Int(j))
+  var rows: List<List<Int>> = [row]
+  for i in 0..a.size {
+    invariant is_row(row, a, b, i)
+
+    advance(edit row, a, b, i)
+    rows.push(row)
+  }
+
+  rows
+}

@@ -1,0 +1,31 @@
+import ./model
+
+fn marked(before: Str, after: Str) -> Text {
+  stretches(before, after)
+    .map(it => if it.has_change() { "{it.kept}[{it.removed}|{it.added}]" } else { it.kept })
+    .join("")
+}
+
+expect marked("25N·mで締める", "28N·mで締める") == "2[5|8]N·mで締める"
+expect marked("モータを交換", "モーターを交換") == "モータ[|ー]を交換"
+expect marked("the cable.", "the cable in use.") == "the cable[| in use]."
+expect marked("Test the gate now", "Test the cage now") == "Test the [gat|cag]e now"
+expect marked("same", "same") == "same" and marked("gone", "") == "[gone|]"
+
+fn spelled(letters: [u8]) -> Text {
+  Text.from_chars(letters.map(it => "ab腕".chars.list()[it % 3]))
+}
+
+test "the pairs have the fewest edits, and both views spell both sentences" (
+  a: List<u8>,
+  b: List<u8>,
+) {
+  (before, after) = (spelled(a), spelled(b))
+  pairs = line_up(before, after)
+  expect pairs.count(it => it.is_edit())
+    == model.edits_between(before.chars.list(), after.chars.list())
+  expect Text.from_chars(pairs.filter_map(it => it.before)) == before
+  expect Text.from_chars(pairs.filter_map(it => it.after)) == after
+  expect stretches(before, after).map(it => it.kept + it.removed).join("") == before
+  expect stretches(before, after).map(it => it.kept + it.added).join("") == after
+}
