@@ -12,13 +12,16 @@ expect marked("the cable.", "the cable in use.") == "the cable[| in use]."
 expect marked("Test the gate now", "Test the cage now") == "Test the [gat|cag]e now"
 expect marked("same", "same") == "same" and marked("gone", "") == "[gone|]"
 
+// Sentences are short, and the table for two long texts would make the test slow.
+type Letters = List<u8> where it.size <= 150
+
 fn spelled(letters: [u8]) -> Text {
   Text.from_chars(letters.map(it => "ab腕".chars.list()[it % 3]))
 }
 
 test "the pairs have the fewest edits, and both views spell both sentences" (
-  a: List<u8>,
-  b: List<u8>,
+  a: Letters,
+  b: Letters,
 ) {
   (before, after) = (spelled(a), spelled(b))
   pairs = line_up(before, after)
