@@ -11,6 +11,8 @@
   --similar: light-dark(#e3a62b, #e0ad45);
   --new: light-dark(#cf4428, #e5634a);
   --review: light-dark(#6a2fa8, #d3b0ff);
+  --removed: light-dark(#fde1dc, #4a211c);
+  --added: light-dark(#c9efd2, #1d4a2c);
   --glide: 300ms ease;
 }
 
@@ -27,6 +29,8 @@ html, body { background: var(--paper); }
   border-radius: 0.75rem;
   background: var(--card);
 }
+.panel tr { --row-background: var(--card); }
+.panel th { background: var(--card); }
 .panel h2 { font-size: 1.25rem; }
 .panel :is(h2, h3, p) { margin: 0; }
 

@@ -2,6 +2,7 @@ import icons { Icon }
 import ./charts { Charts }
 import ./dashboard
 import ./invent { Source }
+import ./sentences { Sentences }
 import ./summary { Summary }
 
 view Page() {
@@ -10,6 +11,7 @@ view Page() {
     <SelectionBar/>
     <Summary/>
     <Charts/>
+    <Sentences/>
   </main>
 }
 

@@ -50,13 +50,31 @@ pub fn Segment.new(sentence: Sentence, language: Language, closest: Match?) -> S
 }
 
 // The earlier wording that sends a sentence to review, if there is one.
-pub fn wording_with_other_numbers(sentence: Sentence, closest: Match?) -> Text? {
+fn wording_with_other_numbers(sentence: Sentence, closest: Match?) -> Text? {
   if sentence.previous is some(previous) and numbers.differ(previous, sentence.text) {
     return previous
   }
 
   if closest is some(found) and numbers.differ(found.source, sentence.text) { return found.source }
   none
+}
+
+// Says what happened to the numbers, as in "25 → 30".
+pub fn Segment.number_change(self) -> Text? {
+  earlier = try wording_with_other_numbers(@sentence, @closest)
+  "{numbers_or_none(earlier)} → {numbers_or_none(@sentence.text)}"
+}
+
+fn numbers_or_none(text: Str) -> Text {
+  found = numbers.list(text)
+  if found.is_empty() { "none" } else { found.join(", ") }
+}
+
+// What to show the changes against. That's the close match that a translator would start from, or
+// else the last release's wording, if it was different.
+pub fn Segment.earlier_wording(self) -> Text? {
+  if @closest is some(found) and found.score < 100 { return found.source }
+  if @sentence.previous == @sentence.text { none } else { @sentence.previous }
 }
 
 pub fn Segment.band(self) -> Band { band_of(@closest) }

@@ -1,0 +1,67 @@
+import test_tabs { BrowserTab, css, open_tab, role }
+import ./model { first_entries }
+
+with test_tabs
+
+fn inspect(tab: BrowserTab, id: Str, language: Str) {
+  tab.type("Find a sentence", id)
+  tab.click("{id} {language}")
+}
+
+test "a tile opens the edits, the review, the past translation and the charge" {
+  tab = open_tab("/")
+  tab.click("From English")
+  inspect(tab, "SAF-07", "German")
+  expect tab.has_text(css(".verdict"), "Similar. It's a 98% match")
+  expect tab.is_visible("1 edit from the closest match (above) to this release (below)")
+  expect tab.texts(css(".edited span")) == ["3", "2"] and tab.count(css(".pair")) == 51
+  expect tab.is_visible("Its numbers changed: 3.5 → 2.5.")
+  expect tab.texts(css(".translation"))
+    == ["Belasten Sie den Werkzeugwechsler mit höchstens 3,5 kg."]
+  expect tab.texts(css(".charge")) == ["51 characters at 50% → 26"]
+
+  tab.click(role(:tab, "French"))
+  expect tab.has_text(css(".verdict"), "New. Nothing that's been translated into French")
+  expect tab.is_visible("1 edit from the last release (above) to this release (below)")
+  expect tab.is_visible("Its numbers changed: 3.5 → 2.5.") and tab.count(css(".translation")) == 0
+  expect tab.texts(css(".charge")) == ["51 characters in full → 51"]
+
+  tab.press("escape")
+  inspect(tab, "SAF-02", "Spanish")
+  expect tab.has_text(
+    css(".verdict"),
+    "91% match for a sentence that's been translated into Spanish",
+  )
+  expect tab.texts(css(".translation")) == ["No anule nunca el escáner láser en modo automático."]
+}
+
+test "a repeat names its first copy, and becomes new when that isn't selected" {
+  german = first_entries.filter(it => it.language == :german and it.score < 75)
+  (first, later) = german.filter_map(entry => {
+    original = try german.first_where(it => it.sentence.text == entry.sentence.text)
+    if original.sentence.manual == entry.sentence.manual {
+      none
+    } else {
+      some((original.sentence, entry.sentence))
+    }
+  })[0]
+
+  tab = open_tab("/")
+  inspect(tab, later.id(), "German")
+  expect tab.has_text(css(".verdict"), "Repeated. It's the same as {first.id()},")
+  tab.click("Close")
+  tab.click(later.manual.label)
+  inspect(tab, later.id(), "German")
+  size = later.text.char_count()
+  expect tab.texts(css(".charge")) == ["{size} characters in full → {size}"]
+}
+
+test "a sentence's own past is shown when it's matched with another" {
+  tab = open_tab("/")
+  tab.click("From English")
+  inspect(tab, "SAF-01", "German")
+  expect tab.count(css(".previous")) == 0
+  tab.click(role(:tab, "Italian"))
+  expect tab.is_visible("Its numbers changed: 1.5 → 1.8.")
+  expect tab.texts(css(".previous")) == ["Mount the light curtain 1.5 m away from the arm."]
+}

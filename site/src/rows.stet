@@ -1,0 +1,50 @@
+// Gathers an estimate's lines into one row for each sentence.
+import fields
+import ./estimate { Line }
+import ./release { Language }
+
+// Languages may have different matches. `earlier` and `number_change` are those of `language`.
+pub data Row {
+  id: Text,
+  text: Text,
+  work: Int,
+  language: Language,
+  earlier: Text?,
+  number_change: Text?,
+}
+
+pub Row is fields.Fields
+
+pub fn by_sentence(lines: [Line]) -> Map<Text, List<Line>> {
+  var gathered = Map<Text, List<Line>>()
+  for line in lines {
+    gathered.get_or_insert(line.segment.sentence.id(), []).push(line)
+  }
+
+  gathered
+}
+
+// The sentences that were revised come first, and those that need no work come last.
+pub fn rows_for(gathered: Map<Text, List<Line>>) -> List<Row> {
+  gathered.values()
+    .sorted_by(lines => {
+      sentence = lines[0].segment.sentence
+      is_revised = sentence.previous is some(previous) and previous != sentence.text
+      (not is_revised, not lines.any(has_close_match), lines.all(line => line.work == 0))
+    })
+    .map(lines => row_for(lines))
+}
+
+fn has_close_match(line: Line) -> Bool { line.segment.band() is :high | :medium | :low }
+
+fn row_for(lines: [Line]) -> Row {
+  shown = lines[lines.find_where(has_close_match) else 0].segment
+  Row {
+    id: shown.sentence.id(),
+    text: shown.sentence.text,
+    work: lines.sum(line => line.work),
+    language: shown.language,
+    earlier: shown.earlier_wording(),
+    number_change: shown.number_change(),
+  }
+}

@@ -1,0 +1,102 @@
+// The selected sentences, with their changed characters and how each fares in each language.
+import extra/data_table { Column, Query }
+import ./changes
+import ./dashboard
+import ./estimate { Line }
+import ./inspector { Inspector }
+import ./release { Language }
+import ./rows { Row }
+
+fn columns_for(languages: [Language]) -> List<Column> {
+  var columns: List<Column> = [
+    data_table.column("id", "Sentence", width: 96, cell_class: "card-top"),
+    data_table.column("text", "Source text", cell_class: "wrap", also_shows: ["earlier"]),
+  ]
+  columns += languages.map(it => data_table.column(it.name, it.label, width: 84, has_data: false))
+  columns + [data_table.column("work", "Work", width: 84, searchable: false)]
+}
+
+pub view Sentences() {
+  var query = Query { page_size: 10 }
+  var opened: (Text, Language)? = none
+
+  live gathered = rows.by_sentence(dashboard.lines)
+  live listed = rows.rows_for(@gathered)
+  live languages =
+    dashboard.release.languages.filter(it => not dashboard.chosen.leaves_out(:language(it)))
+  live columns = columns_for(@languages)
+  live table = data_table.table(@listed, row => row.id, @columns, @query, on.query: @query = value)
+
+  task go_to_first_page {
+    restart on dashboard.chosen, dashboard.seed
+
+    @query = @query.with_page(1)
+  }
+
+  <section class="panel stack" id="sentences">
+    <header>
+      <div>
+        <h2>"Changed characters"</h2>
+        <p class="hint">
+          <del>"Removed"</del>
+          " and "
+          <ins>"added"</ins>
+          " since an earlier sentence. Each tile has a language's class and match, and "
+          <b class="for-review">"#"</b> " sends it to review. Click one to see why."
+        </p>
+      </div>
+      <data_table.Search table={@table} label="Find a sentence"/>
+    </header>
+    <data_table.Table
+      table={@table}
+      label="Sentences"
+      empty="No sentence is in this selection. Remove a pick at the top of the page to widen it."
+    >
+      view cell(row, field) {
+        match field {
+          "id" => <span class="id">{row.id}</span>
+          "text" => <MarkedText row={row} on.click={@opened = (row.id, row.language)}/>
+          "work" => <b class="work">"{row.work}"</b>
+          else => {
+            lines = @gathered.get(row.id) else return
+            if lines.first_where(it => it.segment.language.name == field) is some(line) {
+              <Tile line={line} on.click={@opened = (row.id, line.segment.language)}/>
+            }
+          }
+        }
+      }
+    </data_table.Table>
+    <data_table.Footer table={@table}/>
+  </section>
+  if @opened is some((id, language)) and @gathered.get(id) is some(lines) {
+    <Inspector lines={lines} first_language={language} on.close={@opened = none}/>
+  }
+}
+
+view MarkedText(row: Row, ...button) {
+  <button class="plain marked" lang={dashboard.source.language.code} ...>
+    for at, stretch in changes.stretches(row.earlier else row.text, row.text) key at {
+      {stretch.kept}
+      if not stretch.removed.is_empty() { <del>{stretch.removed}</del> }
+      if not stretch.added.is_empty() { <ins>{stretch.added}</ins> }
+    }
+    if row.number_change is some(change) { " " <span class="numbers for-review">{change}</span> }
+  </button>
+}
+
+view Tile(line: Line, ...button) {
+  review = if line.segment.needs_review { ", to review" } else { "" }
+  <button
+    class="plain tile is-{line.class.name}"
+    aria-label={line.segment.id()}
+    aria-description="{line.class.label}{review}"
+    ...
+  >
+    match line.class {
+      :new => "New"
+      :repeated => "Repeat"
+      :unchanged | :similar => if line.segment.closest is some(found) { "{found.score}%" }
+    }
+    if line.segment.needs_review { <span class="flag">"#"</span> }
+  </button>
+}

@@ -1,0 +1,54 @@
+import test_tabs { css, open_tab }
+import ./model { first_entries }
+
+with test_tabs
+
+test "a row marks the changed characters, and has a tile for each language" {
+  tab = open_tab("/")
+  tab.click("From English")
+  tab.type("Find a sentence", "SAF-07")
+  expect tab.texts(css("td del")) == ["3"] and tab.texts(css("td ins")) == ["2"]
+  expect tab.texts(css(".numbers")) == ["3.5 → 2.5"]
+  expect tab.texts(css(".tile")) == ["98% #", "New #", "New #", "New #"]
+
+  // It has 51 characters. German is a review at half of that, and the other three are in full.
+  expect tab.texts(css("td .work")) == ["{26 + 3 * 51}"]
+}
+
+test "the rows are the selection's sentences, each with its own charge" {
+  tab = open_tab("/")
+  for label in ["Operation", "Spanish"] { tab.click(label) }
+  tab.type("Rows per page", "50")
+  tab.click("Sentence")
+  priced = model.charged(
+    first_entries.filter(it => it.sentence.manual == :operation and it.language == :spanish)
+  )
+  expect tab.texts(css("td .id")) == priced.map(it => it.sentence.id())
+  expect tab.texts(css("td .work")) == priced.map(it => "{it.work}")
+  expect tab.count(css(".flag")) == priced.count(it => it.needs_review)
+  for class in ["unchanged", "repeated", "similar", "new"] {
+    expect tab.count(css(".tile.is-{class}")) == priced.count(it => it.class == class)
+  }
+}
+
+test "a search finds rows without changing what's charged" {
+  tab = open_tab("/")
+  tab.type("Find a sentence", "VIS-01")
+  expect tab.texts(css("td .id")) == ["VIS-01"]
+  expect tab.texts(css(".total strong")) == [model.work(first_entries).with_commas()]
+}
+
+test "a new selection starts at its first page" {
+  tab = open_tab("/")
+  tab.click("Page 3")
+  tab.click("German")
+  expect tab.texts(css("td .id"))[0] == "SAF-01"
+}
+
+test "an empty selection says so" {
+  tab = open_tab("/")
+  tab.click("100%")
+  tab.click("0 to review for changed numbers")
+  expect tab.has_text(css("#sentences"), "No sentence is in this selection.")
+  expect tab.is_visible("There's nothing left to translate in this selection.")
+}
