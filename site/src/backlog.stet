@@ -81,6 +81,10 @@ pub fn Segment.band(self) -> Band { band_of(@closest) }
 
 pub fn Segment.id(self) -> Text { "{@sentence.id()} {@language.label}" }
 
+pub fn Segment.place(self) -> (Manual, Int, Language) {
+  (@sentence.manual, @sentence.number, @language)
+}
+
 pub fn Segment.is_copy_of(self, other: Segment) -> Bool {
   @language == other.language and @sentence.text == other.sentence.text
 }
@@ -117,4 +121,8 @@ pub fn Backlog.new(next: Release, neighbors: Neighbors, finished: [Manual]) -> B
   }
 
   Backlog { segments }
+}
+
+pub fn Backlog.only(self, is_kept: fn(Segment) -> Bool) -> Backlog {
+  Backlog { segments: @segments.filter(is_kept) }
 }

@@ -1,0 +1,29 @@
+import ./sample { small_release }
+import ./selection { Facet }
+
+fn savings_for(picked: List<Facet>, finished: List<Manual> = []) -> List<Saving> {
+  next = small_release()
+  ranked(head_starts(next, Neighbors(next), finished), Selection { picked }, Rates {})
+}
+
+test "a manual saves on the others' repeats of it, and on their close matches" {
+  // Operation's 20 + 2 become unchanged, and Vision's 20 becomes a 95% match at 4.
+  expect savings_for([:language(:german)])[0]
+    == Saving { first: :safety, before: 48, saved: 38, by_manual: [0, 0, 22, 0, 0, 16] }
+}
+
+test "a sentence that two of the others share is saved once" {
+  // Safety's copy falls from 20 to 4, and Operation's are repeats either way.
+  vision = savings_for([:language(:german)]).first_where(it => it.first == :vision)
+  expect vision?.by_manual == [16, 0, 0, 0, 0, 0]
+}
+
+test "a sentence that moves out of the selected band isn't counted as free" {
+  best = savings_for([:manual(:vision), :band(:no_match)])[0]
+  expect best.before == 40 and best.saved == 32
+}
+
+test "a finished manual isn't offered, and what it saved isn't saved again" {
+  left = savings_for([], finished: [:safety])
+  expect left.size == 5 and left.all(it => it.first != :safety and it.saved == 0)
+}
