@@ -2,6 +2,7 @@ import icons { Icon }
 import ./charts { Charts }
 import ./dashboard
 import ./invent { Source }
+import ./planner { Planner }
 import ./sentences { Sentences }
 import ./summary { Summary }
 
@@ -12,6 +13,7 @@ view Page() {
     <Summary/>
     <Charts/>
     <Sentences/>
+    <Planner/>
   </main>
 }
 

@@ -33,7 +33,13 @@ view Chart(title: Str, facets: List<Facet>, children: view(), ...section) {
   <section class="panel" ...>
     <header><h2>{title}</h2><span class="hint">"work / all characters"</span></header>
     <div class="bars">
-      for bar in @bars { <BarButton bar={bar} longest={@longest}/> }
+      for bar in @bars {
+        if bar.facet is :manual(manual) and dashboard.finished.has(manual) {
+          <div class="bar finished">{manual.label}<span class="success">"Translated"</span></div>
+        } else {
+          <BarButton bar={bar} longest={@longest}/>
+        }
+      }
     </div>
     <p class="hint">
       if @bars.any(bar => bar.is_left_out) {

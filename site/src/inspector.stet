@@ -123,11 +123,15 @@ view PastTranslation(segment: Segment) {
   found = segment.closest else return
   past = dashboard.release.past.first_where(
     it => it.language == segment.language and it.source == found.source
-  ) else return
+  )
 
   <figure>
     <figcaption>"The match's {segment.language.label} translation"</figcaption>
-    <p class="translation" lang={segment.language.code}>{past.target}</p>
+    if past is some(translation) {
+      <p class="translation" lang={segment.language.code}>{translation.target}</p>
+    } else {
+      <p class="translation muted">"It's in a manual that you marked as translated."</p>
+    }
   </figure>
 }
 

@@ -35,7 +35,7 @@ test "a tile opens the edits, the review, the past translation and the charge" {
   expect tab.texts(css(".translation")) == ["No anule nunca el escáner láser en modo automático."]
 }
 
-test "a repeat names its first copy, and becomes new when that isn't selected" {
+test "a repeat names its first copy, is new without it, and is unchanged once that's translated" {
   german = first_entries.filter(it => it.language == :german and it.score < 75)
   (first, later) = german.filter_map(entry => {
     original = try german.first_where(it => it.sentence.text == entry.sentence.text)
@@ -54,6 +54,12 @@ test "a repeat names its first copy, and becomes new when that isn't selected" {
   inspect(tab, later.id(), "German")
   size = later.text.char_count()
   expect tab.texts(css(".charge")) == ["{size} characters in full → {size}"]
+
+  tab.click("Close")
+  tab.click("Mark {first.manual.label} translated")
+  inspect(tab, later.id(), "German")
+  expect tab.has_text(css(".verdict"), "Unchanged.")
+  expect tab.is_visible("It's in a manual that you marked as translated.")
 }
 
 test "a sentence's own past is shown when it's matched with another" {

@@ -1,4 +1,5 @@
 // How much translating one manual first would save on the others.
+import fields
 import ./backlog { Backlog }
 import ./estimate { Line }
 import ./memory { Neighbors }
@@ -22,6 +23,8 @@ pub fn head_starts(next: Release, neighbors: Neighbors, finished: List<Manual>) 
 // `Manual.all`. A part can be under zero, since a closer match that has other numbers brings a
 // review with it.
 pub data Saving { key first: Manual, before: Int, saved: Int, by_manual: List<Int> }
+
+pub Saving is fields.Fields
 
 // The others are charged as one selection, so a sentence that two of them share is only saved once.
 fn HeadStart.saving(self, chosen: Selection, prices: Rates) -> Saving {

@@ -51,3 +51,7 @@ pub fn Selection.toggled(self, facet: Facet) -> Selection {
 
   Selection { picked: @picked + [facet] }
 }
+
+pub fn Selection.in_every_manual(self) -> Selection {
+  Selection { picked: @picked.filter(pick => pick is not :manual(_)) }
+}

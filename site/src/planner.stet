@@ -1,0 +1,113 @@
+// Ranks the manuals by what each would save on the others, and lets one be marked as translated.
+import icons { Icon }
+import extra/data_table { Column }
+import ./dashboard
+import ./release { Manual }
+import ./savings { Saving }
+import ./totals { percent }
+
+fn columns_for(manuals: [Manual]) -> List<Column> {
+  var columns: List<Column> = [
+    data_table.column("first", "Translate first", sortable: false, width: 140),
+    data_table.column("saved", "Saves in all", sortable: false),
+  ]
+  columns += manuals.map(
+    it => data_table.column(
+      it.name,
+      it.label,
+      numeric: true,
+      cell_class: "wide-only",
+      has_data: false,
+    )
+  )
+  columns + [data_table.actions_column("Progress", width: 140)]
+}
+
+pub view Planner() {
+  live head_starts = savings.head_starts(dashboard.release, dashboard.neighbors, dashboard.finished)
+  live ranking = savings.ranked(@head_starts, dashboard.chosen.in_every_manual(), dashboard.prices)
+  live most_saved = @ranking.first()?.saved else 0
+  live largest_part = @ranking.flat_map(it => it.by_manual).max() else 0
+  live columns = columns_for(@head_starts.map(it => it.first))
+  live table = data_table.table(@ranking, saving => "{saving.first.name}", @columns)
+
+  <section class="panel stack" id="planner" tabindex="-1">
+    <header>
+      <h2>"Which manual first?"</h2><p class="advice"><Advice ranking={@ranking}/></p>
+    </header>
+    <data_table.Table table={@table} label="Savings" empty="Put a manual back to plan it again.">
+      view cell(saving, field) {
+        match field {
+          "first" => <span
+            class="first"
+            class.picked={dashboard.chosen.picked.has(:manual(saving.first))}
+          >
+            {saving.first.label}
+          </span>
+          "saved" => <Saved saving={saving} most={@most_saved}/>
+          "actions" => <MarkButton manual={saving.first}/>
+          else => if Manual.from_name(field) is some(other) and other != saving.first {
+            <Part saved={saving.by_manual[Int(other)]} largest={@largest_part}/>
+          }
+        }
+      }
+    </data_table.Table>
+    <Finished/>
+    <p class="hint">
+      "Once a manual is translated, the others can match against it. Each row has the source characters that it saves on all the "
+      "others together, and on each, in the selected languages and bands. The total at the top already allows for repeats, so only "
+      "part of a saving comes off that."
+    </p>
+  </section>
+}
+
+view Advice(ranking: List<Saving>) {
+  match ranking.first() {
+    none => "Every manual is translated."
+    some(best) if best.saved > 0 => {
+      "Start with " <b>{best.first.label}</b> ". The others then fall from "
+      "{best.before.with_commas()} to "
+      <b>{(best.before - best.saved).with_commas()}</b>
+      " characters."
+    }
+    else => "No manual would save anything on another."
+  }
+}
+
+view Saved(saving: Saving, most: Int) {
+  <span class="saved">
+    <span class="gauge"><i style.width="{percent(max(saving.saved, 0), most)}%"></i></span>
+    <b>{saving.saved.with_commas()}</b>
+  </span>
+}
+
+view Part(saved: Int, largest: Int) {
+  <span
+    class="part"
+    style.background-color="rgb(47 160 120 / {0.55 * percent(max(saved, 0), largest)}%)"
+  >
+    {saved.with_commas()}
+  </span>
+}
+
+view MarkButton(manual: Manual) {
+  <button
+    class="small"
+    aria-label="Mark {manual.label} translated"
+    on.click={dashboard.mark_translated(manual)}
+  >
+    "Mark translated"
+  </button>
+}
+
+view Finished() {
+  if dashboard.finished.is_empty() { return }
+  <div class="row">
+    <span class="success">"Translated so far"</span>
+    for manual in dashboard.finished {
+      <button class="small" on.click={dashboard.put_back(manual)}>
+        <Icon name={icons.undo_2}/>"Put {manual.label} back"
+      </button>
+    }
+  </div>
+}

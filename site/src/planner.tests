@@ -1,0 +1,69 @@
+import test_tabs { css, open_tab }
+import ./model { first_entries, first_release }
+
+with test_tabs
+
+// The plain model's savings in one language, with the largest first.
+fn expected_in(language: release.Language) -> List<Saving> {
+  Manual.all
+    .map(first => {
+      before = model.charged(
+        first_entries.filter(it => it.language == language and it.sentence.manual != first)
+      )
+      after = model.charged(
+        model.matched(first_release, finished: [first]).filter(it => it.language == language)
+      )
+      var by_manual = List.filled(Manual.all.size, 0)
+      for at, entry in before {
+        by_manual[Int(entry.sentence.manual)] += entry.work - after[at].work
+      }
+
+      Saving { first, before: before.sum(it => it.work), saved: by_manual.sum(), by_manual }
+    })
+    .sorted_by(it => -it.saved)
+}
+
+test "the ranking, each part and the advice agree with the plain model" {
+  tab = open_tab("/")
+  tab.click("Spanish")
+  tab.click("Safety")
+  expected = expected_in(:spanish)
+  expect tab.texts(css("#planner .first")) == expected.map(it => "{it.first.label}")
+  expect tab.texts(css("#planner .picked")) == ["Safety"]
+  expect tab.texts(css(".saved b")) == expected.map(it => it.saved.with_commas())
+  expect tab.texts(css(".part")) == expected.flat_map(
+    saving => Manual.all
+      .filter(it => it != saving.first)
+      .map(it => saving.by_manual[Int(it)].with_commas())
+  )
+
+  best = expected[0]
+  fall = "from {best.before.with_commas()} to {(best.before - best.saved).with_commas()}"
+  expect tab.texts(css(".advice"))
+    == ["Start with {best.first.label}. The others then fall {fall} characters."]
+}
+
+test "marking the best manual leaves the work that was promised, and putting it back undoes that" {
+  tab = open_tab("/")
+  (best, advice) = (tab.texts(css("#planner .first"))[0], tab.texts(css(".advice"))[0])
+  tab.click(best)
+  tab.click("Mark {best} translated")
+  expect tab.count(css(".pick")) == 0 and tab.has_text(css("#manuals .finished"), best)
+  expect advice.ends_with(" to {tab.texts(css(".total strong"))[0]} characters.")
+  tab.click("Put {best} back")
+  expect tab.texts(css(".total strong")) == [model.work(first_entries).with_commas()]
+}
+
+test "a double click marks one manual" {
+  tab = open_tab("/")
+  tab.double_click("Mark Operation translated")
+  expect tab.count(css("#manuals .finished")) == 1
+}
+
+test "nothing is left once every manual is translated, until there's another release" {
+  tab = open_tab("/")
+  for manual in Manual.all { tab.click("Mark {manual.label} translated") }
+  expect tab.texts(css(".total strong")) == ["0"] and tab.is_visible("Every manual is translated.")
+  tab.click("Invent another")
+  expect tab.count(css("#planner .first")) == 6
+}
