@@ -22,10 +22,16 @@ fn trace_back(a: [Char], b: [Char]) -> List<Pair> {
   rows = distance.all_rows(a, b)
   var pairs = List<Pair>(), i = a.size, j = b.size
   while i > 0 or j > 0 {
-    takes_both = i > 0 and j > 0 and rows[i][j] == rows[i - 1][j - 1] + Int(a[i - 1] != b[j - 1])
-    pair = if takes_both {
+    can_pair = i > 0 and j > 0 and rows[i][j] == rows[i - 1][j - 1] + Int(a[i - 1] != b[j - 1])
+    can_remove = i > 0 and rows[i][j] == rows[i - 1][j] + 1
+    can_add = j > 0 and rows[i][j] == rows[i][j - 1] + 1
+
+    // Where it costs no more, a gap goes on, so that a word is added or removed in one piece.
+    widens_gap = pairs.last() is some(last)
+      and (can_remove and last.after is none or can_add and last.before is none)
+    pair = if can_pair and not widens_gap {
       Pair { before: a[i - 1], after: b[j - 1] }
-    } else if i > 0 and rows[i][j] == rows[i - 1][j] + 1 {
+    } else if can_remove {
       Pair { before: a[i - 1], after: none }
     } else {
       Pair { before: none, after: b[j - 1] }

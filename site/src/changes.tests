@@ -10,6 +10,7 @@ expect marked("25N·mで締める", "28N·mで締める") == "2[5|8]N·mで締�
 expect marked("モータを交換", "モーターを交換") == "モータ[|ー]を交換"
 expect marked("the cable.", "the cable in use.") == "the cable[| in use]."
 expect marked("Test the gate now", "Test the cage now") == "Test the [gat|cag]e now"
+expect marked("Stop arm at gate", "Stop the arm at the gate") == "Stop [|the ]arm at[| the] gate"
 expect marked("same", "same") == "same" and marked("gone", "") == "[gone|]"
 
 // Sentences are short, and the table for two long texts would make the test slow.
