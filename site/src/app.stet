@@ -3,6 +3,7 @@ import ./charts { Charts }
 import ./dashboard
 import ./invent { Source }
 import ./planner { Planner }
+import ./rate_card { RateCard }
 import ./sentences { Sentences }
 import ./summary { Summary }
 
@@ -18,6 +19,8 @@ view Page() {
 }
 
 view Masthead() {
+  var is_editing_rates = false
+
   <header class="masthead">
     <span class="seal"><Icon name={icons.languages}/></span>
     <hgroup>
@@ -35,8 +38,10 @@ view Masthead() {
       <button on.click={dashboard.invent_another()}>
         <Icon name={icons.dices}/>"Invent another"
       </button>
+      <button on.click={@is_editing_rates = true}><Icon name={icons.percent}/>"Rates"</button>
     </div>
   </header>
+  if @is_editing_rates { <RateCard on.close={@is_editing_rates = false}/> }
 }
 
 // This stays at the top of the window, since everything below follows it.

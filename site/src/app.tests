@@ -12,3 +12,24 @@ test "another release and another source language are each sized afresh" {
   expect tab.texts(css(".total strong"))
     == [model.work(model.matched(invent.next_release(2, :english))).with_commas()]
 }
+
+test "two tabs share their progress, and keep their own selections" {
+  (first, second) = (open_tab("/"), open_tab("/"))
+  for label in ["Safety", "German"] { first.click(label) }
+  second.click("Mark Safety translated")
+  first.click("Mark Operation translated")
+  expect first.texts(css(".pick")) == ["German"]
+  left = model.work(model.matched(model.first_release, finished: [:safety, :operation]))
+  expect second.texts(css(".total strong")) == [left.with_commas()]
+  first.reload()
+  expect first.texts(css(".total strong")) == [left.with_commas()]
+}
+
+test "a saved rate that would charge repeats in full is ignored" {
+  tab = open_tab("/")
+  tab.store(:local, "translation-work", `{"prices":{"repeated":99}}`)
+  expect tab.texts(css(".total strong")) != [model.work(model.first_entries).with_commas()]
+  tab.store(:local, "translation-work", `{"prices":{"repeated":100}}`)
+  tab.reload()
+  expect tab.texts(css(".total strong")) == [model.work(model.first_entries).with_commas()]
+}

@@ -1,4 +1,6 @@
 // What the person has chosen, and the estimate that follows from it.
+import json { Json }
+import storage
 import ./backlog { Backlog }
 import ./estimate
 import ./invent { Source }
@@ -8,11 +10,23 @@ import ./release { Manual }
 import ./selection { Facet, Selection }
 import ./totals { Totals }
 
-pub var source = Source.japanese
-pub var seed = 1
-pub var finished: List<Manual> = []
+// This outlasts a reload, and is shared by every tab. Each tab has a selection of its own.
+data Saved {
+  seed: Int = 1,
+  source: Source? = none,
+  finished: List<Manual> = [],
+  prices: Rates = Rates {},
+}
+
+Saved is Json
+
+live saved = storage.slot("translation-work", Saved {})
+
+pub live seed = @saved.value.seed
+pub live source: Source = @saved.value.source else :japanese
+pub live finished = @saved.value.finished
+pub live prices = @saved.value.prices
 pub var chosen = Selection {}
-pub var prices = Rates {}
 
 pub live release = invent.next_release(@seed, @source)
 pub live neighbors = Neighbors(@release)
@@ -20,23 +34,35 @@ pub live remaining = Backlog(@release, @neighbors, @finished)
 pub live lines = estimate.lines(@remaining, @chosen, @prices)
 pub live sums = Totals(@lines)
 
+// The source language and a finished manual have no bar, so they can't stay picked.
+task drop_stale_picks {
+  restart on @source, @finished
+
+  stale = @finished.map(it => Facet.manual(it)) + [Facet.language(@source.language)]
+  if @chosen.picked.any(pick => stale.has(pick)) {
+    @chosen.picked.retain(pick => not stale.has(pick))
+  }
+}
+
 pub fn toggle(facet: Facet) { @chosen = @chosen.toggled(facet) }
 
 pub fn select_everything() { @chosen = Selection {} }
 
-pub fn set_source(next: Source) {
-  @source = next
-  @chosen.picked.retain(pick => pick != :language(next.language))
-}
+pub fn set_source(next: Source) { @saved.change(it => it.source = next) }
+
+pub fn set_rates(next: Rates) { @saved.change(it => it.prices = next) }
 
 pub fn invent_another() {
-  @seed += 1
-  @finished = []
+  @saved.change(it => {
+    it.seed += 1
+    it.finished = []
+  })
 }
 
 pub fn mark_translated(manual: Manual) {
-  if not @finished.has(manual) { @finished.push(manual) }
-  @chosen.picked.retain(pick => pick != :manual(manual))
+  @saved.change(it => if not it.finished.has(manual) { it.finished.push(manual) })
 }
 
-pub fn put_back(manual: Manual) { @finished.retain(it => it != manual) }
+pub fn put_back(manual: Manual) {
+  @saved.change(it => it.finished.retain(other => other != manual))
+}

@@ -1,4 +1,5 @@
 // Invents a release and its past translations. A seed always gives the same one.
+import json { Json }
 import random
 import ./instructions { established, introduced }
 import ./phrasebook { Instruction, Part, Phrase, occasions, parts, respellings }
@@ -9,6 +10,8 @@ pub table Source | language: Language {
   japanese       | :japanese
   english        | :english
 }
+
+pub Source is Json
 
 // How much of the last release was translated. Italy is the company's newest market.
 const coverage: List<(Language, F64)> = [

@@ -61,7 +61,7 @@ pub fn matched(next: Release, finished: List<Manual> = []) -> List<Entry> {
 }
 
 // Charges the entries as one selection, at the usual rates.
-pub fn charged(entries: [Entry], repeat_rate: Int = 10) -> List<Entry> {
+pub fn charged(entries: [Entry]) -> List<Entry> {
   var priced = List<Entry>()
   for at, entry in entries {
     is_repeat = entries[..at].any(
@@ -69,7 +69,7 @@ pub fn charged(entries: [Entry], repeat_rate: Int = 10) -> List<Entry> {
     )
     (class, rate) = match entry.score {
       100 => ("unchanged", 0)
-      _ if is_repeat => ("repeated", repeat_rate)
+      _ if is_repeat => ("repeated", 10)
       95..=99 => ("similar", 20)
       85..=94 => ("similar", 40)
       75..=84 => ("similar", 60)

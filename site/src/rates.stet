@@ -1,9 +1,10 @@
 // What each kind of help from the memory is worth.
+import json { Json }
 import ./backlog { Band }
 
 // A percentage of a sentence's characters. It stops short of 100, so whatever rates someone
 // chooses, only a new sentence is charged in full.
-pub type Rate = Int where 0 <= it <= 99, "Enter a whole number from 0 to 99."
+pub type Rate = Int where 0 <= it <= 99
 
 // `review` is the least that's charged for a sentence whose numbers changed.
 pub data Rates {
@@ -14,6 +15,8 @@ pub data Rates {
   low: Rate = 60,
   review: Rate = 50,
 }
+
+pub Rates is Json
 
 // Returns none if there's no discount. A repeat never costs more than the first copy did.
 pub fn Rates.for_band(self, band: Band, is_repeat: Bool) -> Rate? {

@@ -1,4 +1,5 @@
 // What the dashboard is given: the next release's sentences, and what has been translated before.
+import json { Json }
 
 // The manuals are in reading order, which decides where a repeated sentence is first met.
 pub table Manual  | label: Str        | code: Str {
@@ -9,6 +10,8 @@ pub table Manual  | label: Str        | code: Str {
   troubleshooting | "Troubleshooting" | "TRB"
   vision          | "Vision kit"      | "VIS"
 }
+
+pub Manual is Json
 
 pub table Language | label: Str | code: Literal {
   japanese         | "Japanese" | "ja"
