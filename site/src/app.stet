@@ -1,16 +1,24 @@
 import icons { Icon }
 import ./charts { Charts }
 import ./dashboard
+import ./fonts { DeviceFonts, Fonts }
 import ./invent { Source }
 import ./planner { Planner }
 import ./rate_card { RateCard }
 import ./sentences { Sentences }
 import ./summary { Summary }
 
+with Fonts = DeviceFonts {}
+
 view Page() {
   <main class="dashboard">
     <Masthead/>
     <SelectionBar/>
+    if dashboard.source == :japanese and not dashboard.can_draw_japanese {
+      <p class="alert warning">
+        "This device has no Japanese font, so the sentences show as boxes. Choose From English to read them."
+      </p>
+    }
     <Summary/>
     <Charts/>
     <Sentences/>

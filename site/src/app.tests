@@ -1,7 +1,8 @@
 import test_tabs { css, open_tab }
+import ./fake_fonts { FakeFonts }
 import ./model
 
-with test_tabs
+with test_tabs, Fonts = FakeFonts {}
 
 test "another release and another source language are each sized afresh" {
   tab = open_tab("/")

@@ -1,7 +1,9 @@
 import test_tabs { BrowserTab, css, open_tab }
+import ./fake_fonts { FakeFonts }
+import ./fonts { Fonts }
 import ./model { Entry, first_entries, first_release }
 
-with test_tabs
+with test_tabs, Fonts = FakeFonts {}
 
 fn figure(entries: [Entry]) -> Text {
   "{entries.sum(it => it.work).with_commas()} / {entries.sum(it => it.characters()).with_commas()}"

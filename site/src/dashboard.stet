@@ -3,6 +3,7 @@ import json { Json }
 import storage
 import ./backlog { Backlog }
 import ./estimate
+import ./fonts { Fonts }
 import ./invent { Source }
 import ./memory { Neighbors }
 import ./rates { Rates }
@@ -22,8 +23,12 @@ Saved is Json
 
 live saved = storage.slot("translation-work", Saved {})
 
+pub var can_draw_japanese = Fonts.can_draw_japanese()
 pub live seed = @saved.value.seed
-pub live source: Source = @saved.value.source else :japanese
+
+pub live source: Source = @saved.value.source
+  else if @can_draw_japanese { :japanese } else { :english }
+
 pub live finished = @saved.value.finished
 pub live prices = @saved.value.prices
 pub var chosen = Selection {}

@@ -1,7 +1,9 @@
 import test_tabs { BrowserTab, css, open_tab, role }
+import ./fake_fonts { FakeFonts }
+import ./fonts { Fonts }
 import ./model { first_entries }
 
-with test_tabs
+with test_tabs, Fonts = FakeFonts {}
 
 fn inspect(tab: BrowserTab, id: Str, language: Str) {
   tab.type("Find a sentence", id)

@@ -1,7 +1,9 @@
 import test_tabs { css, open_tab }
+import ./fake_fonts { FakeFonts }
+import ./fonts { Fonts }
 import ./model { first_entries, first_release }
 
-with test_tabs
+with test_tabs, Fonts = FakeFonts {}
 
 // The plain model's savings in one language, with the largest first.
 fn expected_in(language: release.Language) -> List<Saving> {

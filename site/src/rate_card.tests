@@ -1,7 +1,9 @@
 import test_tabs { css, open_tab }
+import ./fake_fonts { FakeFonts }
+import ./fonts { Fonts }
 import ./model { Entry, first_entries }
 
-with test_tabs
+with test_tabs, Fonts = FakeFonts {}
 
 test "each slider sets its own rate, which lasts until the usual ones are chosen again" {
   tab = open_tab("/")

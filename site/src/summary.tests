@@ -1,7 +1,9 @@
 import test_tabs { css, open_tab }
+import ./fake_fonts { FakeFonts }
+import ./fonts { Fonts }
 import ./model { first_entries }
 
-with test_tabs
+with test_tabs, Fonts = FakeFonts {}
 
 test "the headline, the legend and the funnel agree with the plain model" {
   tab = open_tab("/")
