@@ -1,3 +1,4 @@
+import browser
 import icons { Icon }
 import ./charts { Charts }
 import ./dashboard
@@ -7,6 +8,7 @@ import ./planner { Planner }
 import ./rate_card { RateCard }
 import ./sentences { Sentences }
 import ./summary { Summary }
+import ./worksheet
 
 with Fonts = DeviceFonts {}
 
@@ -24,6 +26,10 @@ view Page() {
     <Sentences/>
     <Planner/>
   </main>
+}
+
+fn download_selection() {
+  Files.download(File([worksheet.as_csv(dashboard.lines)], "translation-work.csv"))
 }
 
 view Masthead() {
@@ -47,6 +53,9 @@ view Masthead() {
         <Icon name={icons.dices}/>"Invent another"
       </button>
       <button on.click={@is_editing_rates = true}><Icon name={icons.percent}/>"Rates"</button>
+      <button disabled={dashboard.lines.is_empty()} on.click={download_selection()}>
+        <Icon name={icons.download}/>"Export selection"
+      </button>
     </div>
   </header>
   if @is_editing_rates { <RateCard on.close={@is_editing_rates = false}/> }

@@ -1,3 +1,4 @@
+import csv
 import test_tabs { css, open_tab }
 import ./fake_fonts { FakeFonts }
 import ./model
@@ -33,4 +34,17 @@ test "a saved rate that would charge repeats in full is ignored" {
   tab.store(:local, "translation-work", `{"prices":{"repeated":100}}`)
   tab.reload()
   expect tab.texts(css(".total strong")) == [model.work(model.first_entries).with_commas()]
+}
+
+data Exported { language: Text, work: Int }
+
+Exported is csv.Csv { language as "Language", work as "Work" }
+
+test "the export has the selection, and adds up to its work" {
+  tab = open_tab("/")
+  for label in ["French", "Export selection"] { tab.click(label) }
+  exported = csv.decode<Exported>(tab.downloads()[0].text(), ',')
+  expect exported.all(it => it.language == "French")
+  expect exported.sum(it => it.work)
+    == model.work(model.first_entries.filter(it => it.language == :french))
 }
