@@ -20,6 +20,7 @@
   :root { --glide: 0s; }
 }
 
+html { scroll-padding-top: 3.5rem; }
 html, body { background: var(--paper); }
 
 .panel {
@@ -42,6 +43,6 @@ html, body { background: var(--paper); }
 
 .swatch { display: inline-block; flex: none; width: 0.7rem; height: 0.7rem; border-radius: 2px; background: var(--class); }
 
-.panel > header { display: flex; flex-wrap: wrap; align-items: baseline; justify-content: space-between; gap: 0.25rem 1rem; }
+.panel > header { display: flex; flex-wrap: wrap; align-items: baseline; justify-content: space-between; gap: 0.5rem 1rem; }
 .hint { color: var(--muted-foreground); font-size: 0.8rem; }
 .for-review { color: var(--review); }

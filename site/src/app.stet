@@ -54,7 +54,7 @@ view Masthead() {
       </button>
       <button on.click={@is_editing_rates = true}><Icon name={icons.percent}/>"Rates"</button>
       <button disabled={dashboard.lines.is_empty()} on.click={download_selection()}>
-        <Icon name={icons.download}/>"Export selection"
+        <Icon name={icons.download}/>"Export"
       </button>
     </div>
   </header>
@@ -66,7 +66,10 @@ view SelectionBar() {
   <div class="selection" role="group" aria-label="Selection" tabindex="-1">
     <b>"Sizing"</b>
     if dashboard.chosen.picked.is_empty() {
-      <span class="muted">"everything. Click a manual, language or band to narrow it."</span>
+      <span class="muted">
+        "everything."
+        <span class="wide-only">" Click a manual, language or band to narrow it."</span>
+      </span>
     } else {
       for facet in dashboard.chosen.picked key facet {
         <button

@@ -42,9 +42,20 @@ Exported is csv.Csv { language as "Language", work as "Work" }
 
 test "the export has the selection, and adds up to its work" {
   tab = open_tab("/")
-  for label in ["French", "Export selection"] { tab.click(label) }
+  for label in ["French", "Export"] { tab.click(label) }
   exported = csv.decode<Exported>(tab.downloads()[0].text(), ',')
   expect exported.all(it => it.language == "French")
   expect exported.sum(it => it.work)
     == model.work(model.first_entries.filter(it => it.language == :french))
+}
+
+test "the page fits a phone and a tablet" {
+  tab = open_tab("/")
+  tab.resize(each(360, 768), 800)
+  expect not tab.overflows_horizontally(css("html"))
+}
+
+test "no run of clicks, keys and reloads breaks the page" {
+  set_time_limit(120s)
+  open_tab("/").run_random_steps(120)
 }

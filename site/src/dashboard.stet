@@ -8,6 +8,7 @@ import ./invent { Source }
 import ./memory { Neighbors }
 import ./rates { Rates }
 import ./release { Manual }
+import ./savings
 import ./selection { Facet, Selection }
 import ./totals { Totals }
 
@@ -34,10 +35,14 @@ pub live prices = @saved.value.prices
 pub var chosen = Selection {}
 
 pub live release = invent.next_release(@seed, @source)
-pub live neighbors = Neighbors(@release)
+live neighbors = Neighbors(@release)
 pub live remaining = Backlog(@release, @neighbors, @finished)
 pub live lines = estimate.lines(@remaining, @chosen, @prices)
 pub live sums = Totals(@lines)
+
+// A picked manual is still compared with all the others, or it would have nothing to save on.
+live head_starts = savings.head_starts(@release, @neighbors, @finished)
+pub live ranking = savings.ranked(@head_starts, @chosen.in_every_manual(), @prices)
 
 // The source language and a finished manual have no bar, so they can't stay picked.
 task drop_stale_picks {

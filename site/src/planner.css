@@ -1,3 +1,4 @@
+#planner { outline: none; }
 .advice { font-size: 1rem; }
 .picked { padding: 0.25rem 0.5rem; border-radius: 0.4rem; background: var(--selected); font-weight: 600; }
 

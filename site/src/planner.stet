@@ -24,16 +24,14 @@ fn columns_for(manuals: [Manual]) -> List<Column> {
 }
 
 pub view Planner() {
-  live head_starts = savings.head_starts(dashboard.release, dashboard.neighbors, dashboard.finished)
-  live ranking = savings.ranked(@head_starts, dashboard.chosen.in_every_manual(), dashboard.prices)
-  live most_saved = @ranking.first()?.saved else 0
-  live largest_part = @ranking.flat_map(it => it.by_manual).max() else 0
-  live columns = columns_for(@head_starts.map(it => it.first))
-  live table = data_table.table(@ranking, saving => "{saving.first.name}", @columns)
+  live most_saved = dashboard.ranking.first()?.saved else 0
+  live largest_part = dashboard.ranking.flat_map(it => it.by_manual).max() else 0
+  live columns = columns_for(Manual.all.filter(it => not dashboard.finished.has(it)))
+  live table = data_table.table(dashboard.ranking, saving => "{saving.first.name}", @columns)
 
   <section class="panel stack" id="planner" tabindex="-1">
     <header>
-      <h2>"Which manual first?"</h2><p class="advice"><Advice ranking={@ranking}/></p>
+      <h2>"Which manual first?"</h2><p class="advice"><Advice ranking={dashboard.ranking}/></p>
     </header>
     <data_table.Table table={@table} label="Savings" empty="Put a manual back to plan it again.">
       view cell(saving, field) {

@@ -40,6 +40,9 @@ test "the ranking, each part and the advice agree with the plain model" {
   )
 
   best = expected[0]
+  expect tab.is_visible(
+    "Doing {best.first.label} first saves {best.saved.with_commas()} on the others"
+  )
   fall = "from {best.before.with_commas()} to {(best.before - best.saved).with_commas()}"
   expect tab.texts(css(".advice"))
     == ["Start with {best.first.label}. The others then fall {fall} characters."]

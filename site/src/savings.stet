@@ -15,7 +15,7 @@ pub fn head_starts(next: Release, neighbors: Neighbors, finished: List<Manual>) 
   Manual.all.filter(it => not finished.has(it)).map(first => HeadStart {
     first,
     before: remaining.only(segment => segment.sentence.manual != first),
-    after: Backlog(next, neighbors, finished + [first]),
+    after: Backlog(next, neighbors, (copy finished) + [first]),
   })
 }
 

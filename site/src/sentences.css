@@ -15,18 +15,22 @@ ins { background: var(--added); color: var(--foreground); text-decoration-color:
   white-space: nowrap;
 }
 
+.tiles { display: grid; grid-auto-columns: minmax(4.9rem, 5.75rem); grid-auto-flow: column; gap: 0.5rem; }
+
 .tile {
   position: relative;
-  display: inline-block;
-  width: 3.7rem;
-  padding: 0.15rem 0;
+  display: flex;
+  align-items: baseline;
+  justify-content: start;
+  gap: 0 0.35rem;
+  padding: 0.15rem 0.35rem;
   border-inline-start: 4px solid var(--class);
   border-radius: 3px;
   background: color-mix(in srgb, var(--class) 22%, transparent);
   color: var(--foreground);
   font-size: 0.78rem;
-  text-align: center;
 }
+.tile small { color: inherit; font-size: 0.62rem; font-weight: 700; text-transform: uppercase; }
 .tile:hover { background: color-mix(in srgb, var(--class) 45%, transparent); }
 
 .flag {
@@ -39,4 +43,10 @@ ins { background: var(--added); color: var(--foreground); text-decoration-color:
   font-size: 0.68rem;
   font-weight: 700;
   line-height: 0.95rem;
+  text-align: center;
+}
+
+@media (width < 60rem) {
+  .tiles { grid-auto-columns: minmax(3.1rem, 3.6rem); gap: 0.35rem; margin-block: 0.2rem; }
+  .tile { flex-direction: column; }
 }

@@ -1,20 +1,11 @@
 // The selected sentences, with their changed characters and how each fares in each language.
-import extra/data_table { Column, Query }
+import extra/data_table { Query }
 import ./changes
 import ./dashboard
 import ./estimate { Line }
 import ./inspector { Inspector }
 import ./release { Language }
 import ./rows { Row }
-
-fn columns_for(languages: [Language]) -> List<Column> {
-  var columns: List<Column> = [
-    data_table.column("id", "Sentence", width: 96, cell_class: "card-top"),
-    data_table.column("text", "Source text", cell_class: "wrap", also_shows: ["earlier"]),
-  ]
-  columns += languages.map(it => data_table.column(it.name, it.label, width: 84, has_data: false))
-  columns + [data_table.column("work", "Work", width: 84, searchable: false)]
-}
 
 pub view Sentences() {
   var query = Query { page_size: 10 }
@@ -24,7 +15,12 @@ pub view Sentences() {
   live listed = rows.rows_for(@gathered)
   live languages =
     dashboard.release.languages.filter(it => not dashboard.chosen.leaves_out(:language(it)))
-  live columns = columns_for(@languages)
+  live columns = [
+    data_table.column("id", "Sentence", width: 96),
+    data_table.column("text", "Source text", cell_class: "wrap", also_shows: ["earlier"]),
+    data_table.column("tiles", "In each language", has_data: false),
+    data_table.column("work", "Work", width: 72, cell_class: "card-top", searchable: false),
+  ]
   live table = data_table.table(@listed, row => row.id, @columns, @query, on.query: @query = value)
 
   task go_to_first_page {
@@ -41,8 +37,8 @@ pub view Sentences() {
           <del>"Removed"</del>
           " and "
           <ins>"added"</ins>
-          " since an earlier sentence. Each tile has a language's class and match, and "
-          <b class="for-review">"#"</b> " sends it to review. Click one to see why."
+          " since an earlier sentence. A tile with "
+          <b class="for-review">"#"</b> " goes to review. Click any tile to see how it's charged."
         </p>
       </div>
       <data_table.Search table={@table} label="Find a sentence"/>
@@ -57,11 +53,8 @@ pub view Sentences() {
           "id" => <span class="id">{row.id}</span>
           "text" => <MarkedText row={row} on.click={@opened = (row.id, row.language)}/>
           "work" => <b class="work">"{row.work}"</b>
-          else => {
-            lines = @gathered.get(row.id) else return
-            if lines.first_where(it => it.segment.language.name == field) is some(line) {
-              <Tile line={line} on.click={@opened = (row.id, line.segment.language)}/>
-            }
+          else => if @gathered.get(row.id) is some(lines) {
+            <Tiles lines={lines} languages={@languages} on.open={@opened = (row.id, value)}/>
           }
         }
       }
@@ -84,6 +77,19 @@ view MarkedText(row: Row, ...button) {
   </button>
 }
 
+// A language whose line isn't in the selected band leaves a gap, so that the tiles stay in columns.
+view Tiles(lines: List<Line>, languages: List<Language>, on.open: Language) {
+  <span class="tiles">
+    for language in languages {
+      if lines.first_where(it => it.segment.language == language) is some(line) {
+        <Tile line={line} on.click={on.open(language)}/>
+      } else {
+        <span></span>
+      }
+    }
+  </span>
+}
+
 view Tile(line: Line, ...button) {
   review = if line.segment.needs_review { ", to review" } else { "" }
   <button
@@ -92,6 +98,7 @@ view Tile(line: Line, ...button) {
     aria-description="{line.class.label}{review}"
     ...
   >
+    <small>{line.segment.language.code}</small>
     match line.class {
       :new => "New"
       :repeated => "Repeat"

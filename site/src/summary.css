@@ -1,6 +1,6 @@
 .summary { display: grid; grid-template-columns: minmax(15rem, 1fr) 2.15fr; gap: 1.5rem 3rem; }
 
-.headline { display: flex; flex-direction: column; align-items: start; gap: 0.6rem; }
+.headline { display: flex; flex-direction: column; align-items: start; gap: 0.45rem; }
 .total, .context { color: var(--muted-foreground); }
 .total strong {
   display: block;
@@ -14,7 +14,7 @@ b { color: var(--foreground); }
 
 figure { display: grid; gap: 0.25rem; margin: 0; }
 .edge { color: var(--muted-foreground); font-size: 0.75rem; text-align: center; }
-.funnel { width: 100%; height: 6.5rem; }
+.funnel { width: 100%; height: 7.5rem; }
 .funnel :is(path, rect) { fill: var(--class); transition: all var(--glide); }
 .funnel path { opacity: 0.28; }
 

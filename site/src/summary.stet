@@ -19,6 +19,11 @@ pub view Summary() {
           " of the {@all.characters.with_commas()} that it would take with no matches or repeats."
         }
       </p>
+      if dashboard.ranking.first() is some(best) and best.saved > 0 {
+        <a href="#planner">
+          "Doing {best.first.label} first saves {best.saved.with_commas()} on the others"
+        </a>
+      }
       <button
         class="reviews for-review"
         aria-pressed={dashboard.chosen.picked.has(:review)}
