@@ -73,3 +73,12 @@ test "a sentence's own past is shown when it's matched with another" {
   expect tab.is_visible("Its numbers changed: 1.5 → 1.8.")
   expect tab.texts(css(".previous")) == ["Mount the light curtain 1.5 m away from the arm."]
 }
+
+test "a sentence that another tab takes away doesn't open again by itself" {
+  (tab, other) = (open_tab("/"), open_tab("/"))
+  tab.click(css("tbody tr:first-child .marked"))
+  expect tab.is_visible("Safety manual, sentence 1")
+  other.click("Mark Safety translated")
+  other.click("Put Safety back")
+  expect not tab.is_visible("Safety manual, sentence 1")
+}

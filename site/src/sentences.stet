@@ -23,9 +23,11 @@ pub view Sentences() {
   ]
   live table = data_table.table(@listed, row => row.id, @columns, @query, on.query: @query = value)
 
-  task go_to_first_page {
-    restart on dashboard.chosen, dashboard.seed
+  // Another tab can change the list too, even while a sentence is open in this one.
+  task start_over {
+    restart on dashboard.chosen, dashboard.seed, dashboard.source, dashboard.finished
 
+    @opened = none
     @query = @query.with_page(1)
   }
 
