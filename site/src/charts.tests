@@ -52,6 +52,8 @@ test "a faded bar says how much it would add" {
   both = first_entries.filter(it => it.sentence.manual is :vision | :installation)
   expect tab.texts(css("#manuals .figure b"))[1]
     == "+{(model.work(both) - model.work(alone)).with_commas()}"
+  characters = both.sum(it => it.characters()) - alone.sum(it => it.characters())
+  expect tab.texts(css("#manuals .figure"))[1].ends_with(" / {characters.with_commas()}")
   tab.click("Installation")
   expect_total(tab, both)
 }

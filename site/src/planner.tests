@@ -72,3 +72,23 @@ test "nothing is left once every manual is translated, until there's another rel
   tab.click("Invent another")
   expect tab.count(css("#planner .first")) == 6
 }
+
+test "each gauge is as long as its saving" {
+  tab = open_tab("/")
+  saved = tab.texts(css(".saved b")).filter_map(it => it.replace(",", "").to_float())
+  widths =
+    List.filled_by(6, at => tab.bounding_box(css("#planner tr:nth-child({at + 1}) .gauge i")).width)
+  for at, width in widths {
+    expect (width - widths[0] * saved[at] / saved[0]).abs() < 0.5
+  }
+}
+
+test "the savings follow the rates" {
+  tab = open_tab("/")
+  tab.click("Rates")
+  tab.type("Unchanged", "8")
+  tab.click("Done")
+  (best, advice) = (tab.texts(css("#planner .first"))[0], tab.texts(css(".advice"))[0])
+  tab.click("Mark {best} translated")
+  expect advice.ends_with(" to {tab.texts(css(".total strong"))[0]} characters.")
+}

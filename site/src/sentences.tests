@@ -54,3 +54,14 @@ test "an empty selection says so" {
   expect tab.has_text(css("#sentences"), "No sentence is in this selection.")
   expect tab.is_visible("There's nothing left to translate in this selection.")
 }
+
+test "a row shows the changes for a language that has some" {
+  tab = open_tab("/")
+  tab.click("From English")
+  tab.click("Operation")
+  tab.type("Find a sentence", "OPE-01")
+  expect tab.texts(css(".tile"))[..2] == ["de 100%", "fr 77%"]
+  expect tab.texts(css("td del, td ins")) == ["light curtain", "door switch"]
+  tab.click("German")
+  expect tab.count(css("td del, td ins")) == 0
+}

@@ -27,3 +27,22 @@ test "the headline, the legend and the funnel agree with the plain model" {
     }
   }
 }
+
+test "each of the funnel's bars starts where the last one ends" {
+  tab = open_tab("/")
+  for bar in ["text", "work"] {
+    boxes = Class.all.map(class => tab.bounding_box(css(".funnel .is-{class.name} .{bar}")))
+    for at in 1..boxes.size {
+      expect (boxes[at - 1].x + boxes[at - 1].width - boxes[at].x).abs() < 0.5
+    }
+  }
+}
+
+test "the review count has sentences of every class" {
+  tab = open_tab("/")
+  tab.click("Mark Safety translated")
+  reviews = model.charged(model.matched(model.first_release, finished: [:safety]))
+    .filter(it => it.needs_review)
+  expect Class.all.all(class => reviews.any(it => it.class == class.name))
+  expect tab.is_visible("{reviews.size} to review for changed numbers")
+}
