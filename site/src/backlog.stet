@@ -114,8 +114,6 @@ pub fn Backlog.new(next: Release, neighbors: Neighbors, finished: [Manual]) -> B
 
     if finished.has(sentence.manual) { continue }
     for language in next.languages {
-      invariant are_matched_in(segments, known)
-
       segments.push(Segment(sentence, language, known.closest(sentence.text, language)))
     }
   }

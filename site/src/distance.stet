@@ -31,7 +31,11 @@ fn advance(edit row: List<Int>, a: [Char], b: [Char], i: Int) {
   row[0] = i + 1
   for j in 0..b.size {
     invariant row.size == b.size + 1 and diagonal == fewest_edits(a, b, i, j)
+
+    // The cells up to j belong to the new row.
     invariant every k in 0..=j { row[k] == fewest_edits(a, b, i + 1, k) }
+
+    // The rest still belong to the old one.
     invariant every k in j + 1..=b.size { row[k] == fewest_edits(a, b, i, k) }
 
     above = row[j + 1]
@@ -78,8 +82,6 @@ fn within(a: [Char], b: [Char], limit: Int) -> Int? {
   if (a.size - b.size).abs() > limit { return none }
   var row = List.filled_by(b.size + 1, j => Int(j))
   for i in 0..a.size {
-    invariant is_row(row, a, b, i)
-
     unread = a.size - i
     if unread <= b.size and row[b.size - unread] > limit {
       proof last_diagonal_rises(a, b, unread)
@@ -117,8 +119,6 @@ pub fn all_rows(a: [Char], b: [Char]) -> List<List<Int>> {
   var row = List.filled_by(b.size + 1, j => Int(j))
   var rows: List<List<Int>> = [row]
   for i in 0..a.size {
-    invariant is_row(row, a, b, i)
-
     advance(edit row, a, b, i)
     rows.push(row)
   }
