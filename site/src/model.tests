@@ -31,28 +31,49 @@ fn score_of(a: Str, b: Str) -> Int {
   100 - (100 * edits_between(a.chars.list(), b.chars.list())).ceil_div(longest)
 }
 
-fn digits(text: Str) -> List<Char> { text.chars.list().filter(c => c.is_digit()) }
+// These aren't all of Unicode's numerals, but there are some of each kind.
+pub const numerals = Set.of(
+  "0123456789０１２３４５６７８９〇零一二三四五六七八九十百千万億兆半½⅓²⁴₂①㉑❶Ⅳ٣".chars.list()
+)
+
+pub const marks =
+  Set.of("+＋⁺±∓-－⁻−\u{2010}\u{2011}\u{2012}\u{2013}.．,，:：/\u{ff0f}\u{2044}~～〜".chars.list())
+
+// Cuts the text at whatever can't be in a number, and takes the marks off the end of each piece.
+pub fn numbers_in(text: Str) -> List<Text> {
+  var pieces: List<List<Char>> = [[]]
+  for c in text.chars {
+    if numerals.has(c) or marks.has(c) { pieces[pieces.size - 1].push(c) } else { pieces.push([]) }
+  }
+
+  for edit piece in pieces {
+    while piece.last() is some(c) and marks.has(c) { _ = piece.pop() }
+  }
+
+  pieces.filter(it => not it.is_empty()).map(it => Text.from_chars(it))
+}
 
 // Matches every sentence of the unfinished manuals against every translation.
 pub fn matched(next: Release, finished: List<Manual> = []) -> List<Entry> {
   done = next.sentences.filter(it => finished.has(it.manual)).map(it => it.text)
-  sources = Set.of(next.past.map(it => it.source) + done)
+  sources = Map.of(next.past.map(it => it.source) + done, it => (it, numbers_in(it)))
   var entries = List<Entry>()
   for sentence in next.sentences.filter(it => not finished.has(it.manual)) {
+    own_numbers = numbers_in(sentence.text)
     var ranks = Map<Text, (Int, Bool)>()
-    for source in sources {
-      ranks[source] = (score_of(source, sentence.text), digits(source) == digits(sentence.text))
+    for source, its_numbers in sources {
+      ranks[source] = (score_of(source, sentence.text), its_numbers == own_numbers)
     }
 
-    was_renumbered = digits(sentence.previous else sentence.text) != digits(sentence.text)
+    was_renumbered = numbers_in(sentence.previous else sentence.text) != own_numbers
     for language in next.languages {
       known = next.past.filter(it => it.language == language).map(it => it.source) + done
-      (score, has_same_digits) = known.filter_map(it => ranks.get(it)).max() else (0, true)
+      (score, has_same_numbers) = known.filter_map(it => ranks.get(it)).max() else (0, true)
       entries.push(Entry {
         sentence,
         language,
         score,
-        needs_review: was_renumbered or score >= 75 and not has_same_digits,
+        needs_review: was_renumbered or score >= 75 and not has_same_numbers,
       })
     }
   }

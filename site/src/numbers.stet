@@ -6,19 +6,32 @@ fn is_numeral(c: Char) -> Bool {
   match c {
     '0'..='9' => true
     '\u{0}'..='\u{7f}' => false
-    '〇' | '一' | '二' | '三' | '四' | '五' | '六' | '七' | '八' | '九' => true
-    '十' | '百' | '千' | '万' | '億' | '半' => true
-    '¼'..='¾' | '¹' | '²' | '³' | '⁰'..='⁹' | '⅐'..='ⅿ' | '①'..='⑳' => true
-    else => unicode.is_digit(c)
+    '〇' | '零' | '一' | '二' | '三' | '四' | '五' | '六' | '七' | '八' | '九' => true
+    '十' | '百' | '千' | '万' | '億' | '兆' | '半' => true
+    else => unicode.category(c) is :decimal_number | :letter_number | :other_number
   }
 }
 
-// A sign or a point belongs to the number that follows it, so -5 isn't 5, and 2.5 isn't 25.
+// A mark is a sign, a point, or what joins a fraction or a range.
+fn is_mark(c: Char) -> Bool {
+  match c {
+    '+' | '＋' | '⁺' | '±' | '∓' => true
+    '-' | '－' | '⁻' | '−' | '\u{2010}'..='\u{2013}' => true
+    '.' | '．' | ',' | '，' | ':' | '：' => true
+    '/' | '\u{ff0f}' | '\u{2044}' | '~' | '～' | '〜' => true
+    else => false
+  }
+}
+
+// Marks belong to the numeral that they lead up to, so 2.5 isn't 25, and -.5 isn't .5. A full stop
+// after a number is no part of it.
 fn is_in_number(chars: [Char], at: Int) -> Bool {
-  if is_numeral(chars[at]) { return true }
-  is_sign = chars[at] is '-' | '+' | '±' | '−' | '–' | '－' | '＋'
-  is_point = chars[at] is '.' | ',' | '/' | ':' | '．' | '，' | '\u{ff0f}' | '：'
-  (is_sign or is_point) and at + 1 < chars.size and is_numeral(chars[at + 1])
+  for c in chars[at..] {
+    if is_numeral(c) { return true }
+    if not is_mark(c) { return false }
+  }
+
+  false
 }
 
 // The sentence's numbers as they're written, in order, with a space after each.
@@ -29,7 +42,7 @@ fn keep_numbers(chars: [Char]) -> List<Char> {
   for at, c in chars {
     if not is_in_number(chars, at) { continue }
     kept.push(c)
-    if at + 1 == chars.size or not is_in_number(chars, at + 1) { kept.push(' ') }
+    if not is_in_number(chars, at + 1) { kept.push(' ') }
   }
 
   kept
