@@ -2,6 +2,8 @@
 // wherever it's unsure, this errs toward calling something a number.
 import unicode
 
+part proofs/numbers
+
 fn is_numeral(c: Char) -> Bool {
   match c {
     '0'..='9' => true
@@ -25,21 +27,45 @@ fn is_mark(c: Char) -> Bool {
 
 // Marks belong to the numeral that they lead up to, so 2.5 isn't 25, and -.5 isn't .5. A full stop
 // after a number is no part of it.
+spec fn starts_with_number(chars: [Char]) -> Bool {
+  first = chars.first() else return false
+  is_numeral(first) or is_mark(first) and starts_with_number(chars[1..])
+}
+
+// The sentence's numbers as they're written, in order, with a space after each.
+spec fn numbers_in(chars: [Char]) -> [Char] {
+  first = chars.first() else return []
+  rest = chars[1..]
+  if not starts_with_number(chars) { return numbers_in(rest) }
+  if starts_with_number(rest) {
+    [first] + numbers_in(rest)
+  } else {
+    [first, ' '] + numbers_in(rest)
+  }
+}
+
 fn is_in_number(chars: [Char], at: Int) -> Bool {
-  for c in chars[at..] {
-    if is_numeral(c) { return true }
-    if not is_mark(c) { return false }
+  require 0 <= at <= chars.size
+  claim result == starts_with_number(chars[at..])
+
+  for ahead in at..chars.size {
+    invariant starts_with_number(chars[ahead..]) == starts_with_number(chars[at..])
+
+    if is_numeral(chars[ahead]) { return true }
+    if not is_mark(chars[ahead]) { return false }
   }
 
   false
 }
 
-// The sentence's numbers as they're written, in order, with a space after each.
 fn keep_numbers(chars: [Char]) -> List<Char> {
+  claim result == numbers_in(chars)
   claim result.filter(is_numeral) == chars.filter(is_numeral)
 
   var kept = List<Char>()
   for at, c in chars {
+    invariant kept + numbers_in(chars[at..]) == numbers_in(chars)
+
     if not is_in_number(chars, at) { continue }
     kept.push(c)
     if not is_in_number(chars, at + 1) { kept.push(' ') }
@@ -49,11 +75,62 @@ fn keep_numbers(chars: [Char]) -> List<Char> {
 }
 
 pub fn differ(a: Str, b: Str) -> Bool {
+  claim result == (numbers_in(a.chars.list()) != numbers_in(b.chars.list()))
+
   // No numeral can be added, dropped, changed or swapped with another unnoticed.
   claim if a.chars.list().filter(is_numeral) != b.chars.list().filter(is_numeral) { result }
   claim if a == b { not result }
 
   a != b and keep_numbers(a.chars.list()) != keep_numbers(b.chars.list())
+}
+
+spec fn is_number(chars: [Char]) -> Bool {
+  chars.last() is some(last)
+    and is_numeral(last)
+    and every c in chars { is_numeral(c) or is_mark(c) }
+}
+
+// A number can't be replaced by another unnoticed, even if only a sign or a point changes, whatever
+// comes before and after it.
+pub proof fn another_number_is_noticed(before: [Char], was: [Char], now: [Char], after: [Char]) {
+  require is_number(was) and is_number(now) and was != now
+  claim numbers_in(before + was + after) != numbers_in(before + now + after)
+
+  reads_whole_number(was, after)
+  reads_whole_number(now, after)
+  start_hides_nothing(before, was + after, now + after)
+}
+
+// Nor can anything be put between two numerals, or taken from there, so "1 of 23" isn't "123".
+pub proof fn a_break_is_noticed(
+  before: [Char],
+  left: Char,
+  gap: [Char],
+  right: Char,
+  after: [Char],
+) {
+  require is_numeral(left) and is_numeral(right) and gap.size > 0
+  claim numbers_in(before + [left] + gap + [right] + after)
+    != numbers_in(before + [left, right] + after)
+
+  gap_adds(gap, [right] + after)
+  prove numbers_in([left] + (gap + ([right] + after))).size
+    > numbers_in([left] + ([right] + after)).size
+  start_hides_nothing(before, [left] + (gap + ([right] + after)), [left] + ([right] + after))
+}
+
+spec fn is_plain(chars: [Char]) -> Bool {
+  chars.size > 0 and every c in chars { not is_numeral(c) and not is_mark(c) }
+}
+
+// Other words round the same numbers raise no false alarm.
+pub proof fn other_words_are_no_change(before: [Char], was: [Char], now: [Char], after: [Char]) {
+  require is_plain(was) and is_plain(now)
+  claim numbers_in(before + was + after) == numbers_in(before + now + after)
+
+  skips_words(was, after)
+  skips_words(now, after)
+  start_hides_nothing(before, was + after, now + after)
 }
 
 pub fn list(sentence: Str) -> List<Text> {
