@@ -16,6 +16,11 @@ pub table Band | label: Str {
 
 fn band_of(closest: Match?) -> Band {
   claim (result == :no_match) == (closest is none)
+  claim if closest is some(found) {
+    (result == :exact) == (found.score == 100)
+      and (result == :high) == (95 <= found.score <= 99)
+      and (result == :medium) == (85 <= found.score <= 94)
+  }
 
   found = closest else return :no_match
   match found.score {

@@ -31,8 +31,16 @@ pub fn Rates.for_band(self, band: Band, is_repeat: Bool) -> Rate? {
   if is_repeat { min(first_time, @repeated) } else { first_time }
 }
 
-// It's rounded up to whole characters, though never as far as the full charge.
+// `work` is the fewest whole characters that cover `rate` percent of them, unless that would be the
+// full charge. Then it's one short of that.
+pub spec fn is_share(work: Int, characters: Int, rate: Int) -> Bool {
+  if characters == 0 { return work == 0 }
+  if characters * rate > 100 * (characters - 1) { return work == characters - 1 }
+  100 * (work - 1) < characters * rate <= 100 * work
+}
+
 pub fn discounted(characters: Size, rate: Rate) -> Size {
+  claim is_share(result, characters, rate)
   claim result < characters or characters == 0 == result
 
   if characters == 0 { return 0 }
@@ -41,3 +49,4 @@ pub fn discounted(characters: Size, rate: Rate) -> Size {
 
 expect discounted(20, 10) == 2 and discounted(21, 10) == 3
 expect discounted(20, 0) == 0 and discounted(20, 99) == 19
+expect discounted(1, 50) == 0 and discounted(2, 1) == 1
