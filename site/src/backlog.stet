@@ -111,8 +111,9 @@ pub type Backlog { pub readonly segments: List<Segment> }
   claim copies_agree(@segments)
 
 // A `finished` manual leaves the backlog, and joins the memory that the others are matched against.
-pub fn Backlog.new(next: Release, neighbors: Neighbors, finished: [Manual]) -> Backlog {
-  known = Memory(next, neighbors, finished)
+pub fn Backlog.new(neighbors: Neighbors, finished: [Manual]) -> Backlog {
+  next = neighbors.next
+  known = Memory(neighbors, finished)
   var segments = List<Segment>()
   for sentence in next.sentences {
     invariant are_matched_in(segments, known)

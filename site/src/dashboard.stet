@@ -36,12 +36,12 @@ pub var chosen = Selection {}
 
 pub live release = invent.next_release(@seed, @source)
 live neighbors = Neighbors(@release)
-pub live remaining = Backlog(@release, @neighbors, @finished)
+pub live remaining = Backlog(@neighbors, @finished)
 pub live lines = estimate.lines(@remaining, @chosen, @prices)
 pub live sums = Totals(@lines)
 
 // A picked manual is still compared with all the others, or it would have nothing to save on.
-live head_starts = savings.head_starts(@release, @neighbors, @finished)
+live head_starts = savings.head_starts(@neighbors, @finished)
 pub live ranking = savings.ranked(@head_starts, @chosen.in_every_manual(), @prices)
 
 // The source language and a finished manual have no bar, so they can't stay picked.

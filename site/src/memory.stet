@@ -9,8 +9,9 @@ pub const least_score = 75
 pub data Match { source: Text, score: Score }
 
 // For each sentence of a release, the old and new sentences that are close to it, best first. This
-// is the slow part, and it's the same for every language, so it's worked out once.
-pub type Neighbors { by_text: Map<Text, List<Match>> }
+// is the slow part, and it's the same for every language, so it's worked out once. It holds the
+// release, so that it can't be used with another.
+pub type Neighbors { pub readonly next: Release, by_text: Map<Text, List<Match>> }
 
 pub fn Neighbors.new(next: Release) -> Neighbors {
   var chars = Map<Text, List<Char>>()
@@ -23,7 +24,7 @@ pub fn Neighbors.new(next: Release) -> Neighbors {
     if not by_text.has(sentence.text) { by_text[sentence.text] = close_to(sentence.text, chars) }
   }
 
-  Neighbors { by_text }
+  Neighbors { next, by_text }
 }
 
 // Of two equally close sentences, one with the same numbers is the safer to start from.
@@ -38,10 +39,11 @@ fn close_to(text: Str, candidates: Map<Text, List<Char>>) -> List<Match> {
   found.sorted_by(it => (-it.score, numbers.differ(it.source, text)))
 }
 
-pub type Memory { neighbors: Neighbors, translated: Set<(Language, Text)> }
+pub type Memory { neighbors: read Neighbors, translated: Set<(Language, Text)> }
 
 // Holds the past translations, and the `finished` manuals in every language.
-pub fn Memory.new(next: Release, neighbors: Neighbors, finished: [Manual]) -> Memory {
+pub fn Memory.new(neighbors: Neighbors, finished: [Manual]) -> Memory {
+  next = neighbors.next
   var translated = Set.of(next.past.map(it => (it.language, it.source)))
   for sentence in next.sentences {
     if not finished.has(sentence.manual) { continue }

@@ -7,7 +7,7 @@ fn closest_in(language: Language, text: Text, in_german: List<Text>) -> Match? {
     past: in_german.map(source => Translation { language: :german, source, target: "" }),
   }
 
-  Memory(next, Neighbors(next), []).closest(text, language)
+  Memory(Neighbors(next), []).closest(text, language)
 }
 
 test "the closest past sentence wins, wherever it's listed" {

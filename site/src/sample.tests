@@ -30,5 +30,5 @@ pub fn small_release() -> Release {
 }
 
 pub fn backlog_of(next: Release, finished: List<Manual> = []) -> Backlog {
-  Backlog(next, Neighbors(next), finished)
+  Backlog(Neighbors(next), finished)
 }

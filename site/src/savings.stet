@@ -10,12 +10,12 @@ import ./selection { Selection }
 // The other manuals' segments, as they stand now and once `first` has been translated.
 pub data HeadStart { first: Manual, before: Backlog, after: Backlog }
 
-pub fn head_starts(next: Release, neighbors: Neighbors, finished: List<Manual>) -> List<HeadStart> {
-  remaining = Backlog(next, neighbors, finished)
+pub fn head_starts(neighbors: Neighbors, finished: List<Manual>) -> List<HeadStart> {
+  remaining = Backlog(neighbors, finished)
   Manual.all.filter(it => not finished.has(it)).map(first => HeadStart {
     first,
     before: remaining.only(segment => segment.sentence.manual != first),
-    after: Backlog(next, neighbors, (copy finished) + [first]),
+    after: Backlog(neighbors, (copy finished) + [first]),
   })
 }
 

@@ -2,8 +2,7 @@ import ./sample { small_release }
 import ./selection { Facet }
 
 fn savings_for(picked: List<Facet>, finished: List<Manual> = []) -> List<Saving> {
-  next = small_release()
-  ranked(head_starts(next, Neighbors(next), finished), Selection { picked }, Rates {})
+  ranked(head_starts(Neighbors(small_release()), finished), Selection { picked }, Rates {})
 }
 
 test "a manual saves on the others' repeats of it, and on their close matches" {
