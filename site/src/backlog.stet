@@ -1,6 +1,6 @@
 // All that's left to translate, with each sentence matched against the memory. Nothing here depends
 // on what's selected, or on the rates.
-import ./memory { Match, Memory, Neighbors }
+import ./memory { Match, Memory, Neighbors, is_closest }
 import ./numbers
 import ./release { Language, Manual, Release, Sentence }
 
@@ -112,6 +112,10 @@ pub type Backlog { pub readonly segments: List<Segment> }
 
 // A `finished` manual leaves the backlog, and joins the memory that the others are matched against.
 pub fn Backlog.new(neighbors: Neighbors, finished: [Manual]) -> Backlog {
+  claim every it in result.segments {
+    is_closest(it.closest, it.sentence.text, it.language, neighbors.next, finished)
+  }
+
   next = neighbors.next
   known = Memory(neighbors, finished)
   var segments = List<Segment>()

@@ -94,16 +94,18 @@ fn within(a: [Char], b: [Char], limit: Int) -> Int? {
   if row[b.size] <= limit { row[b.size] } else { none }
 }
 
-// The share of the longer sentence that needs no edit, or none if that's under `least`. It's
-// rounded down, so a single edit in a very long sentence still scores under 100.
-pub fn score(a: [Char], b: [Char], least: Score) -> Score? {
-  spec size = max(a.size, b.size)
-  spec exact = if size == 0 {
-    100
-  } else {
-    100 * (size - fewest_edits(a, b, a.size, b.size)) / size
-  }
+// The share of the longer sentence that needs no edit. It's rounded down, so a single edit in a
+// very long sentence still scores under 100.
+pub spec fn likeness(a: [Char], b: [Char]) -> Int {
+  opaque
 
+  size = max(a.size, b.size)
+  if size == 0 { 100 } else { 100 * (size - fewest_edits(a, b, a.size, b.size)) / size }
+}
+
+// Returns their likeness, unless it's under `least`.
+pub fn score(a: [Char], b: [Char], least: Score) -> Score? {
+  spec exact = likeness(a, b)
   claim if result is some(found) { found == exact and exact >= least } else { exact < least }
   claim (result == 100) == (a == b)
 

@@ -8,19 +8,94 @@ pub const least_score = 75
 
 pub data Match { source: Text, score: Score }
 
+spec fn likeness(source: Str, text: Str) -> Int {
+  distance.likeness(source.chars.list(), text.chars.list())
+}
+
+pub spec fn is_translated(
+  next: Release,
+  finished: [Manual],
+  language: Language,
+  source: Text,
+) -> Bool {
+  next.past.any(it => it.language == language and it.source == source)
+    or next.languages.has(language)
+      and next.sentences.any(it => finished.has(it.manual) and it.text == source)
+}
+
+// Of all that has been translated into `language`, `found` is the most like `text`, and it has the
+// same numbers if any that's as close does. It's none just when nothing there scores 75%.
+pub spec fn is_closest(
+  found: Match?,
+  text: Text,
+  language: Language,
+  next: Release,
+  finished: [Manual],
+) -> Bool {
+  best = found else return every source: Text {
+    if is_translated(next, finished, language, source) { likeness(source, text) < 75 }
+  }
+
+  is_translated(next, finished, language, best.source)
+    and is_match(best, text)
+    and every source: Text {
+      if is_translated(next, finished, language, source) { is_no_worse(best.source, source, text) }
+    }
+}
+
+spec fn is_match(found: Match, text: Str) -> Bool {
+  found.score == likeness(found.source, text) and found.score >= 75
+}
+
+spec fn is_no_worse(source: Str, other: Str, text: Str) -> Bool {
+  likeness(source, text) > likeness(other, text)
+    or likeness(source, text) == likeness(other, text)
+      and (numbers.are_same(source, text) or not numbers.are_same(other, text))
+}
+
+spec fn are_ranked(close: [Match], text: Str) -> Bool {
+  (every it in close { is_match(it, text) }) and every later in 0..close.size {
+    every earlier in 0..later {
+      is_no_worse(close[earlier].source, close[later].source, text)
+    }
+  }
+}
+
+spec fn is_in_release(next: Release, source: Text) -> Bool {
+  next.past.any(it => it.source == source) or next.sentences.any(it => it.text == source)
+}
+
+spec fn are_neighbors(close: [Match], text: Str, next: Release) -> Bool {
+  are_ranked(close, text) and every source: Text {
+    if is_in_release(next, source) and likeness(source, text) >= 75 {
+      close.any(it => it.source == source)
+    }
+  }
+}
+
 // For each sentence of a release, the old and new sentences that are close to it, best first. This
 // is the slow part, and it's the same for every language, so it's worked out once. It holds the
 // release, so that it can't be used with another.
 pub type Neighbors { pub readonly next: Release, by_text: Map<Text, List<Match>> }
+  claim every sentence in @next.sentences { @by_text.has(sentence.text) }
+  claim every text, close in @by_text { are_neighbors(close, text, @next) }
 
 pub fn Neighbors.new(next: Release) -> Neighbors {
+  claim result.next == next
+
   var chars = Map<Text, List<Char>>()
   for text in next.past.map(it => it.source) + next.sentences.map(it => it.text) {
     if not chars.has(text) { chars[text] = text.chars.list() }
   }
 
   var by_text = Map<Text, List<Match>>()
+  prove every source: Text {
+    if is_in_release(next, source) { chars.has(source) }
+  }
+
   for sentence in next.sentences {
+    invariant every text, close in by_text { are_neighbors(close, text, next) }
+
     if not by_text.has(sentence.text) { by_text[sentence.text] = close_to(sentence.text, chars) }
   }
 
@@ -29,9 +104,20 @@ pub fn Neighbors.new(next: Release) -> Neighbors {
 
 // Of two equally close sentences, one with the same numbers is the safer to start from.
 fn close_to(text: Str, candidates: Map<Text, List<Char>>) -> List<Match> {
+  proved require every source, source_chars in candidates { source_chars == source.chars.list() }
+  claim are_ranked(result, text)
+  claim every source, _ in candidates {
+    if likeness(source, text) >= 75 { result.any(it => it.source == source) }
+  }
+
   chars = text.chars.list()
   var found = List<Match>()
   for source, source_chars in candidates {
+    invariant every it in found { is_match(it, text) }
+    invariant every done, _ in candidates {
+      if not _rest.has(done) and likeness(done, text) >= 75 { found.any(it => it.source == done) }
+    }
+
     score = distance.score(source_chars, chars, least_score) else continue
     found.push(Match { source, score })
   }
@@ -39,21 +125,52 @@ fn close_to(text: Str, candidates: Map<Text, List<Char>>) -> List<Match> {
   found.sorted_by(it => (-it.score, numbers.differ(it.source, text)))
 }
 
-pub type Memory { neighbors: read Neighbors, translated: Set<(Language, Text)> }
+pub type Memory {
+  pub readonly neighbors: read Neighbors,
+  translated: Set<(Language, Text)>,
+  pub readonly finished: ProofOnly<List<Manual>>,
+}
+  claim holds_just(@translated, @neighbors.next, @finished)
+
+spec fn holds_just(translated: Set<(Language, Text)>, next: Release, finished: [Manual]) -> Bool {
+  every language: Language {
+    every source: Text {
+      translated.has((language, source)) == is_translated(next, finished, language, source)
+    }
+  }
+}
 
 // Holds the past translations, and the `finished` manuals in every language.
 pub fn Memory.new(neighbors: Neighbors, finished: [Manual]) -> Memory {
+  claim result.neighbors.next == neighbors.next and result.finished == finished
+
   next = neighbors.next
   var translated = Set.of(next.past.map(it => (it.language, it.source)))
-  for sentence in next.sentences {
+  for at, sentence in next.sentences {
+    invariant holds_just(translated, Release { ..next, sentences: next.sentences[..at] }, finished)
+
     if not finished.has(sentence.manual) { continue }
-    for language in next.languages { translated.add((language, sentence.text)) }
+    spec earlier = translated
+    for done, language in next.languages {
+      invariant every other: Language {
+        every source: Text {
+          translated.has((other, source))
+            == (earlier.has((other, source))
+              or source == sentence.text and next.languages[..done].has(other))
+        }
+      }
+
+      translated.add((language, sentence.text))
+    }
   }
 
-  Memory { neighbors, translated }
+  Memory { neighbors, translated, finished: proof_only(finished) }
 }
 
 pub fn Memory.closest(self, text: Text, language: Language) -> Match? {
+  proved require @neighbors.next.sentences.any(it => it.text == text)
+  claim is_closest(result, text, language, @neighbors.next, @finished)
+
   close = try @neighbors.by_text.get(text)
   close.first_where(it => @translated.has((language, it.source)))
 }

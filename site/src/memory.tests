@@ -28,4 +28,11 @@ test "a match needs 75%" {
 test "a tie goes to the sentence with the same numbers" {
   expect closest_in(:german, "Use 4 bolts.", ["Use 6 bolts.", "Use 4 belts."])?.source
     == "Use 4 belts."
+  expect closest_in(:german, "Set -.5 mm", ["Set +.5 mm", "Sit -.5 mm", "Set -.6 mm"])?.source
+    == "Sit -.5 mm"
+}
+
+test "a closer sentence wins even if it has other numbers" {
+  expect closest_in(:german, "Use 4 bolts.", ["Use 4 bells.", "Use 6 bolts."])?.source
+    == "Use 6 bolts."
 }

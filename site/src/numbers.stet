@@ -74,8 +74,14 @@ fn keep_numbers(chars: [Char]) -> List<Char> {
   kept
 }
 
+pub spec fn are_same(a: Str, b: Str) -> Bool {
+  opaque
+
+  numbers_in(a.chars.list()) == numbers_in(b.chars.list())
+}
+
 pub fn differ(a: Str, b: Str) -> Bool {
-  claim result == (numbers_in(a.chars.list()) != numbers_in(b.chars.list()))
+  claim result == not are_same(a, b)
 
   // No numeral can be added, dropped, changed or swapped with another unnoticed.
   claim if a.chars.list().filter(is_numeral) != b.chars.list().filter(is_numeral) { result }
