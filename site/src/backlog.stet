@@ -106,12 +106,36 @@ spec fn are_matched_in(segments: [Segment], known: Memory) -> Bool {
   every it in segments { it.closest == known.closest(it.sentence.text, it.language) }
 }
 
+spec fn has_no_place_twice(segments: [Segment]) -> Bool {
+  every later in 0..segments.size {
+    every earlier in 0..later { segments[earlier].place() != segments[later].place() }
+  }
+}
+
+spec fn jobs(segments: [Segment]) -> [(Sentence, Language)] {
+  segments.map(it => (it.sentence, it.language))
+}
+
+// Each sentence of each unfinished manual, once in every language.
+spec fn still_to_do(
+  sentences: [Sentence],
+  languages: [Language],
+  finished: [Manual],
+) -> [(Sentence, Language)] {
+  sentences
+    .filter(it => not finished.has(it.manual))
+    .flat_map(sentence => languages.map(language => (sentence, language)))
+}
+
 // The segments are in the release's order.
 pub type Backlog { pub readonly segments: List<Segment> }
   claim copies_agree(@segments)
+  claim has_no_place_twice(@segments)
 
 // A `finished` manual leaves the backlog, and joins the memory that the others are matched against.
 pub fn Backlog.new(neighbors: Neighbors, finished: [Manual]) -> Backlog {
+  claim jobs(result.segments)
+    == still_to_do(neighbors.next.sentences, neighbors.next.languages, finished)
   claim every it in result.segments {
     is_closest(it.closest, it.sentence.text, it.language, neighbors.next, finished)
   }
@@ -119,11 +143,21 @@ pub fn Backlog.new(neighbors: Neighbors, finished: [Manual]) -> Backlog {
   next = neighbors.next
   known = Memory(neighbors, finished)
   var segments = List<Segment>()
-  for sentence in next.sentences {
-    invariant are_matched_in(segments, known)
+  for at, sentence in next.sentences {
+    invariant are_matched_in(segments, known) and has_no_place_twice(segments)
+    invariant jobs(segments) == still_to_do(next.sentences[..at], next.languages, finished)
+    invariant every it in segments { next.sentences[..at].has(it.sentence) }
 
     if finished.has(sentence.manual) { continue }
-    for language in next.languages {
+    spec earlier = jobs(segments)
+    for done, language in next.languages {
+      invariant jobs(segments) == earlier + next.languages[..done].map(it => (sentence, it))
+      invariant has_no_place_twice(segments)
+      invariant every it in segments {
+        next.sentences[..at].has(it.sentence)
+          or it.sentence == sentence and next.languages[..done].has(it.language)
+      }
+
       segments.push(Segment(sentence, language, known.closest(sentence.text, language)))
     }
   }
@@ -132,5 +166,7 @@ pub fn Backlog.new(neighbors: Neighbors, finished: [Manual]) -> Backlog {
 }
 
 pub fn Backlog.only(self, is_kept: fn(Segment) -> Bool) -> Backlog {
+  claim result.segments == @segments.filter(is_kept)
+
   Backlog { segments: @segments.filter(is_kept) }
 }

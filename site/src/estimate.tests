@@ -46,19 +46,19 @@ test "a new sentence is charged in full once per language, in any selection and 
   chosen: Selection,
   prices: Rates,
 ) {
-  next = Release {
+  next = Release(
     languages: [:german, :french],
-    sentences: written.map(((manual, wording)) => Sentence {
-      manual,
-      number: 1,
-      text: wording.text,
+    sentences: List.filled_by(written.size, at => Sentence {
+      manual: written[at].0,
+      number: at + 1,
+      text: written[at].1.text,
     }),
     past: if translated is some(it) {
       [Translation { language: :german, source: it.text, target: "" }]
     } else {
       []
     },
-  }
+  )
 
   found = lines(backlog_of(next), chosen, prices)
   for line in found {

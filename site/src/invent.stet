@@ -3,7 +3,7 @@ import json { Json }
 import random
 import ./instructions { established, introduced }
 import ./phrasebook { Instruction, Part, Phrase, occasions, parts, respellings }
-import ./release { Language, Manual, Release, Sentence, Translation }
+import ./release { Language, Manual, Release, Sentence, Translation, has_no_id_twice }
 
 // The European languages can be translated from the Japanese, or by way of an English master.
 pub table Source | language: Language {
@@ -24,8 +24,15 @@ data Revision { now: Phrase, before: Phrase?, has_old_spelling: Bool = false }
 pub fn next_release(seed: Int, source: Source) -> Release {
   var rng = random.new(seed), written = List<Revision>()
   var sentences = List<Sentence>(), last_release = Map<Text, Phrase>()
-  for manual in Manual.all {
+  for done, manual in Manual.all {
+    invariant has_no_id_twice(sentences) and every it in sentences { Int(it.manual) < done }
+
     for at, revision in write_manual(edit rng, manual, edit written) {
+      invariant has_no_id_twice(sentences)
+      invariant every it in sentences {
+        Int(it.manual) < done or it.manual == manual and it.number <= at
+      }
+
       // The vision kit is a new product, so its manual has no earlier release.
       var previous: Text? = none
       if revision.before is some(before) and manual != :vision {
@@ -39,11 +46,11 @@ pub fn next_release(seed: Int, source: Source) -> Release {
     }
   }
 
-  Release {
+  Release(
     languages: coverage.map(it => it.0).filter(it => it != source.language),
     sentences,
     past: translate(edit rng, last_release).filter(it => it.language != source.language),
-  }
+  )
 }
 
 // Manuals share many sentences with each other, but one seldom repeats itself.

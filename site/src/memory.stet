@@ -1,7 +1,7 @@
 // The translation memory, which finds the closest sentence that a language has already translated.
 import ./distance { Score }
 import ./numbers
-import ./release { Language, Manual, Release }
+import ./release { Language, Manual, Release, Sentence }
 
 // Under this, it's quicker to translate afresh than to mend an old translation.
 pub const least_score = 75
@@ -19,8 +19,11 @@ pub spec fn is_translated(
   source: Text,
 ) -> Bool {
   next.past.any(it => it.language == language and it.source == source)
-    or next.languages.has(language)
-      and next.sentences.any(it => finished.has(it.manual) and it.text == source)
+    or next.languages.has(language) and is_in_finished(next.sentences, finished, source)
+}
+
+spec fn is_in_finished(sentences: [Sentence], finished: [Manual], source: Text) -> Bool {
+  sentences.any(it => finished.has(it.manual) and it.text == source)
 }
 
 // Of all that has been translated into `language`, `found` is the most like `text`, and it has the
@@ -130,15 +133,12 @@ pub type Memory {
   translated: Set<(Language, Text)>,
   pub readonly finished: ProofOnly<List<Manual>>,
 }
-  claim holds_just(@translated, @neighbors.next, @finished)
-
-spec fn holds_just(translated: Set<(Language, Text)>, next: Release, finished: [Manual]) -> Bool {
-  every language: Language {
+  claim every language: Language {
     every source: Text {
-      translated.has((language, source)) == is_translated(next, finished, language, source)
+      @translated.has((language, source))
+        == is_translated(@neighbors.next, @finished, language, source)
     }
   }
-}
 
 // Holds the past translations, and the `finished` manuals in every language.
 pub fn Memory.new(neighbors: Neighbors, finished: [Manual]) -> Memory {
@@ -146,8 +146,16 @@ pub fn Memory.new(neighbors: Neighbors, finished: [Manual]) -> Memory {
 
   next = neighbors.next
   var translated = Set.of(next.past.map(it => (it.language, it.source)))
+  spec past = translated
   for at, sentence in next.sentences {
-    invariant holds_just(translated, Release { ..next, sentences: next.sentences[..at] }, finished)
+    invariant every language: Language {
+      every source: Text {
+        translated.has((language, source))
+          == (past.has((language, source))
+            or next.languages.has(language)
+              and is_in_finished(next.sentences[..at], finished, source))
+      }
+    }
 
     if not finished.has(sentence.manual) { continue }
     spec earlier = translated

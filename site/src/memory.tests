@@ -1,11 +1,11 @@
 import ./release { Sentence, Translation }
 
 fn closest_in(language: Language, text: Text, in_german: List<Text>) -> Match? {
-  next = Release {
+  next = Release(
     languages: [:german, :french],
     sentences: [Sentence { manual: :safety, number: 1, text }],
     past: in_german.map(source => Translation { language: :german, source, target: "" }),
-  }
+  )
 
   Memory(Neighbors(next), []).closest(text, language)
 }

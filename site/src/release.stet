@@ -29,4 +29,35 @@ pub fn Sentence.id(self) -> Text { "{@manual.code}-{@number.zero_pad(2)}" }
 
 pub data Translation { language: Language, source: Text, target: Text }
 
-pub data Release { languages: List<Language>, sentences: List<Sentence>, past: List<Translation> }
+pub type Release {
+  pub readonly languages: List<Language>,
+  pub readonly sentences: List<Sentence>,
+  pub readonly past: List<Translation>,
+}
+  claim has_no_language_twice(@languages) and has_no_id_twice(@sentences)
+
+// A language that was listed twice would be charged twice.
+spec fn has_no_language_twice(languages: [Language]) -> Bool {
+  every later in 0..languages.size {
+    every earlier in 0..later { languages[earlier] != languages[later] }
+  }
+}
+
+// The list and the savings tell sentences apart by their manual and number.
+pub spec fn has_no_id_twice(sentences: [Sentence]) -> Bool {
+  every later, sentence in sentences {
+    every earlier in 0..later {
+      sentences[earlier].manual != sentence.manual or sentences[earlier].number != sentence.number
+    }
+  }
+}
+
+pub fn Release.new(
+  take languages: List<Language>,
+  take sentences: List<Sentence>,
+  take past: List<Translation>,
+) -> Release {
+  proved require has_no_language_twice(languages) and has_no_id_twice(sentences)
+
+  Release { languages, sentences, past }
+}

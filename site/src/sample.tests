@@ -4,7 +4,7 @@ import ./memory { Neighbors }
 import ./release { Manual, Release, Sentence, Translation }
 
 pub fn small_release() -> Release {
-  Release {
+  Release(
     languages: [:german, :french],
     sentences: [
       // These three have 15, 20 and 17 characters.
@@ -26,7 +26,7 @@ pub fn small_release() -> Release {
       Translation { language: :french, source: "Close the gate.", target: "Fermez la porte." },
       Translation { language: :german, source: "Tighten to 20 N·m", target: "Mit 20 N·m anziehen" },
     ],
-  }
+  )
 }
 
 pub fn backlog_of(next: Release, finished: List<Manual> = []) -> Backlog {
