@@ -34,17 +34,39 @@ pub table are_same_kind(a: Facet, b: Facet) -> Bool {
 // With nothing picked, it has the whole release.
 pub data Selection { picked: List<Facet> = [] }
 
+// It's picked, or nothing of its kind is.
+pub spec fn Selection.lets_in(self, facet: Facet) -> Bool {
+  @picked.has(facet) or match facet {
+    :manual(_) => not @picked.any(pick => pick is :manual(_))
+    :language(_) => not @picked.any(pick => pick is :language(_))
+    :band(_) => not @picked.any(pick => pick is :band(_))
+    :review => true
+  }
+}
+
 // Picks of one kind widen each other, and picks of different kinds narrow each other.
 pub fn Selection.has(self, segment: Segment) -> Bool {
+  claim result
+    == (@lets_in(:manual(segment.sentence.manual))
+      and @lets_in(:language(segment.language))
+      and @lets_in(:band(segment.band()))
+      and (segment.needs_review or not @picked.has(:review)))
+
   @picked.all(pick => @picked.any(other => are_same_kind(pick, other) and other.has(segment)))
 }
 
 // A facet is left out when others of its kind are picked, and it isn't.
 pub fn Selection.leaves_out(self, facet: Facet) -> Bool {
+  claim result == not @lets_in(facet)
+
   not @picked.has(facet) and @picked.any(pick => are_same_kind(pick, facet))
 }
 
 pub fn Selection.toggled(self, facet: Facet) -> Selection {
+  claim every pick: Facet {
+    result.picked.has(pick) == (@picked.has(pick) != (pick == facet))
+  }
+
   if @picked.has(facet) {
     return Selection { picked: @picked.filter(pick => pick != facet) }
   }
@@ -53,5 +75,9 @@ pub fn Selection.toggled(self, facet: Facet) -> Selection {
 }
 
 pub fn Selection.in_every_manual(self) -> Selection {
+  claim every pick: Facet {
+    result.picked.has(pick) == (@picked.has(pick) and pick is not :manual(_))
+  }
+
   Selection { picked: @picked.filter(pick => pick is not :manual(_)) }
 }
