@@ -128,12 +128,14 @@ spec fn still_to_do(
 }
 
 // The segments are in the release's order.
-pub type Backlog { pub readonly segments: List<Segment> }
+pub type Backlog { pub readonly languages: List<Language>, pub readonly segments: List<Segment> }
+  claim every it in @segments { @languages.count(language => language == it.language) == 1 }
   claim copies_agree(@segments)
   claim has_no_place_twice(@segments)
 
 // A `finished` manual leaves the backlog, and joins the memory that the others are matched against.
 pub fn Backlog.new(neighbors: Neighbors, finished: [Manual]) -> Backlog {
+  claim result.languages == neighbors.next.languages
   claim jobs(result.segments)
     == still_to_do(neighbors.next.sentences, neighbors.next.languages, finished)
   claim every it in result.segments {
@@ -162,11 +164,11 @@ pub fn Backlog.new(neighbors: Neighbors, finished: [Manual]) -> Backlog {
     }
   }
 
-  Backlog { segments }
+  Backlog { languages: next.languages, segments }
 }
 
 pub fn Backlog.only(self, is_kept: fn(Segment) -> Bool) -> Backlog {
   claim result.segments == @segments.filter(is_kept)
 
-  Backlog { segments: @segments.filter(is_kept) }
+  Backlog { languages: @languages, segments: @segments.filter(is_kept) }
 }

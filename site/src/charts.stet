@@ -1,33 +1,26 @@
 // The three workload charts. Each bar is a button that adds its facet to the selection, or removes
 // it.
 import icons { Icon }
-import ./backlog { Band }
-import ./bars { Bar, bars_for }
+import ./bars { Axis, Bar, bars_for }
 import ./dashboard
-import ./release { Manual }
-import ./selection { Facet }
 import ./totals { percent }
 
 pub view Charts() {
   <div class="charts">
-    <Chart id="manuals" title="By manual" facets={Manual.all.map(it => Facet.manual(it))}>
+    <Chart id="manuals" title="By manual" axis={:manuals}>
       "A repeat is charged to the first selected manual that has it, so a manual can cost more alone."
     </Chart>
-    <Chart
-      id="languages"
-      title="By language"
-      facets={dashboard.release.languages.map(it => Facet.language(it))}
-    >
+    <Chart id="languages" title="By language" axis={:languages}>
       "Each language has its own past translations. The pale track is all the text, and the colors are the work."
     </Chart>
-    <Chart id="bands" title="By similarity" facets={Band.all.map(it => Facet.band(it))}>
+    <Chart id="bands" title="By similarity" axis={:bands}>
       "How much of a sentence matches its closest past translation, by edit distance."
     </Chart>
   </div>
 }
 
-view Chart(title: Str, facets: List<Facet>, children: view(), ...section) {
-  live bars = bars_for(facets, dashboard.remaining, dashboard.chosen, dashboard.prices)
+view Chart(title: Str, axis: Axis, children: view(), ...section) {
+  live bars = bars_for(axis, dashboard.remaining, dashboard.chosen, dashboard.prices)
   live longest = @bars.map(bar => bar.sums.all.characters).max() else 0
 
   <section class="panel" ...>

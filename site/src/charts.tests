@@ -2,6 +2,7 @@ import test_tabs { BrowserTab, css, open_tab }
 import ./fake_fonts { FakeFonts }
 import ./fonts { Fonts }
 import ./model { Entry, first_entries, first_release }
+import ./release { Manual }
 
 with test_tabs, Fonts = FakeFonts {}
 

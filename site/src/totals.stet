@@ -7,7 +7,7 @@ pub data Totals { all: Amount, by_class: List<(Class, Amount)>, reviews: Int }
 
 spec fn Amount.is_sum_of(self, lines: [Line]) -> Bool {
   @sentences == lines.size
-    and @characters == lines.sum(line => line.segment.sentence.text.char_count())
+    and @characters == lines.sum(line => line.segment.characters)
     and @work == lines.sum(line => line.work)
 }
 
@@ -27,7 +27,7 @@ pub fn Totals.new(lines: [Line]) -> Totals {
   claim result.by_class.sum(it => it.1.sentences) == result.all.sentences
 
   proof classes_add_up(lines, line => line.work)
-  proof classes_add_up(lines, line => line.segment.sentence.text.char_count())
+  proof classes_add_up(lines, line => line.segment.characters)
   Totals {
     all: amount_of(lines),
     by_class: Class.all.map(class => (class, amount_of(lines.filter(line => line.class == class)))),
