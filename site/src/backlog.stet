@@ -112,12 +112,12 @@ spec fn has_no_place_twice(segments: [Segment]) -> Bool {
   }
 }
 
-spec fn jobs(segments: [Segment]) -> [(Sentence, Language)] {
+pub spec fn jobs(segments: [Segment]) -> [(Sentence, Language)] {
   segments.map(it => (it.sentence, it.language))
 }
 
 // Each sentence of each unfinished manual, once in every language.
-spec fn still_to_do(
+pub spec fn still_to_do(
   sentences: [Sentence],
   languages: [Language],
   finished: [Manual],

@@ -92,7 +92,7 @@ spec fn has_copy(lines: [Line], segment: Segment) -> Bool {
 }
 
 // A line is a repeat if an earlier one has the same sentence in the same language.
-spec fn are_charged_right(lines: [Line], prices: Rates) -> Bool {
+pub spec fn are_charged_right(lines: [Line], prices: Rates) -> Bool {
   every at, line in lines {
     is_charged_right(line, has_copy(lines[..at], line.segment), prices)
   }

@@ -1,21 +1,48 @@
 // How much translating one manual first would save on the others.
 import fields
-import ./backlog { Backlog }
+import ./backlog { Backlog, Segment, jobs, still_to_do }
 import ./estimate { Line }
-import ./memory { Neighbors }
+import ./memory { Neighbors, is_closest }
 import ./rates { Rates }
-import ./release { Manual, Release }
+import ./release { Language, Manual, Sentence }
 import ./selection { Selection }
 
+part proofs/savings
+
 // The other manuals' segments, as they stand now and once `first` has been translated.
-pub data HeadStart { first: Manual, before: Backlog, after: Backlog }
+pub type HeadStart { first: Manual, before: Backlog, after: Backlog }
+  claim jobs(@before.segments) == jobs(@after.segments)
 
 pub fn head_starts(neighbors: Neighbors, finished: List<Manual>) -> List<HeadStart> {
+  claim result.map(it => it.first) == Manual.all.filter(it => not finished.has(it))
+  claim every it in result {
+    it.before.segments == Backlog(neighbors, finished).segments
+      .filter(segment => segment.sentence.manual != it.first)
+  }
+
+  claim every it in result {
+    every segment in it.after.segments {
+      is_closest(
+        segment.closest,
+        segment.sentence.text,
+        segment.language,
+        neighbors.next,
+        finished + [it.first],
+      )
+    }
+  }
+
   remaining = Backlog(neighbors, finished)
-  Manual.all.filter(it => not finished.has(it)).map(first => HeadStart {
-    first,
-    before: remaining.only(segment => segment.sentence.manual != first),
-    after: Backlog(neighbors, (copy finished) + [first]),
+  Manual.all.filter(it => not finished.has(it)).map(first => {
+    proof finishing_drops_a_manual(
+      neighbors.next.sentences, neighbors.next.languages, finished, first,
+    )
+    proof jobs_outside(remaining.segments, first)
+    HeadStart {
+      first,
+      before: remaining.only(segment => segment.sentence.manual != first),
+      after: Backlog(neighbors, (copy finished) + [first]),
+    }
   })
 }
 
@@ -27,23 +54,57 @@ pub data Saving { key first: Manual, before: Int, saved: Int, by_manual: List<In
 pub Saving is fields.Fields
 
 // The others are charged as one selection, so a sentence that two of them share is only saved once.
-fn HeadStart.saving(self, chosen: Selection, prices: Rates) -> Saving {
+fn HeadStart.estimates(self, chosen: Selection, prices: Rates) -> (List<Line>, List<Line>) {
+  claim result.0 == estimate.lines(@before, chosen, prices)
+
+  // Nothing is saved by leaving a sentence out.
+  claim jobs(result.1.map(line => line.segment)) == jobs(result.0.map(line => line.segment))
+  claim every line in result.1 { @after.segments.has(line.segment) }
+  claim estimate.are_charged_right(result.1, prices)
+
   before = estimate.lines(@before, chosen, prices)
 
   // A better match can move a sentence out of a selected band, and what's left of its work still
   // counts.
   selected = Set.of(before.map(line => line.segment.place()))
-  after = estimate.lines(@after.only(it => selected.has(it.place())), Selection {}, prices)
+  prove every it in @before.segments { selected.has(it.place()) == chosen.has(it) }
+  proof same_jobs_kept(
+    @before.segments,
+    it => chosen.has(it),
+    @after.segments,
+    it => selected.has(it.place()),
+  )
+  (before, estimate.lines(@after.only(it => selected.has(it.place())), Selection {}, prices))
+}
 
+fn HeadStart.saving(self, chosen: Selection, prices: Rates) -> Saving {
+  spec both = @estimates(chosen, prices)
+  claim result.first == @first and result.before == both.0.sum(line => line.work)
+  claim result.before - result.saved == both.1.sum(line => line.work)
+  claim result.by_manual == Manual.all.map(it => share_of(both.0, it) - share_of(both.1, it))
+  claim result.by_manual.sum() == result.saved
+
+  (before, after) = @estimates(chosen, prices)
+  proof manuals_add_up(before)
+  proof manuals_add_up(after)
   by_manual = Manual.all.map(manual => work_in(before, manual) - work_in(after, manual))
   Saving { first: @first, before: before.sum(line => line.work), saved: by_manual.sum(), by_manual }
 }
 
+spec fn share_of(lines: [Line], manual: Manual) -> Int {
+  lines.filter(line => line.segment.sentence.manual == manual).sum(line => line.work)
+}
+
 fn work_in(lines: [Line], manual: Manual) -> Int {
+  claim result == share_of(lines, manual)
+
   lines.sum(line => if line.segment.sentence.manual == manual { line.work } else { 0 })
 }
 
 // The largest saving comes first.
 pub fn ranked(choices: [HeadStart], chosen: Selection, prices: Rates) -> List<Saving> {
+  claim is_permutation(result, choices.map(it => it.saving(chosen, prices)))
+  claim every at in 1..result.size { result[at - 1].saved >= result[at].saved }
+
   choices.map(it => it.saving(chosen, prices)).sorted_by(it => -it.saved)
 }
