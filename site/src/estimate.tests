@@ -1,5 +1,5 @@
 import ./release { Manual, Release, Sentence, Translation }
-import ./sample { backlog_of, small_release }
+import ./sample { Scene, backlog_of, small_release }
 import ./selection { Facet }
 
 fn charges(picked: List<Facet>, prices: Rates = Rates {}) -> List<(Class, Int)> {
@@ -66,4 +66,16 @@ test "a new sentence is charged in full once per language, in any selection and 
     in_full = copies.count(it => it.work == it.segment.sentence.text.char_count())
     expect in_full == Int(line.segment.closest is none)
   }
+}
+
+test "any small release is classed, flagged and charged as the plain model does it" (scene: Scene) {
+  expect scene.lines().map(
+    it => (
+      it.segment.sentence,
+      it.segment.language,
+      "{it.class.name}",
+      it.segment.needs_review,
+      Int(it.work),
+    )
+  ) == scene.expected().map(it => (it.sentence, it.language, it.class, it.needs_review, it.work))
 }

@@ -1,7 +1,9 @@
 // A slow, plain version of the estimate, for tests to compare the page with. It shares only the
-// invented release with the real code.
+// invented release and the types of its inputs with the real code.
 import ./invent
+import ./rates { Rates }
 import ./release { Language, Manual, Release, Sentence }
+import ./selection { Facet }
 
 pub data Entry {
   sentence: Sentence,
@@ -81,23 +83,48 @@ pub fn matched(next: Release, finished: List<Manual> = []) -> List<Entry> {
   entries
 }
 
-// Charges the entries as one selection, at the usual rates.
-pub fn charged(entries: [Entry]) -> List<Entry> {
+pub fn Entry.is_in(self, picked: [Facet]) -> Bool {
+  (manuals, languages, bands) = (
+    picked.filter(it => it is :manual(_)),
+    picked.filter(it => it is :language(_)),
+    picked.filter(it => it is :band(_)),
+  )
+  band: Facet = match @score {
+    100 => :band(:exact)
+    95..=99 => :band(:high)
+    85..=94 => :band(:medium)
+    75..=84 => :band(:low)
+    else => :band(:no_match)
+  }
+
+  (manuals.is_empty() or manuals.has(:manual(@sentence.manual)))
+    and (languages.is_empty() or languages.has(:language(@language)))
+    and (bands.is_empty() or bands.has(band))
+    and (@needs_review or not picked.has(:review))
+}
+
+const usual_rates = Rates { unchanged: 0, repeated: 10, high: 20, medium: 40, low: 60, review: 50 }
+
+// Charges the entries as one selection.
+pub fn charged(entries: [Entry], prices: Rates = usual_rates) -> List<Entry> {
   var priced = List<Entry>()
   for at, entry in entries {
     is_repeat = entries[..at].any(
       it => it.language == entry.language and it.sentence.text == entry.sentence.text
     )
-    (class, rate) = match entry.score {
-      100 => ("unchanged", 0)
-      _ if is_repeat => ("repeated", 10)
-      95..=99 => ("similar", 20)
-      85..=94 => ("similar", 40)
-      75..=84 => ("similar", 60)
+    (first_class, first_rate) = match entry.score {
+      100 => ("unchanged", Int(prices.unchanged))
+      95..=99 => ("similar", Int(prices.high))
+      85..=94 => ("similar", Int(prices.medium))
+      75..=84 => ("similar", Int(prices.low))
       else => ("new", 100)
     }
 
-    work = (entry.characters() * max(rate, if entry.needs_review { 50 } else { 0 }) + 99) / 100
+    var class: Text = first_class, rate = first_rate
+    if is_repeat and entry.score < 100 { (class, rate) = ("repeated", min(rate, prices.repeated)) }
+    if entry.needs_review { rate = max(rate, prices.review) }
+    var work = (entry.characters() * rate + 99) / 100
+    if class != "new" and work == entry.characters() { work -= 1 }
     priced.push(Entry { ..entry, class, work })
   }
 

@@ -1,7 +1,11 @@
-// A release that's small enough to work out by hand.
+// A release that's small enough to work out by hand, and others that are generated.
 import ./backlog { Backlog }
+import ./estimate { Line }
 import ./memory { Neighbors }
-import ./release { Manual, Release, Sentence, Translation }
+import ./model { Entry }
+import ./rates { Rates }
+import ./release { Language, Manual, Release, Sentence, Translation }
+import ./selection { Facet, Selection }
 
 pub fn small_release() -> Release {
   Release(
@@ -31,4 +35,67 @@ pub fn small_release() -> Release {
 
 pub fn backlog_of(next: Release, finished: List<Manual> = []) -> Backlog {
   Backlog(Neighbors(next), finished)
+}
+
+// These are few and alike, so that a generated release has repeats, ties and every band.
+table Wording   | text: Str {
+  half          | "Set the gap to .5 mm"
+  minus_half    | "Set the gap to -.5 mm"
+  five          | "Set the gap to 5 mm"
+  cap           | "Set the cap to .5 mm"
+  caps          | "Set the caps to -.5 mm"
+  tool          | "Set the tool to .5 mm"
+  three_times   | "三回押す"
+  five_times    | "五回押す"
+  one_character | "𠮟"
+}
+
+data Written { manual: Manual, now: Wording, before: Wording? }
+
+// Many picks would seldom leave anything selected, and the model is slow on many sentences.
+type Picks = List<Facet> where it.size <= 3
+type Finished = List<Manual> where it.size <= 2
+type Script = List<Written> where it.size <= 40
+
+// All that an estimate depends on.
+pub data Scene {
+  written: Script,
+  past: List<(Language, Wording)>,
+  finished: Finished,
+  picked: Picks,
+  prices: Rates,
+}
+
+pub fn Scene.release(self) -> Release {
+  var sentences = List<Sentence>()
+  for at, it in @written {
+    previous = it.before.map(before => "{before.text}")
+    sentences.push(Sentence { manual: it.manual, number: at + 1, text: it.now.text, previous })
+  }
+
+  Release(
+    languages: [:english, :german, :french, :spanish],
+    sentences: sentences,
+    past: @past.map(((language, source)) => Translation {
+      language,
+      source: source.text,
+      target: "",
+    }),
+  )
+}
+
+pub fn Scene.lines(self) -> List<Line> {
+  estimate.lines(
+    backlog_of(@release(), finished: @finished),
+    Selection { picked: @picked },
+    @prices,
+  )
+}
+
+// The plain model's version of `lines`.
+pub fn Scene.expected(self) -> List<Entry> { @expected_for(@picked) }
+
+pub fn Scene.expected_for(self, picked: [Facet]) -> List<Entry> {
+  entries = model.matched(@release(), finished: @finished)
+  model.charged(entries.filter(it => it.is_in(picked)), prices: @prices)
 }

@@ -1,4 +1,5 @@
-import ./sample { small_release }
+import ./model
+import ./sample { Scene, small_release }
 import ./selection { Facet }
 
 fn savings_for(picked: List<Facet>, finished: List<Manual> = []) -> List<Saving> {
@@ -25,4 +26,18 @@ test "a sentence that moves out of the selected band isn't counted as free" {
 test "a finished manual isn't offered, and what it saved isn't saved again" {
   left = savings_for([], finished: [:safety])
   expect left.size == 5 and left.all(it => it.first != :safety and it.saved == 0)
+}
+
+test "any small release's savings are the plain model's" (scene: Scene) {
+  next = scene.release()
+  now = model.matched(next, finished: scene.finished).filter(it => it.is_in(scene.picked))
+  choices = head_starts(Neighbors(next), scene.finished)
+  for saving in ranked(choices, Selection { picked: scene.picked }, scene.prices) {
+    before = now.filter(it => it.sentence.manual != saving.first)
+    after = model.matched(next, finished: (copy scene.finished) + [saving.first])
+      .filter(it => before.any(was => was.sentence == it.sentence and was.language == it.language))
+    expect saving.before == model.charged(before, prices: scene.prices).sum(it => it.work)
+    expect saving.before - saving.saved
+      == model.charged(after, prices: scene.prices).sum(it => it.work)
+  }
 }
