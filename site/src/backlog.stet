@@ -66,6 +66,9 @@ fn wording_with_other_numbers(sentence: Sentence, closest: Match?) -> Text? {
 
 // Says what happened to the numbers, as in "25 → 30".
 pub fn Segment.number_change(self) -> Text? {
+  // The list, the inspector and the export show a review by this.
+  claim (result is not none) == @needs_review
+
   earlier = try wording_with_other_numbers(@sentence, @closest)
   "{numbers_or_none(earlier)} → {numbers_or_none(@sentence.text)}"
 }

@@ -82,3 +82,19 @@ test "a sentence that another tab takes away doesn't open again by itself" {
   other.click("Put Safety back")
   expect not tab.is_visible("Safety manual, sentence 1")
 }
+
+test "a review shows on the tile and in the inspector, whatever the class" {
+  class = each("unchanged", "repeated", "similar", "new")
+  entry = model.charged(model.matched(model.first_release, finished: [:safety]))
+      .first_where(it => it.needs_review and it.class == class)
+    else panic("each class has a review")
+  tile = "{entry.sentence.id()} {entry.language.label}"
+
+  tab = open_tab("/")
+  tab.click("Mark Safety translated")
+  tab.type("Find a sentence", entry.sentence.id())
+  expect tab.has_text(tile, "#")
+  expect (tab.attribute(tile, "aria-description") else "").ends_with(", to review")
+  tab.click(tile)
+  expect tab.has_text(css(".review"), "It goes to review, however close the match.")
+}

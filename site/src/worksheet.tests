@@ -1,5 +1,5 @@
 import ./rates { Rates }
-import ./sample { backlog_of, small_release }
+import ./sample { Scene, backlog_of, small_release }
 import ./selection { Selection }
 
 test "each line is a row, with its match, its review and its charge" {
@@ -8,4 +8,23 @@ test "each line is a row, with its match, its review and its charge" {
     "SAF-03,German,Tighten to 30 N·m,Similar,94,Tighten to 20 N·m,20 → 30,17,9",
     "SAF-03,French,Tighten to 30 N·m,New,,,20 → 30,17,17",
   ]
+}
+
+data Exported { source: Text, class: Text, numbers: Text, characters: Int, work: Int }
+
+Exported is csv.Csv {
+  source as "Source",
+  class as "Class",
+  numbers as "Numbers to review",
+  characters as "Characters",
+  work as "Work"
+}
+
+test "any estimate reads back with the plain model's reviews and charges" (scene: Scene) {
+  exported = csv.decode<Exported>(as_csv(scene.lines()), ',')
+  expect exported.map(
+    it => (it.source, it.class.lower_ascii(), it.numbers != "", it.characters, it.work)
+  )
+    == scene.expected()
+      .map(it => (it.sentence.text, it.class, it.needs_review, it.characters(), it.work))
 }
