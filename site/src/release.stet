@@ -13,6 +13,11 @@ pub table Manual  | label: Str        | code: Str {
 
 pub Manual is Json
 
+// If two manuals shared a code, the list would put their sentences in one row.
+claim every a: Manual {
+  every b: Manual { a == b or a.code != b.code }
+}
+
 pub table Language | label: Str | code: Literal {
   japanese         | "Japanese" | "ja"
   english          | "English"  | "en"

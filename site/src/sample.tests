@@ -68,9 +68,10 @@ pub data Scene {
 
 pub fn Scene.release(self) -> Release {
   var sentences = List<Sentence>()
-  for at, it in @written {
+  for it in @written {
+    number = sentences.count(earlier => earlier.manual == it.manual) + 1
     previous = it.before.map(before => "{before.text}")
-    sentences.push(Sentence { manual: it.manual, number: at + 1, text: it.now.text, previous })
+    sentences.push(Sentence { manual: it.manual, number, text: it.now.text, previous })
   }
 
   Release(
