@@ -2,6 +2,7 @@ import test_tabs { BrowserTab, css, open_tab }
 import ./fake_fonts { FakeFonts }
 import ./fonts { Fonts }
 import ./model { Entry, first_entries, first_release }
+import ./rates { Rates }
 import ./release { Manual }
 
 with test_tabs, Fonts = FakeFonts {}
@@ -94,4 +95,31 @@ test "the bars of a chart are drawn to one scale" {
       expect (drawn - scale * F64(work)).abs() < 0.5
     }
   }
+}
+
+test "the bars follow the picks, the rates and the finished manuals together" {
+  tab = open_tab("/")
+  for label in ["Mark Safety translated", "Operation", "Vision kit", "French", "Italian", "Rates"] {
+    tab.click(label)
+  }
+
+  tab.type("Unchanged", "5")
+  tab.type("But if its numbers changed, at least", "99")
+  for label in ["Done", "100%", "Under 75%"] { tab.click(label) }
+
+  entries = model.matched(first_release, finished: [:safety]).filter(
+    it => it.sentence.manual is :operation | :vision
+      and it.language is :french | :italian
+      and (it.score == 100 or it.score < 75)
+  )
+  priced = model.charged(entries, prices: Rates { unchanged: 5, review: 99 })
+  expect tab.texts(css(".total strong")) == [priced.sum(it => it.work).with_commas()]
+  expect tab.texts(css(".bar:not(.left-out) .figure")) == [
+    figure(priced.filter(it => it.sentence.manual == :operation)),
+    figure(priced.filter(it => it.sentence.manual == :vision)),
+    figure(priced.filter(it => it.language == :french)),
+    figure(priced.filter(it => it.language == :italian)),
+    figure(priced.filter(it => it.score == 100)),
+    figure(priced.filter(it => it.score < 75)),
+  ]
 }
