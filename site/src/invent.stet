@@ -28,7 +28,6 @@ pub fn next_release(seed: Int, source: Source) -> Release {
     invariant has_no_id_twice(sentences) and every it in sentences { Int(it.manual) < done }
 
     for at, revision in write_manual(edit rng, manual, edit written) {
-      invariant has_no_id_twice(sentences)
       invariant every it in sentences {
         Int(it.manual) < done or it.manual == manual and it.number <= at
       }

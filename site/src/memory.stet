@@ -97,8 +97,6 @@ pub fn Neighbors.new(next: Release) -> Neighbors {
   }
 
   for sentence in next.sentences {
-    invariant every text, close in by_text { are_neighbors(close, text, next) }
-
     if not by_text.has(sentence.text) { by_text[sentence.text] = close_to(sentence.text, chars) }
   }
 
@@ -116,11 +114,6 @@ fn close_to(text: Str, candidates: Map<Text, List<Char>>) -> List<Match> {
   chars = text.chars.list()
   var found = List<Match>()
   for source, source_chars in candidates {
-    invariant every it in found { is_match(it, text) }
-    invariant every done, _ in candidates {
-      if not _rest.has(done) and likeness(done, text) >= 75 { found.any(it => it.source == done) }
-    }
-
     score = distance.score(source_chars, chars, least_score) else continue
     found.push(Match { source, score })
   }

@@ -49,8 +49,6 @@ fn is_in_number(chars: [Char], at: Int) -> Bool {
   claim result == starts_with_number(chars[at..])
 
   for ahead in at..chars.size {
-    invariant starts_with_number(chars[ahead..]) == starts_with_number(chars[at..])
-
     if is_numeral(chars[ahead]) { return true }
     if not is_mark(chars[ahead]) { return false }
   }
@@ -120,8 +118,6 @@ pub proof fn a_break_is_noticed(
     != numbers_in(before + [left, right] + after)
 
   gap_adds(gap, [right] + after)
-  prove numbers_in([left] + (gap + ([right] + after))).size
-    > numbers_in([left] + ([right] + after)).size
   start_hides_nothing(before, [left] + (gap + ([right] + after)), [left] + ([right] + after))
 }
 
@@ -135,7 +131,7 @@ pub proof fn other_words_are_no_change(before: [Char], was: [Char], now: [Char],
   claim numbers_in(before + was + after) == numbers_in(before + now + after)
 
   skips_words(was, after)
-  skips_words(now, after)
+  skips_words(now, after)  // So either way, only the numbers in `after` are left.
   start_hides_nothing(before, was + after, now + after)
 }
 

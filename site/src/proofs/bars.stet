@@ -9,7 +9,6 @@ proof fn shares_add_up(facets: [Facet], lines: [Line], amount: fn(Line) -> Int) 
     earlier = lines[..lines.size - 1]
     shares_add_up(facets, earlier, amount)
     a_line_adds_to_its_shares(facets, earlier, last, amount)
-    prove lines == earlier + [last]
   }
 }
 

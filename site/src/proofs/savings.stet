@@ -13,6 +13,8 @@ proof fn finishing_drops_a_manual(
     earlier = sentences[..sentences.size - 1]
     finishing_drops_a_manual(earlier, languages, finished, first)
     last_sentence_comes_last(sentences, languages, finished)
+
+    // The other side of the claim splits in the same way.
     last_sentence_comes_last(sentences, languages, finished + [first])
     own = languages.map(language => (last, language))
     prove own.filter(job => job.0.manual != first) == if last.manual == first { [] } else { own }
