@@ -84,5 +84,7 @@ handler = functools.partial(http.server.SimpleHTTPRequestHandler, directory=os.e
 server = http.server.ThreadingHTTPServer(("127.0.0.1", 0), handler)
 threading.Thread(target=server.serve_forever, daemon=True).start()
 
-found = source_at_start(font(has_japanese=True, box_width=EM))
-assert found == ["Japanese"], found
+for has_japanese, source in [(False, "English"), (True, "Japanese")]:
+    for box_width in [EM // 2, EM * 3 // 4, EM]:
+        found = source_at_start(font(has_japanese, box_width))
+        assert found == [source], f"{has_japanese=} {box_width=}: started from {found}"
