@@ -10,9 +10,24 @@ pub data DeviceFonts {}
 
 pub DeviceFonts is Fonts {
   fn can_draw_japanese(self) -> Bool {
-    pen = OffscreenCanvas(1, 1).get_context("2d") else return true
+    // No font has U+10FFFF, so it's drawn as that box.
+    box = draw("\u{10ffff}") else return true
+    draw("語") != box
+  }
+}
 
-    // No font has U+10FFFF, so it's as wide as that box.
-    pen.measure_text("語").width != pen.measure_text("\u{10ffff}").width
+// Neither is enough alone. A Japanese font's box can be as wide as its kanji, and a browser that
+// guards against fingerprinting may blank the pixels.
+data Glyph { width: F64, pixels: List<u8> }
+
+const canvas_size = 16
+
+fn draw(character: Str) -> Glyph? {
+  pen = try OffscreenCanvas(canvas_size, canvas_size).get_context("2d")
+  pen.text_baseline = :top
+  pen.fill_text(character, 0, 0)
+  Glyph {
+    width: pen.measure_text(character).width,
+    pixels: pen.get_image_data(0, 0, canvas_size, canvas_size).data.list(),
   }
 }
