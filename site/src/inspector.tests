@@ -98,3 +98,12 @@ test "a review shows on the tile and in the inspector, whatever the class" {
   tab.click(tile)
   expect tab.has_text(css(".review"), "It goes to review, however close the match.")
 }
+
+// SAF-09 said 45 °C in the last release too. Its match is another sentence, which says 35.
+test "a match's other numbers aren't passed off as a change to the sentence" {
+  tab = open_tab("/")
+  inspect(tab, "SAF-09", "German")
+  expect tab.has_text(css(".previous"), "45℃")
+  expect tab.texts(css(".review b")) == ["Its match has other numbers: 35 → 45."]
+  expect tab.texts(css(".numbers")) == ["match: 35 → 45"]
+}

@@ -1,4 +1,5 @@
 import ./rates { Rates }
+import ./release { Release, Sentence, Translation }
 import ./sample { Scene, backlog_of, small_release }
 import ./selection { Selection }
 
@@ -8,6 +9,19 @@ test "each line is a row, with its match, its review and its charge" {
     "SAF-03,German,Tighten to 30 N·m,Similar,94,Tighten to 20 N·m,20 → 30,17,9",
     "SAF-03,French,Tighten to 30 N·m,New,,,20 → 30,17,17",
   ]
+}
+
+test "a review gives the match's numbers as well as the last release's" {
+  next = Release(
+    languages: [:german],
+    sentences: [
+      Sentence { manual: :safety, number: 1, text: "Fit 4 bolts.", previous: "Fit 6 bolts." },
+    ],
+    past: [Translation { language: :german, source: "Fit 8 bolts.", target: "" }],
+  )
+
+  sheet = as_csv(estimate.lines(backlog_of(next), Selection {}, Rates {}))
+  expect csv.decode<Exported>(sheet, ',').map(it => it.numbers) == ["6 → 4; match: 8 → 4"]
 }
 
 data Exported { source: Text, class: Text, numbers: Text, characters: Int, work: Int }
