@@ -1,3 +1,4 @@
+import ./model
 import ./rates { Rates }
 import ./release { Release, Sentence, Translation }
 import ./sample { Scene, backlog_of, small_release }
@@ -24,11 +25,19 @@ test "a review gives the match's numbers as well as the last release's" {
   expect csv.decode<Exported>(sheet, ',').map(it => it.numbers) == ["6 → 4; match: 8 → 4"]
 }
 
-data Exported { source: Text, class: Text, numbers: Text, characters: Int, work: Int }
+data Exported {
+  source: Text,
+  class: Text,
+  closest: Text,
+  numbers: Text,
+  characters: Int,
+  work: Int,
+}
 
 Exported is csv.Csv {
   source as "Source",
   class as "Class",
+  closest as "Closest match",
   numbers as "Numbers to review",
   characters as "Characters",
   work as "Work"
@@ -41,4 +50,22 @@ test "any estimate reads back with the plain model's reviews and charges" (scene
   )
     == scene.expected()
       .map(it => (it.sentence.text, it.class, it.needs_review, it.characters(), it.work))
+}
+
+fn written(text: Str) -> Text {
+  found = model.numbers_in(text)
+  if found.is_empty() { "none" } else { found.join(", ") }
+}
+
+test "any review gives all the earlier numbers, and says whose they were" (scene: Scene) {
+  expected = scene.expected()
+  for at, row in csv.decode<Exported>(as_csv(scene.lines()), ',') {
+    now = written(row.source)
+    last = written(expected[at].sentence.previous else row.source)
+    matched = if row.closest.is_empty() { now } else { written(row.closest) }
+    told = csv.unescape_formula(row.numbers).split_text("; ").list().filter(it => it != "")
+    expect told.has("{last} → {now}") == (last != now)
+    expect told.has("match: {matched} → {now}") == (matched != now and matched != last)
+    expect told.size == Set.of([now, last, matched]).size - 1
+  }
 }
