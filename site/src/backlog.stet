@@ -50,27 +50,38 @@ pub type Segment {
 pub fn Segment.new(sentence: Sentence, language: Language, closest: Match?) -> Segment {
   claim result.sentence == sentence and result.language == language and result.closest == closest
 
-  needs_review = wording_with_other_numbers(sentence, closest) is not none
+  needs_review = sentence.previous is some(previous) and numbers.differ(previous, sentence.text)
+    or closest is some(found) and numbers.differ(found.source, sentence.text)
   Segment { sentence, language, closest, characters: sentence.text.char_count(), needs_review }
 }
 
-// The earlier wording that sends a sentence to review, if there is one.
-fn wording_with_other_numbers(sentence: Sentence, closest: Match?) -> Text? {
-  if sentence.previous is some(previous) and numbers.differ(previous, sentence.text) {
-    return previous
-  }
+// What happened to its numbers since the last release.
+pub fn Segment.own_change(self) -> Text? {
+  claim (result is not none)
+    == (@sentence.previous is some(previous) and numbers.differ(previous, @sentence.text))
 
-  if closest is some(found) and numbers.differ(found.source, sentence.text) { return found.source }
-  none
+  change_from(@sentence.previous, @sentence.text)
 }
 
-// Says what happened to the numbers, as in "25 → 30".
+// What has to happen to the numbers in its match's translation, unless `own_change` says the same.
+pub fn Segment.match_change(self) -> Text? {
+  change = change_from(@closest?.source, @sentence.text)
+  if change == @own_change() { none } else { change }
+}
+
+// Both of those, as in "25 → 30; match: 20 → 30".
 pub fn Segment.number_change(self) -> Text? {
-  // The list, the inspector and the export show a review by this.
+  // The list and the export show a review by this.
   claim (result is not none) == @needs_review
 
-  earlier = try wording_with_other_numbers(@sentence, @closest)
-  "{numbers_or_none(earlier)} → {numbers_or_none(@sentence.text)}"
+  from_match = @match_change() else return @own_change()
+  if @own_change() is some(own) { "{own}; match: {from_match}" } else { "match: {from_match}" }
+}
+
+// Says how the numbers differ, as in "25 → 30", if they do.
+fn change_from(earlier: Text?, text: Str) -> Text? {
+  was = try earlier
+  if numbers.differ(was, text) { "{numbers_or_none(was)} → {numbers_or_none(text)}" } else { none }
 }
 
 fn numbers_or_none(text: Str) -> Text {

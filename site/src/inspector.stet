@@ -37,11 +37,7 @@ pub view Inspector(lines: List<Line>, first_language: Language, on.close) {
         <i class="swatch"></i> " " <b>"{line.class.label}."</b> " {reason(line, dashboard.lines)}"
       </p>
       <Squares segment={line.segment}/>
-      if line.segment.number_change() is some(change) {
-        <p class="review for-review">
-          <b>"Its numbers changed: {change}."</b> " It goes to review, however close the match."
-        </p>
-      }
+      if line.segment.needs_review { <Review segment={line.segment}/> }
       <LastRelease segment={line.segment}/>
       <PastTranslation segment={line.segment}/>
       <Charge line={line}/>
@@ -105,6 +101,16 @@ view Square(character: Char?, ...span) {
   <span class.gap={character is none} ...>
     if character is some(c) { "{c}" }
   </span>
+}
+
+view Review(segment: Segment) {
+  <p class="review for-review">
+    if segment.own_change() is some(change) { <b>"Its numbers changed: {change}."</b> " " }
+    if segment.match_change() is some(change) {
+      <b>"Its match has other numbers: {change}."</b> " "
+    }
+    "It goes to review, however close the match."
+  </p>
 }
 
 // The closest match may be some other sentence, and then the squares don't show this one's own

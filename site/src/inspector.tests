@@ -107,3 +107,11 @@ test "a match's other numbers aren't passed off as a change to the sentence" {
   expect tab.texts(css(".review b")) == ["Its match has other numbers: 35 → 45."]
   expect tab.texts(css(".numbers")) == ["match: 35 → 45"]
 }
+
+test "a sentence that differs from both its past and its match shows both" {
+  tab = open_tab("/")
+  tab.click("Invent another")
+  inspect(tab, "MNT-32", "German")
+  expect tab.texts(css(".review b"))
+    == ["Its numbers changed: 20 → 15.", "Its match has other numbers: 10 → 15."]
+}

@@ -22,7 +22,7 @@ test "a row's language, changes and numbers all come from its first close match"
       work: 12,
       language: :french,
       earlier: "Fit 6 bolts.",
-      number_change: "6 → 4",
+      number_change: "match: 6 → 4",
     },
   ]
 }
