@@ -33,6 +33,19 @@ test "changed numbers go to review even with a perfect match" {
   expect segment.needs_review and segment.characters == 6
 }
 
+test "a number that's spelled out, or whose sign stands apart, goes to review too" {
+  missed = [
+    ("Fit four bolts.", "Fit five bolts."),
+    ("Store at - 5 °C.", "Store at + 5 °C."),
+    ("マイナス5℃で保管", "5℃で保管"),
+    ("ねじをふたつ外す", "ねじをみっつ外す"),
+  ].filter(((previous, text)) => {
+    not Segment(Sentence { manual: :safety, number: 1, text, previous }, :german, none).needs_review
+  })
+
+  expect missed == []
+}
+
 test "an added sentence goes to review if its match has other numbers" {
   sentence = Sentence { manual: :safety, number: 1, text: "Wait 5 minutes." }
   expect Segment(sentence, :german, Match { source: "Wait 3 minutes.", score: 93 }).needs_review
