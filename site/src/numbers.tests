@@ -65,3 +65,52 @@ test "two short texts differ just when the plain model's numbers do" {
     }
   }
 }
+
+const under_twenty = """
+  one two three four five six seven eight nine ten eleven twelve thirteen fourteen fifteen sixteen
+  seventeen eighteen nineteen
+  """
+const tens = "twenty thirty forty fifty sixty seventy eighty ninety"
+const ordinals = "second third fourth fifth sixth seventh eighth ninth tenth eleventh twelfth"
+const in_kana = "ひとつ ふたつ みっつ よっつ いつつ むっつ ななつ やっつ ここのつ"
+
+// Many ways to write a number, each with its value.
+fn spellings() -> List<(Text, Int)> {
+  var plain: List<(Text, Int)> = [("a dozen", 12), ("one hundred", 100), ("one thousand", 1000)]
+  for value in 1..100 { plain.push(("{value}", value)) }
+  for (words, least) in [(under_twenty, 1), ("once twice", 1), (ordinals, 2), (in_kana, 1)] {
+    for at, word in words.words().list() { plain.push((word, least + at)) }
+  }
+
+  for at, ten in tens.words().list() {
+    plain.push((ten, 20 + 10 * at))
+    for more, unit in under_twenty.words().list()[..9] {
+      plain.push(("{ten}-{unit}", 21 + 10 * at + more))
+    }
+  }
+
+  var all = plain + plain.map(((text, value)) => (text.upper_ascii(), value))
+  for minus in ["-", "- ", "−\u{a0}", "－\u{3000}", "minus ", "マイナス"] {
+    all += plain.map(((text, value)) => ("{minus}{text}", -value))
+  }
+
+  all
+}
+
+test "no two numbers are read alike, however they're written" {
+  var values = Map<List<Text>, Int>()
+  for (text, value) in spellings() {
+    expect (text, values.get_or_insert(list("Set it to {text} now."), value)) == (text, value)
+  }
+}
+
+test "a number can't be dropped, changed or swapped unnoticed, however it's written" {
+  for (a, value) in spellings() {
+    expect differ("Fit {a} bolts.", "Fit the bolts.")
+    if value == 7 { continue }
+    for b in ["7", "seven", "ななつ"] {
+      expect differ("Fit {a} bolts.", "Fit {b} bolts.")
+      expect differ("Fit {a} bolts in {b} rows.", "Fit {b} bolts in {a} rows.")
+    }
+  }
+}

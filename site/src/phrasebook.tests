@@ -25,3 +25,19 @@ test "every translation of an instruction has its part and its number" {
     }
   }
 }
+
+test "two wordings of an instruction have other numbers just when they were given other numbers" {
+  language = each(Language.japanese, Language.english)
+  for instruction in established + introduced {
+    for was in instruction.numbers {
+      before = Phrase { instruction, part: parts[0], number: was, occasion: occasions[0] }
+      for number in instruction.numbers {
+        for at, part in parts {
+          now = Phrase { instruction, part, number, occasion: occasions[at % occasions.size] }
+          expect numbers.differ(before.written_in(language), now.written_in(language))
+            == (number != was)
+        }
+      }
+    }
+  }
+}
