@@ -38,21 +38,24 @@ pub const numerals = Set.of(
   "0123456789０１２３４５６７８９〇零一二三四五六七八九十百千万億兆半½⅓²⁴₂①㉑❶Ⅳ٣".chars.list()
 )
 
-pub const marks =
-  Set.of("+＋⁺±∓-－⁻−\u{2010}\u{2011}\u{2012}\u{2013}.．,，:：/\u{ff0f}\u{2044}~～〜".chars.list())
+pub const signs = "+＋⁺±∓-－⁻−\u{2010}\u{2011}\u{2012}\u{2013}/\u{ff0f}\u{2044}~～〜".chars.list()
+pub const marks = Set.of(signs + ".．,，:：".chars.list())
 
-// Cuts the text at whatever can't be in a number, and takes the marks off the end of each piece.
+// Reads the text from its end. It leaves out number words, which numbers.tests checks by value.
 pub fn numbers_in(text: Str) -> List<Text> {
-  var pieces: List<List<Char>> = [[]]
-  for c in text.chars {
-    if numerals.has(c) or marks.has(c) { pieces[pieces.size - 1].push(c) } else { pieces.push([]) }
+  var found = List<Text>(), is_inside = false, is_leading_up = false
+  for c in reverse text.chars.list() {
+    if is_inside and (numerals.has(c) or marks.has(c)) {
+      found[0] = "{c}{found[0]}"
+      continue
+    }
+
+    is_inside = numerals.has(c)
+    is_leading_up = is_inside or is_leading_up and (c == ' ' or signs.has(c))
+    if is_leading_up and c != ' ' { found.insert(0, "{c}") }
   }
 
-  for edit piece in pieces {
-    while piece.last() is some(c) and marks.has(c) { _ = piece.pop() }
-  }
-
-  pieces.filter(it => not it.is_empty()).map(it => Text.from_chars(it))
+  found
 }
 
 // Matches every sentence of the unfinished manuals against every translation.

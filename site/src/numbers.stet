@@ -1,6 +1,7 @@
 // Finds the numbers in a sentence. A wrong torque or payload in a manual can hurt someone, so
 // wherever it's unsure, this errs toward calling something a number.
 import unicode
+import ./number_words
 
 part proofs/numbers
 
@@ -14,16 +15,18 @@ fn is_numeral(c: Char) -> Bool {
   }
 }
 
-// A mark is a sign, a point, or what joins a fraction or a range.
-fn is_mark(c: Char) -> Bool {
+// What joins a fraction or a range counts as a sign too.
+fn is_sign(c: Char) -> Bool {
   match c {
     '+' | '＋' | '⁺' | '±' | '∓' => true
     '-' | '－' | '⁻' | '−' | '\u{2010}'..='\u{2013}' => true
-    '.' | '．' | ',' | '，' | ':' | '：' => true
     '/' | '\u{ff0f}' | '\u{2044}' | '~' | '～' | '〜' => true
     else => false
   }
 }
+
+// A mark is a sign or a point.
+fn is_mark(c: Char) -> Bool { is_sign(c) or c is '.' | '．' | ',' | '，' | ':' | '：' }
 
 // Marks belong to the numeral that they lead up to, so 2.5 isn't 25, and -.5 isn't .5. A full stop
 // after a number is no part of it.
@@ -32,7 +35,7 @@ spec fn starts_with_number(chars: [Char]) -> Bool {
   is_numeral(first) or is_mark(first) and starts_with_number(chars[1..])
 }
 
-// The sentence's numbers as they're written, in order, with a space after each.
+// The numbers that are in numerals, as they're written, in order, with a space after each.
 spec fn numbers_in(chars: [Char]) -> [Char] {
   first = chars.first() else return []
   rest = chars[1..]
@@ -56,26 +59,41 @@ fn is_in_number(chars: [Char], at: Int) -> Bool {
   false
 }
 
-fn keep_numbers(chars: [Char]) -> List<Char> {
-  claim result == numbers_in(chars)
-  claim result.filter(is_numeral) == chars.filter(is_numeral)
+// A number that's spelled out, or a sign that leads up to a number without touching a numeral.
+fn word_at(chars: [Char], at: Int) -> Text? {
+  if not is_sign(chars[at]) { return number_words.starting_at(chars, at) }
+  next = at + try chars[at..].find_where(c => not is_sign(c) and not c.is_space())
+  if not is_in_number(chars, next) and number_words.starting_at(chars, next) is none { return none }
+  "{chars[at]}"
+}
 
-  var kept = List<Char>()
+// Each word has its place among the numerals, so "four by 5" isn't "5 by four".
+data Reading { numerals: List<Char>, words: List<(Size, Text)> }
+
+fn read_numbers(chars: [Char]) -> Reading {
+  claim result.numerals == numbers_in(chars)
+  claim result.numerals.filter(is_numeral) == chars.filter(is_numeral)
+
+  var numerals = List<Char>(), words = List<(Size, Text)>()
   for at, c in chars {
-    invariant kept + numbers_in(chars[at..]) == numbers_in(chars)
+    invariant numerals + numbers_in(chars[at..]) == numbers_in(chars)
 
-    if not is_in_number(chars, at) { continue }
-    kept.push(c)
-    if not is_in_number(chars, at + 1) { kept.push(' ') }
+    if is_in_number(chars, at) {
+      numerals.push(c)
+      if not is_in_number(chars, at + 1) { numerals.push(' ') }
+    } else if word_at(chars, at) is some(word) {
+      words.push((numerals.size, word))
+    }
   }
 
-  kept
+  Reading { numerals, words }
 }
 
 pub spec fn are_same(a: Str, b: Str) -> Bool {
   opaque
 
   numbers_in(a.chars.list()) == numbers_in(b.chars.list())
+    and read_numbers(a.chars.list()).words == read_numbers(b.chars.list()).words
 }
 
 pub fn differ(a: Str, b: Str) -> Bool {
@@ -85,7 +103,7 @@ pub fn differ(a: Str, b: Str) -> Bool {
   claim if a.chars.list().filter(is_numeral) != b.chars.list().filter(is_numeral) { result }
   claim if a == b { not result }
 
-  a != b and keep_numbers(a.chars.list()) != keep_numbers(b.chars.list())
+  a != b and read_numbers(a.chars.list()) != read_numbers(b.chars.list())
 }
 
 spec fn is_number(chars: [Char]) -> Bool {
@@ -125,7 +143,7 @@ spec fn is_plain(chars: [Char]) -> Bool {
   chars.size > 0 and every c in chars { not is_numeral(c) and not is_mark(c) }
 }
 
-// Other words round the same numbers raise no false alarm.
+// The words round the numerals don't change how those are read.
 pub proof fn other_words_are_no_change(before: [Char], was: [Char], now: [Char], after: [Char]) {
   require is_plain(was) and is_plain(now)
   claim numbers_in(before + was + after) == numbers_in(before + now + after)
@@ -136,5 +154,11 @@ pub proof fn other_words_are_no_change(before: [Char], was: [Char], now: [Char],
 }
 
 pub fn list(sentence: Str) -> List<Text> {
-  Text.from_chars(keep_numbers(sentence.chars.list())).words().list().map(word => "{word}")
+  found = read_numbers(sentence.chars.list())
+  var written = copy found.numerals
+  for (place, word) in reverse found.words {
+    written = written[..place] + "{word} ".chars.list() + written[place..]
+  }
+
+  Text.from_chars(written).words().list().map(word => "{word}")
 }

@@ -5,6 +5,8 @@ expect list("ボルト４本を三回締める。") == ["４", "三"]
 expect list("Use the back-up battery, then wait.") == []
 expect list("Go to step 3.") == ["3"]
 expect list("Set -.5 mm, +/-0.1.") == ["-.5", "+/-0.1"]
+expect list("Four of 12, at minus 5 ± 2") == ["four", "12", "minus", "5", "±", "2"]
+expect list("Someone often tends it - for seconds -") == []
 
 test "any change to a number is noticed" {
   (before, after) = each(
@@ -37,9 +39,11 @@ test "each numeral is a number by itself" {
   for numeral in model.numerals { expect list("約{numeral}本") == ["{numeral}"] }
 }
 
-test "each mark counts before a numeral, and nowhere else" {
+test "each mark counts before a numeral, and only a sign does across a space" {
   for mark in model.marks {
-    expect list("a{mark}b {mark}1{mark}{mark}2{mark} 3") == ["{mark}1{mark}{mark}2", "3"]
+    var expected: List<Text> = ["{mark}1{mark}{mark}2", "3"]
+    if model.signs.has(mark) { expected.insert(1, "{mark}") }
+    expect list("a{mark}b {mark}1{mark}{mark}2{mark} 3") == expected
   }
 }
 
@@ -76,7 +80,7 @@ const in_kana = "ひとつ ふたつ みっつ よっつ いつつ むっつ な
 
 // Many ways to write a number, each with its value.
 fn spellings() -> List<(Text, Int)> {
-  var plain: List<(Text, Int)> = [("a dozen", 12), ("one hundred", 100), ("one thousand", 1000)]
+  var plain: List<(Text, Int)> = [("one dozen", 12), ("one hundred", 100), ("one thousand", 1000)]
   for value in 1..100 { plain.push(("{value}", value)) }
   for (words, least) in [(under_twenty, 1), ("once twice", 1), (ordinals, 2), (in_kana, 1)] {
     for at, word in words.words().list() { plain.push((word, least + at)) }
