@@ -15,6 +15,13 @@ test "another release and another source language are each sized afresh" {
     == [model.work(model.matched(invent.next_release(2, :english))).with_commas()]
 }
 
+test "a stray click on Invent another loses no progress" {
+  tab = open_tab("/")
+  for label in ["Mark Safety translated", "Invent another"] { tab.click(label) }
+  tab.press("escape")
+  expect tab.is_visible("Put Safety back") and tab.has_text(css("hgroup"), "invented release 1")
+}
+
 test "two tabs share their progress, and keep their own selections" {
   (first, second) = (open_tab("/"), open_tab("/"))
   for label in ["Safety", "German"] { first.click(label) }
