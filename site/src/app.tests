@@ -22,6 +22,26 @@ test "a stray click on Invent another loses no progress" {
   expect tab.is_visible("Put Safety back") and tab.has_text(css("hgroup"), "invented release 1")
 }
 
+test "no one press loses a mark, but for the button that puts it back" {
+  set_time_limit(120s)
+  tab = open_tab("/")
+  for stops in 1..100 {
+    tab.store(:local, "translation-work", `{"finished":["safety"]}`)
+    tab.reload()
+
+    // One row stands for them all. Every other control comes after the first of the masthead's.
+    tab.type("Find a sentence", "VIS-01")
+    tab.focus("From Japanese")
+    for _ in 0..stops { tab.press("tab") }
+    if tab.is_focused("Put Safety back") { return }
+    tab.press("enter")
+    expect (stops, (tab.stored(:local, "translation-work") else "").contains("safety"))
+      == (stops, true)
+  }
+
+  panic("Tab never came to the page's last button")
+}
+
 test "two tabs share their progress, and keep their own selections" {
   (first, second) = (open_tab("/"), open_tab("/"))
   for label in ["Safety", "German"] { first.click(label) }
