@@ -1,5 +1,6 @@
 import browser
 import icons { Icon }
+import widgets/dialog
 import ./charts { Charts }
 import ./dashboard
 import ./fonts { DeviceFonts, Fonts }
@@ -26,10 +27,28 @@ view Page() {
     <Sentences/>
     <Planner/>
   </main>
+  <dialog.ConfirmDialog/>
 }
 
 fn download_selection() {
   Files.download(File([worksheet.as_csv(dashboard.lines)], "translation-work.csv"))
+}
+
+// There's no way back to a release, so this asks first if it has any progress.
+action leave_release() {
+  skip if running
+
+  seed = dashboard.seed
+  is_wanted = dashboard.finished.is_empty()
+    or await dialog.confirm(
+      "Discard release {seed}?",
+      detail: "You've marked some of it as translated, and you can't come back to it.",
+      accept: "Discard",
+      is_destructive: true,
+    )
+
+  // Another tab may have moved on while this one was asking.
+  if is_wanted and dashboard.seed == seed { dashboard.invent_another() }
 }
 
 view Masthead() {
@@ -49,7 +68,7 @@ view Masthead() {
           </button>
         }
       </div>
-      <button on.click={dashboard.invent_another()}>
+      <button on.click={leave_release()}>
         <Icon name={icons.dices}/>"Invent another"
       </button>
       <button on.click={@is_editing_rates = true}><Icon name={icons.percent}/>"Rates"</button>

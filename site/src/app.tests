@@ -25,21 +25,24 @@ test "a stray click on Invent another loses no progress" {
 test "no one press loses a mark, but for the button that puts it back" {
   set_time_limit(120s)
   tab = open_tab("/")
-  for stops in 1..100 {
-    tab.store(:local, "translation-work", `{"finished":["safety"]}`)
-    tab.reload()
-
-    // One row stands for them all. Every other control comes after the first of the masthead's.
-    tab.type("Find a sentence", "VIS-01")
-    tab.focus("From Japanese")
-    for _ in 0..stops { tab.press("tab") }
+  tab.click("Mark Safety translated")
+  tab.focus("From Japanese")
+  for _ in 0..200 {
+    tab.press("tab")
     if tab.is_focused("Put Safety back") { return }
-    tab.press("enter")
-    expect (stops, (tab.stored(:local, "translation-work") else "").contains("safety"))
-      == (stops, true)
+    for key in ["space", "escape"] { tab.press(key) }
+    expect tab.is_visible("Put Safety back")
   }
 
   panic("Tab never came to the page's last button")
+}
+
+test "agreeing to discard one release doesn't discard the next" {
+  (tab, other) = (open_tab("/"), open_tab("/"))
+  for label in ["Mark Safety translated", "Invent another"] { tab.click(label) }
+  for label in ["Invent another", "Discard", "Mark Operation translated"] { other.click(label) }
+  tab.click("Discard")
+  expect tab.is_visible("Put Operation back") and tab.has_text(css("hgroup"), "invented release 2")
 }
 
 test "two tabs share their progress, and keep their own selections" {

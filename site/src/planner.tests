@@ -69,7 +69,7 @@ test "nothing is left once every manual is translated, until there's another rel
   tab = open_tab("/")
   for manual in Manual.all { tab.click("Mark {manual.label} translated") }
   expect tab.texts(css(".total strong")) == ["0"] and tab.is_visible("Every manual is translated.")
-  tab.click("Invent another")
+  for label in ["Invent another", "Discard"] { tab.click(label) }
   expect tab.count(css("#planner .first")) == 6
 }
 
