@@ -66,6 +66,13 @@ test "a saved rate that would charge repeats in full is ignored" {
   expect tab.texts(css(".total strong")) == [model.work(model.first_entries).with_commas()]
 }
 
+test "there's another release after the largest that can be saved" {
+  tab = open_tab("/")
+  tab.store(:local, "translation-work", `{"seed":9223372036854775807}`)
+  tab.click("Invent another")
+  expect tab.texts(css(".total strong")) == [model.work(model.first_entries).with_commas()]
+}
+
 data Exported { language: Text, work: Int }
 
 Exported is csv.Csv { language as "Language", work as "Work" }
