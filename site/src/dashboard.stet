@@ -64,7 +64,7 @@ pub fn set_rates(next: Rates) { @saved.change(it => it.prices = next) }
 
 pub fn invent_another() {
   @saved.change(it => {
-    it.seed += 1
+    it.seed = it.seed.checked_add(1) else 1
     it.finished = []
   })
 }
