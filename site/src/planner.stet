@@ -54,7 +54,7 @@ pub view Planner() {
     <p class="hint">
       "Once a manual is translated, the others can match against it. Each row has the source characters that it saves on all the "
       "others together, and on each, in the selected languages and bands. The total at the top already allows for repeats, so only "
-      "part of a saving comes off that."
+      "part of a saving comes off that. Marking a manual finishes it in every language, reviews included, whatever is selected."
     </p>
   </section>
 }

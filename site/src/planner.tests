@@ -92,3 +92,10 @@ test "the savings follow the rates" {
   tab.click("Mark {best} translated")
   expect advice.ends_with(" to {tab.texts(css(".total strong"))[0]} characters.")
 }
+
+test "a mark counts in every language, even with one picked" {
+  tab = open_tab("/")
+  for label in ["German", "Mark Safety translated", "Clear selection"] { tab.click(label) }
+  expect tab.texts(css(".total strong"))
+    == [model.work(model.matched(first_release, finished: [:safety])).with_commas()]
+}

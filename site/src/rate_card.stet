@@ -10,7 +10,8 @@ pub view RateCard(on.close) {
   <dialog.Sheet side={:right} class="stack" aria-label="Rate card" on.close={on.close()}>
     <h2>"Rates"</h2>
     <p class="muted">
-      "A new sentence is charged in full. Any other is charged this share of its characters, rounded up."
+      "A new sentence is charged in full. Any other is charged this share of its characters, rounded up, "
+      "but never as far as the full charge."
     </p>
     <Slider
       label="Unchanged"
