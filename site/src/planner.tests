@@ -1,4 +1,4 @@
-import test_tabs { css, open_tab }
+import test_tabs { BrowserTab, css, open_tab }
 import ./fake_fonts { FakeFonts }
 import ./fonts { Fonts }
 import ./model { first_entries, first_release }
@@ -98,4 +98,24 @@ test "a mark counts in every language, even with one picked" {
   for label in ["German", "Mark Safety translated", "Clear selection"] { tab.click(label) }
   expect tab.texts(css(".total strong"))
     == [model.work(model.matched(first_release, finished: [:safety])).with_commas()]
+}
+
+fn press(tab: BrowserTab, labels: [Str]) {
+  for label in labels { tab.click(label) }
+}
+
+fn expect_left(tab: BrowserTab, work: Str, reviews: Int) {
+  expect tab.texts(css(".total strong, .reviews"))
+    == [work, "{reviews} to review for changed numbers"]
+}
+
+test "finishing the German leaves the French as it was" {
+  tab = open_tab("/")
+  press(tab, ["From English", "German", "Mark Safety translated"])
+  expect_left(tab, "2,583", 11)
+  expect tab.texts(css("#planner .first"))
+    == ["Vision kit", "Operation", "Installation", "Troubleshooting", "Maintenance"]
+  expect tab.texts(css(".saved b")) == ["861", "705", "372", "292", "111"]
+  press(tab, ["German", "French"])
+  expect_left(tab, "3,518", 17)
 }
