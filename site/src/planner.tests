@@ -119,3 +119,26 @@ test "finishing the German leaves the French as it was" {
   press(tab, ["German", "French"])
   expect_left(tab, "3,518", 17)
 }
+
+// Each row has a sentence's language, class, match, review and charge.
+fn exported_rows(tab: BrowserTab) -> List<Text> {
+  tab.click("Export")
+  sheet = tab.downloads().last() else panic("it was just exported")
+  sheet.text().replace("\"", "").lines()[1..].map(row => "{row}")
+}
+
+test "no mark in one language, made or taken back, changes a row of another" {
+  set_time_limit(120s)
+  tab = open_tab("/")
+  for at, language in first_release.languages {
+    manual = Manual.all[at].label
+    for button in ["Mark {manual} translated", "Put {manual} back", "Mark Vision kit translated"] {
+      before = exported_rows(tab)
+      press(tab, [language.label, button, "Clear selection"])
+      after = exported_rows(tab)
+      changed = before.filter(it => not after.has(it)) + after.filter(it => not before.has(it))
+      expect Set.of(changed.map(row => "{row.split(',').list()[1]}"))
+        == Set.of(["{language.label}"])
+    }
+  }
+}
