@@ -2,6 +2,8 @@ import csv
 import test_tabs { css, open_tab }
 import ./fake_fonts { FakeFonts }
 import ./model
+import ./progress { Mark }
+import ./rates { Rates }
 
 with test_tabs, Fonts = FakeFonts {}
 
@@ -45,13 +47,42 @@ test "agreeing to discard one release doesn't discard the next" {
   expect tab.is_visible("Put Operation back") and tab.has_text(css("hgroup"), "invented release 2")
 }
 
+test "Invent another asks first, even if the only mark is in a language that isn't on the page" {
+  tab = open_tab("/")
+  for label in ["English", "Mark Safety translated", "From English", "Invent another"] {
+    tab.click(label)
+  }
+
+  expect tab.is_visible("Discard release 1?")
+}
+
+test "two tabs mark one manual in their own languages, and neither loses the other's" {
+  (first, second) = (open_tab("/"), open_tab("/"))
+  first.click("German")
+  second.click("French")
+  for tab in [first, second] { tab.click("Mark Safety translated") }
+  for label in ["Put Safety back", "Clear selection"] { first.click(label) }
+  left = model.matched(model.first_release, finished: [Mark { manual: :safety, language: :french }])
+  expect first.texts(css(".total strong")) == [model.work(left).with_commas()]
+}
+
+test "the first version's release, source and rates are kept" {
+  tab = open_tab("/")
+  tab.store(:local, "translation-work", `{"seed":2,"source":"english","prices":{"high":5}}`)
+  tab.reload()
+  entries = model.matched(invent.next_release(2, :english))
+  expect tab.texts(css(".total strong"))
+    == [model.charged(entries, prices: Rates { high: 5 }).sum(it => it.work).with_commas()]
+}
+
 test "two tabs share their progress, and keep their own selections" {
   (first, second) = (open_tab("/"), open_tab("/"))
   for label in ["Safety", "German"] { first.click(label) }
   second.click("Mark Safety translated")
   first.click("Mark Operation translated")
   expect first.texts(css(".pick")) == ["German"]
-  left = model.work(model.matched(model.first_release, finished: [:safety, :operation]))
+  finished = model.everywhere([:safety]) + [Mark { manual: :operation, language: :german }]
+  left = model.work(model.matched(model.first_release, finished: finished))
   expect second.texts(css(".total strong")) == [left.with_commas()]
   first.reload()
   expect first.texts(css(".total strong")) == [left.with_commas()]

@@ -2,6 +2,7 @@
 // on what's selected, or on the rates.
 import ./memory { Match, Memory, Neighbors, is_closest }
 import ./numbers
+import ./progress { Mark }
 import ./release { Language, Manual, Release, Sentence }
 
 // How close a sentence is to a past translation. Repeats aren't a band: every copy of a sentence is
@@ -130,15 +131,23 @@ pub spec fn jobs(segments: [Segment]) -> [(Sentence, Language)] {
   segments.map(it => (it.sentence, it.language))
 }
 
-// Each sentence of each unfinished manual, once in every language.
+// A sentence, once in each language that its manual isn't finished in.
+pub spec fn jobs_for(
+  sentence: Sentence,
+  languages: [Language],
+  finished: [Mark],
+) -> [(Sentence, Language)] {
+  languages
+    .filter(language => not finished.has(Mark { manual: sentence.manual, language }))
+    .map(language => (sentence, language))
+}
+
 pub spec fn still_to_do(
   sentences: [Sentence],
   languages: [Language],
-  finished: [Manual],
+  finished: [Mark],
 ) -> [(Sentence, Language)] {
-  sentences
-    .filter(it => not finished.has(it.manual))
-    .flat_map(sentence => languages.map(language => (sentence, language)))
+  sentences.flat_map(sentence => jobs_for(sentence, languages, finished))
 }
 
 // The segments are in the release's order.
@@ -147,8 +156,9 @@ pub type Backlog { pub readonly languages: List<Language>, pub readonly segments
   claim copies_agree(@segments)
   claim has_no_place_twice(@segments)
 
-// A `finished` manual leaves the backlog, and joins the memory that the others are matched against.
-pub fn Backlog.new(neighbors: Neighbors, finished: [Manual]) -> Backlog {
+// In each language that it's `finished` in, a manual leaves the backlog, and joins the memory that
+// the others are matched against.
+pub fn Backlog.new(neighbors: Neighbors, finished: [Mark]) -> Backlog {
   claim result.languages == neighbors.next.languages
   claim jobs(result.segments)
     == still_to_do(neighbors.next.sentences, neighbors.next.languages, finished)
@@ -164,16 +174,16 @@ pub fn Backlog.new(neighbors: Neighbors, finished: [Manual]) -> Backlog {
     invariant jobs(segments) == still_to_do(next.sentences[..at], next.languages, finished)
     invariant every it in segments { next.sentences[..at].has(it.sentence) }
 
-    if finished.has(sentence.manual) { continue }
     spec earlier = jobs(segments)
     for done, language in next.languages {
-      invariant jobs(segments) == earlier + next.languages[..done].map(it => (sentence, it))
+      invariant jobs(segments) == earlier + jobs_for(sentence, next.languages[..done], finished)
       invariant has_no_place_twice(segments)
       invariant every it in segments {
         next.sentences[..at].has(it.sentence)
           or it.sentence == sentence and next.languages[..done].has(it.language)
       }
 
+      if finished.has(Mark { manual: sentence.manual, language }) { continue }
       segments.push(Segment(sentence, language, known.closest(sentence.text, language)))
     }
   }

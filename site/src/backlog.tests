@@ -1,3 +1,4 @@
+import ./model
 import ./sample { backlog_of, small_release }
 
 test "each band begins where its label says" {
@@ -53,7 +54,7 @@ test "an added sentence goes to review if its match has other numbers" {
 }
 
 test "a finished manual leaves the backlog, and the others match against it" {
-  german =
-    backlog_of(small_release(), finished: [:safety]).segments.filter(it => it.language == :german)
+  german = backlog_of(small_release(), finished: model.everywhere([:safety])).segments
+    .filter(it => it.language == :german)
   expect german.map(it => it.band()) == [:exact, :exact, :medium, :high]
 }

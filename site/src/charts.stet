@@ -27,7 +27,7 @@ view Chart(title: Str, axis: Axis, children: view(), ...section) {
     <header><h2>{title}</h2><span class="hint">"work / all characters"</span></header>
     <div class="bars">
       for bar in @bars {
-        if bar.facet is :manual(manual) and dashboard.finished.has(manual) {
+        if bar.facet is :manual(manual) and dashboard.done_manuals.has(manual) {
           <div class="bar finished">{manual.label}<span class="success">"Translated"</span></div>
         } else {
           <BarButton bar={bar} longest={@longest}/>

@@ -107,7 +107,7 @@ test "the bars follow the picks, the rates and the finished manuals together" {
   tab.type("But if its numbers changed, at least", "99")
   for label in ["Done", "100%", "Under 75%"] { tab.click(label) }
 
-  entries = model.matched(first_release, finished: [:safety]).filter(
+  entries = model.matched(first_release, finished: model.everywhere([:safety])).filter(
     it => it.sentence.manual is :operation | :vision
       and it.language is :french | :italian
       and (it.score == 100 or it.score < 75)

@@ -6,8 +6,9 @@ import ./estimate
 import ./fonts { Fonts }
 import ./invent { Source }
 import ./memory { Neighbors }
+import ./progress { Mark }
 import ./rates { Rates }
-import ./release { Manual }
+import ./release { Manual, targets }
 import ./savings
 import ./selection { Facet, Selection }
 import ./totals { Totals }
@@ -16,11 +17,29 @@ import ./totals { Totals }
 data Saved {
   seed: Int = 1,
   source: Source? = none,
+  finished: List<Mark> = [],
+  prices: Rates = Rates {},
+}
+
+Saved is Json {
+  is_saved = true
+  version = 2
+
+  fn upgrade(take old: SavedV1) -> Saved {
+    marks = old.finished.flat_map(manual => progress.marks_for(manual, targets))
+    Saved { seed: old.seed, source: old.source, finished: marks, prices: old.prices }
+  }
+}
+
+// In the first version, a mark covered every language.
+data SavedV1 {
+  seed: Int = 1,
+  source: Source? = none,
   finished: List<Manual> = [],
   prices: Rates = Rates {},
 }
 
-Saved is Json
+SavedV1 is Json
 
 live saved = storage.slot("translation-work", Saved {})
 
@@ -35,6 +54,12 @@ pub live prices = @saved.value.prices
 pub var chosen = Selection {}
 
 pub live release = invent.next_release(@seed, @source)
+pub live selected_languages = @chosen.among(@release.languages)
+
+// These are finished in every language on the page.
+pub live done_manuals =
+  Manual.all.filter(it => progress.is_finished(@finished, it, @release.languages))
+
 live neighbors = Neighbors(@release)
 pub live remaining = Backlog(@neighbors, @finished)
 pub live lines = estimate.lines(@remaining, @chosen, @prices)
@@ -44,11 +69,11 @@ pub live sums = Totals(@lines)
 live head_starts = savings.head_starts(@neighbors, @finished)
 pub live ranking = savings.ranked(@head_starts, @chosen.in_every_manual(), @prices)
 
-// The source language and a finished manual have no bar, so they can't stay picked.
+// The source language and a manual that's done have no bar, so they can't stay picked.
 task drop_stale_picks {
   restart on @source, @finished
 
-  stale = @finished.map(it => Facet.manual(it)) + [Facet.language(@source.language)]
+  stale = @done_manuals.map(it => Facet.manual(it)) + [Facet.language(@source.language)]
   if @chosen.picked.any(pick => stale.has(pick)) {
     @chosen.picked.retain(pick => not stale.has(pick))
   }
@@ -70,9 +95,11 @@ pub fn invent_another() {
 }
 
 pub fn mark_translated(manual: Manual) {
-  @saved.change(it => if not it.finished.has(manual) { it.finished.push(manual) })
+  picks = @chosen
+  @saved.change(it => it.finished = progress.marked(it.finished, manual, picks))
 }
 
 pub fn put_back(manual: Manual) {
-  @saved.change(it => it.finished.retain(other => other != manual))
+  picks = @chosen
+  @saved.change(it => it.finished = progress.put_back(it.finished, manual, picks))
 }

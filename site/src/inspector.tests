@@ -85,7 +85,7 @@ test "a sentence that another tab takes away doesn't open again by itself" {
 
 test "a review shows on the tile and in the inspector, whatever the class" {
   class = each("unchanged", "repeated", "similar", "new")
-  entry = model.charged(model.matched(model.first_release, finished: [:safety]))
+  entry = model.charged(model.matched(model.first_release, finished: model.everywhere([:safety])))
       .first_where(it => it.needs_review and it.class == class)
     else panic("each class has a review")
   tile = "{entry.sentence.id()} {entry.language.label}"

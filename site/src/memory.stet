@@ -1,7 +1,8 @@
 // The translation memory, which finds the closest sentence that a language has already translated.
 import ./distance { Score }
 import ./numbers
-import ./release { Language, Manual, Release, Sentence }
+import ./progress { Mark }
+import ./release { Language, Release, Sentence }
 
 // Under this, it's quicker to translate afresh than to mend an old translation.
 pub const least_score = 75
@@ -14,16 +15,21 @@ spec fn likeness(source: Str, text: Str) -> Int {
 
 pub spec fn is_translated(
   next: Release,
-  finished: [Manual],
+  finished: [Mark],
   language: Language,
   source: Text,
 ) -> Bool {
   next.past.any(it => it.language == language and it.source == source)
-    or next.languages.has(language) and is_in_finished(next.sentences, finished, source)
+    or next.languages.has(language) and is_in_finished(next.sentences, finished, language, source)
 }
 
-spec fn is_in_finished(sentences: [Sentence], finished: [Manual], source: Text) -> Bool {
-  sentences.any(it => finished.has(it.manual) and it.text == source)
+spec fn is_in_finished(
+  sentences: [Sentence],
+  finished: [Mark],
+  language: Language,
+  source: Text,
+) -> Bool {
+  sentences.any(it => finished.has(Mark { manual: it.manual, language }) and it.text == source)
 }
 
 // Of all that has been translated into `language`, `found` is the most like `text`, and it has the
@@ -33,7 +39,7 @@ pub spec fn is_closest(
   text: Text,
   language: Language,
   next: Release,
-  finished: [Manual],
+  finished: [Mark],
 ) -> Bool {
   best = found else return every source: Text {
     if is_translated(next, finished, language, source) { likeness(source, text) < 75 }
@@ -124,7 +130,7 @@ fn close_to(text: Str, candidates: Map<Text, List<Char>>) -> List<Match> {
 pub type Memory {
   pub readonly neighbors: read Neighbors,
   translated: Set<(Language, Text)>,
-  pub readonly finished: ProofOnly<List<Manual>>,
+  pub readonly finished: ProofOnly<List<Mark>>,
 }
   claim every language: Language {
     every source: Text {
@@ -133,8 +139,8 @@ pub type Memory {
     }
   }
 
-// Holds the past translations, and the `finished` manuals in every language.
-pub fn Memory.new(neighbors: Neighbors, finished: [Manual]) -> Memory {
+// Holds the past translations, and each manual in the languages that it's `finished` in.
+pub fn Memory.new(neighbors: Neighbors, finished: [Mark]) -> Memory {
   claim result.neighbors.next == neighbors.next and result.finished == finished
 
   next = neighbors.next
@@ -146,22 +152,25 @@ pub fn Memory.new(neighbors: Neighbors, finished: [Manual]) -> Memory {
         translated.has((language, source))
           == (past.has((language, source))
             or next.languages.has(language)
-              and is_in_finished(next.sentences[..at], finished, source))
+              and is_in_finished(next.sentences[..at], finished, language, source))
       }
     }
 
-    if not finished.has(sentence.manual) { continue }
     spec earlier = translated
     for done, language in next.languages {
       invariant every other: Language {
         every source: Text {
           translated.has((other, source))
             == (earlier.has((other, source))
-              or source == sentence.text and next.languages[..done].has(other))
+              or source == sentence.text
+                and next.languages[..done].has(other)
+                and finished.has(Mark { manual: sentence.manual, language: other }))
         }
       }
 
-      translated.add((language, sentence.text))
+      if finished.has(Mark { manual: sentence.manual, language }) {
+        translated.add((language, sentence.text))
+      }
     }
   }
 

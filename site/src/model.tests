@@ -1,6 +1,7 @@
 // A slow, plain version of the estimate, for tests to compare the page with. It shares only the
 // invented release and the types of its inputs with the real code.
 import ./invent
+import ./progress { Mark }
 import ./rates { Rates }
 import ./release { Language, Manual, Release, Sentence }
 import ./selection { Facet }
@@ -58,12 +59,17 @@ pub fn numbers_in(text: Str) -> List<Text> {
   found
 }
 
-// Matches every sentence of the unfinished manuals against every translation.
-pub fn matched(next: Release, finished: List<Manual> = []) -> List<Entry> {
-  done = next.sentences.filter(it => finished.has(it.manual)).map(it => it.text)
-  sources = Map.of(next.past.map(it => it.source) + done, it => (it, numbers_in(it)))
+pub fn everywhere(manuals: [Manual]) -> List<Mark> {
+  manuals.flat_map(manual => Language.all.map(language => Mark { manual, language }))
+}
+
+// In each language, matches every sentence of the unfinished manuals against every translation.
+pub fn matched(next: Release, finished: List<Mark> = []) -> List<Entry> {
+  marked = next.sentences.filter(it => finished.any(mark => mark.manual == it.manual))
+  sources =
+    Map.of(next.past.map(it => it.source) + marked.map(it => it.text), it => (it, numbers_in(it)))
   var entries = List<Entry>()
-  for sentence in next.sentences.filter(it => not finished.has(it.manual)) {
+  for sentence in next.sentences {
     own_numbers = numbers_in(sentence.text)
     var ranks = Map<Text, (Int, Bool)>()
     for source, its_numbers in sources {
@@ -72,6 +78,9 @@ pub fn matched(next: Release, finished: List<Manual> = []) -> List<Entry> {
 
     was_renumbered = numbers_in(sentence.previous else sentence.text) != own_numbers
     for language in next.languages {
+      manuals = finished.filter(it => it.language == language).map(it => it.manual)
+      if manuals.has(sentence.manual) { continue }
+      done = marked.filter(it => manuals.has(it.manual)).map(it => it.text)
       known = next.past.filter(it => it.language == language).map(it => it.source) + done
       (score, has_same_numbers) = known.filter_map(it => ranks.get(it)).max() else (0, true)
       entries.push(Entry {

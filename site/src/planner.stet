@@ -26,7 +26,8 @@ fn columns_for(manuals: [Manual]) -> List<Column> {
 pub view Planner() {
   live most_saved = dashboard.ranking.first()?.saved else 0
   live largest_part = dashboard.ranking.flat_map(it => it.by_manual).max() else 0
-  live columns = columns_for(Manual.all.filter(it => not dashboard.finished.has(it)))
+  live columns =
+    columns_for(Manual.all.filter(it => dashboard.ranking.any(saving => saving.first == it)))
   live table = data_table.table(dashboard.ranking, saving => "{saving.first.name}", @columns)
 
   <section class="panel stack" id="planner" tabindex="-1">
@@ -54,7 +55,7 @@ pub view Planner() {
     <p class="hint">
       "Once a manual is translated, the others can match against it. Each row has the source characters that it saves on all the "
       "others together, and on each, in the selected languages and bands. The total at the top already allows for repeats, so only "
-      "part of a saving comes off that. Marking a manual finishes it in every language, reviews included, whatever is selected."
+      "part of a saving comes off that. Marking a manual finishes it in the picked languages, reviews included."
     </p>
   </section>
 }
@@ -102,7 +103,7 @@ view Finished() {
   if dashboard.finished.is_empty() { return }
   <div class="row">
     <span class="success">"Translated so far"</span>
-    for manual in dashboard.finished {
+    for manual in Manual.all.filter(it => dashboard.finished.any(mark => mark.manual == it)) {
       <button class="small" on.click={dashboard.put_back(manual)}>
         <Icon name={icons.undo_2}/>"Put {manual.label} back"
       </button>

@@ -1,4 +1,4 @@
-import test_tabs { BrowserTab, css, open_tab }
+import test_tabs { BrowserTab, css, open_tab, wait }
 import ./fake_fonts { FakeFonts }
 import ./fonts { Fonts }
 import ./model { first_entries, first_release }
@@ -13,7 +13,8 @@ fn expected_in(language: release.Language) -> List<Saving> {
         first_entries.filter(it => it.language == language and it.sentence.manual != first)
       )
       after = model.charged(
-        model.matched(first_release, finished: [first]).filter(it => it.language == language)
+        model.matched(first_release, finished: model.everywhere([first]))
+          .filter(it => it.language == language)
       )
       var by_manual = List.filled(Manual.all.size, 0)
       for at, entry in before {
@@ -93,13 +94,6 @@ test "the savings follow the rates" {
   expect advice.ends_with(" to {tab.texts(css(".total strong"))[0]} characters.")
 }
 
-test "a mark counts in every language, even with one picked" {
-  tab = open_tab("/")
-  for label in ["German", "Mark Safety translated", "Clear selection"] { tab.click(label) }
-  expect tab.texts(css(".total strong"))
-    == [model.work(model.matched(first_release, finished: [:safety])).with_commas()]
-}
-
 fn press(tab: BrowserTab, labels: [Str]) {
   for label in labels { tab.click(label) }
 }
@@ -122,6 +116,8 @@ test "finishing the German leaves the French as it was" {
 
 // Each row has a sentence's language, class, match, review and charge.
 fn exported_rows(tab: BrowserTab) -> List<Text> {
+  // A browser drops downloads after the tenth in a burst.
+  wait(2s)
   tab.click("Export")
   sheet = tab.downloads().last() else panic("it was just exported")
   sheet.text().replace("\"", "").lines()[1..].map(row => "{row}")
@@ -141,4 +137,64 @@ test "no mark in one language, made or taken back, changes a row of another" {
         == Set.of(["{language.label}"])
     }
   }
+}
+
+test "a mark in one language outlasts a reload and a change of source" {
+  tab = open_tab("/")
+  press(tab, ["From English", "German", "Mark Safety translated", "Clear selection"])
+  tab.reload()
+  expect_left(tab, "15,027", 70)
+  expect saving_of(tab, "Safety") == "2,172"
+  tab.click("Safety")
+  expect tab.texts(css(".total strong")) == ["2,555"]
+  rows = exported_rows(tab)
+  expect rows.size == 96 and rows.all(row => row.starts_with("SAF") and not row.contains("German"))
+  press(tab, ["Clear selection", "From Japanese"])
+  expect_left(tab, "9,643", 85)
+}
+
+fn saving_of(tab: BrowserTab, manual: Text) -> Text? {
+  tab.texts(css(".saved b"))[try tab.texts(css("#planner .first")).find(manual)]
+}
+
+test "a saving, a mark and putting back each follow the picked languages" {
+  tab = open_tab("/")
+  press(tab, ["From English", "German", "Mark Safety translated", "French"])
+  expect tab.texts(css(".total strong")) == ["6,101"] and saving_of(tab, "Safety") == "509"
+  tab.click("Mark Safety translated")
+  expect tab.texts(css(".total strong")) == ["5,279"] and saving_of(tab, "Safety") is none
+  expect not tab.has_text(css("#planner thead"), "Safety")
+  press(tab, ["French", "Put Safety back", "Clear selection"])
+  expect tab.texts(css(".total strong")) == ["15,019"]
+}
+
+test "a mark covers every language if none is picked, and so does one from the first version" {
+  tab = open_tab("/")
+  if each(true, false) {
+    press(tab, ["From English", "95–99%", "Mark Safety translated", "Clear selection"])
+  } else {
+    tab.store(:local, "translation-work", `{"seed":1,"source":"english","finished":["safety"]}`)
+    tab.reload()
+  }
+
+  expect_left(tab, "11,611", 42)
+  tab.click("From Japanese")
+  expect_left(tab, "7,395", 54)
+  press(tab, ["From English", "German", "Put Safety back", "Clear selection"])
+  tab.reload()
+  expect_left(tab, "12,425", 49)
+}
+
+test "a manual keeps its bar and its pick until it's finished in every language on the page" {
+  tab = open_tab("/")
+  press(tab, ["From English", "Safety", "German", "French", "Spanish", "Mark Safety translated"])
+  expect tab.texts(css(".pick")) == ["Safety", "German", "French", "Spanish"]
+  press(tab, ["Italian", "Mark Safety translated"])
+  expect not tab.is_visible("Remove Safety") and tab.count(css("#manuals .finished")) == 1
+
+  // Its English is still to do.
+  press(tab, ["Clear selection", "From Japanese", "Safety"])
+  expect exported_rows(tab).all(row => row.contains(",English,"))
+  tab.click("From English")
+  expect tab.count(css(".pick")) == 0
 }

@@ -27,6 +27,11 @@ pub table Language | label: Str | code: Literal {
   italian          | "Italian"  | "it"
 }
 
+pub Language is Json
+
+// The manuals are written in Japanese, so nothing is translated into it, whichever the source.
+pub const targets = Language.all.filter(it => it != :japanese)
+
 // `previous` is how this sentence read in the last release, if it was there.
 pub data Sentence { manual: Manual, number: Int, text: Text, previous: Text? = none }
 

@@ -3,6 +3,7 @@ import ./backlog { Backlog }
 import ./estimate { Line }
 import ./memory { Neighbors }
 import ./model { Entry }
+import ./progress { Mark }
 import ./rates { Rates }
 import ./release { Language, Manual, Release, Sentence, Translation }
 import ./selection { Facet, Selection }
@@ -33,7 +34,7 @@ pub fn small_release() -> Release {
   )
 }
 
-pub fn backlog_of(next: Release, finished: List<Manual> = []) -> Backlog {
+pub fn backlog_of(next: Release, finished: List<Mark> = []) -> Backlog {
   Backlog(Neighbors(next), finished)
 }
 
@@ -54,7 +55,7 @@ data Written { manual: Manual, now: Wording, before: Wording? }
 
 // Many picks would seldom leave anything selected, and the model is slow on many sentences.
 type Picks = List<Facet> where it.size <= 3
-type Finished = List<Manual> where it.size <= 2
+type Finished = List<Mark> where it.size <= 12
 type Script = List<Written> where it.size <= 40
 
 // All that an estimate depends on.

@@ -1,20 +1,29 @@
 // How much translating one manual first would save on the others.
 import fields
-import ./backlog { Backlog, Segment, jobs, still_to_do }
+import ./backlog { Backlog, Segment, jobs, jobs_for, still_to_do }
 import ./estimate { Line }
 import ./memory { Neighbors, is_closest }
+import ./progress { Mark, marks_for }
 import ./rates { Rates }
 import ./release { Language, Manual, Sentence }
 import ./selection { Selection }
 
 part proofs/savings
 
-// The other manuals' segments, as they stand now and once `first` has been translated.
-pub type HeadStart { first: Manual, before: Backlog, after: Backlog }
+// The other manuals' segments, as they stand now and once `first` has been translated into the
+// languages that it's `unfinished` in.
+pub type HeadStart { first: Manual, unfinished: List<Language>, before: Backlog, after: Backlog }
   claim jobs(@before.segments) == jobs(@after.segments)
 
-pub fn head_starts(neighbors: Neighbors, finished: List<Manual>) -> List<HeadStart> {
-  claim result.map(it => it.first) == Manual.all.filter(it => not finished.has(it))
+pub fn head_starts(neighbors: Neighbors, finished: List<Mark>) -> List<HeadStart> {
+  claim result.map(it => it.first) == Manual.all
+  claim every it in result {
+    it.unfinished == neighbors.next.languages.filter(language => not finished.has(Mark {
+      manual: it.first,
+      language,
+    }))
+  }
+
   claim every it in result {
     it.before.segments == Backlog(neighbors, finished).segments
       .filter(segment => segment.sentence.manual != it.first)
@@ -27,21 +36,22 @@ pub fn head_starts(neighbors: Neighbors, finished: List<Manual>) -> List<HeadSta
         segment.sentence.text,
         segment.language,
         neighbors.next,
-        finished + [it.first],
+        finished + marks_for(it.first, neighbors.next.languages),
       )
     }
   }
 
+  languages = neighbors.next.languages
   remaining = Backlog(neighbors, finished)
-  Manual.all.filter(it => not finished.has(it)).map(first => {
-    proof finishing_drops_a_manual(
-      neighbors.next.sentences, neighbors.next.languages, finished, first,
-    )
+  Manual.all.map(first => {
+    more = (copy finished) + marks_for(first, languages)
+    proof finishing_drops_a_manual(neighbors.next.sentences, languages, finished, more, first)
     proof jobs_outside(remaining.segments, first)
     HeadStart {
       first,
+      unfinished: languages.filter(language => not finished.has(Mark { manual: first, language })),
       before: remaining.only(segment => segment.sentence.manual != first),
-      after: Backlog(neighbors, (copy finished) + [first]),
+      after: Backlog(neighbors, more),
     }
   })
 }
@@ -101,10 +111,22 @@ fn work_in(lines: [Line], manual: Manual) -> Int {
   lines.sum(line => if line.segment.sentence.manual == manual { line.work } else { 0 })
 }
 
-// The largest saving comes first.
+fn HeadStart.is_open(self, chosen: Selection) -> Bool {
+  claim result == any language in @unfinished { chosen.lets_in(:language(language)) }
+
+  not chosen.among(@unfinished).is_empty()
+}
+
+// Has the manuals that are unfinished in some selected language, with the largest saving first.
 pub fn ranked(choices: [HeadStart], chosen: Selection, prices: Rates) -> List<Saving> {
-  claim is_permutation(result, choices.map(it => it.saving(chosen, prices)))
+  claim is_permutation(
+    result,
+    choices.filter(it => it.is_open(chosen)).map(it => it.saving(chosen, prices)),
+  )
   claim every at in 1..result.size { result[at - 1].saved >= result[at].saved }
 
-  choices.map(it => it.saving(chosen, prices)).sorted_by(it => -it.saved)
+  choices
+    .filter(it => it.is_open(chosen))
+    .map(it => it.saving(chosen, prices))
+    .sorted_by(it => -it.saved)
 }

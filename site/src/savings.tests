@@ -2,7 +2,7 @@ import ./model
 import ./sample { Scene, small_release }
 import ./selection { Facet }
 
-fn savings_for(picked: List<Facet>, finished: List<Manual> = []) -> List<Saving> {
+fn savings_for(picked: List<Facet>, finished: List<Mark> = []) -> List<Saving> {
   ranked(head_starts(Neighbors(small_release()), finished), Selection { picked }, Rates {})
 }
 
@@ -24,7 +24,7 @@ test "a sentence that moves out of the selected band isn't counted as free" {
 }
 
 test "a finished manual isn't offered, and what it saved isn't saved again" {
-  left = savings_for([], finished: [:safety])
+  left = savings_for([], finished: model.everywhere([:safety]))
   expect left.size == 5 and left.all(it => it.first != :safety and it.saved == 0)
 }
 
@@ -32,9 +32,19 @@ test "any small release's savings are the plain model's" (scene: Scene) {
   next = scene.release()
   now = model.matched(next, finished: scene.finished).filter(it => it.is_in(scene.picked))
   choices = head_starts(Neighbors(next), scene.finished)
-  for saving in ranked(choices, Selection { picked: scene.picked }, scene.prices) {
+  ranking = ranked(choices, Selection { picked: scene.picked }, scene.prices)
+  picked = next.languages.filter(
+    it => scene.picked.has(:language(it)) or not scene.picked.any(pick => pick is :language(_))
+  )
+  expect ranking.map(it => it.first).sorted_by(it => Int(it))
+    == Manual.all.filter(manual => picked.any(language => not scene.finished.has(Mark {
+      manual,
+      language,
+    })))
+
+  for saving in ranking {
     before = now.filter(it => it.sentence.manual != saving.first)
-    after = model.matched(next, finished: (copy scene.finished) + [saving.first])
+    after = model.matched(next, finished: (copy scene.finished) + model.everywhere([saving.first]))
       .filter(it => before.any(was => was.sentence == it.sentence and was.language == it.language))
     expect saving.before == model.charged(before, prices: scene.prices).sum(it => it.work)
     expect saving.before - saving.saved

@@ -62,6 +62,14 @@ pub fn Selection.leaves_out(self, facet: Facet) -> Bool {
   not @picked.has(facet) and @picked.any(pick => are_same_kind(pick, facet))
 }
 
+pub fn Selection.among(self, languages: [Language]) -> List<Language> {
+  claim every language: Language {
+    result.has(language) == (languages.has(language) and @lets_in(:language(language)))
+  }
+
+  languages.filter(it => not @leaves_out(:language(it)))
+}
+
 pub fn Selection.toggled(self, facet: Facet) -> Selection {
   claim every pick: Facet {
     result.picked.has(pick) == (@picked.has(pick) != (pick == facet))

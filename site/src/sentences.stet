@@ -13,8 +13,6 @@ pub view Sentences() {
 
   live gathered = rows.by_sentence(dashboard.lines)
   live listed = rows.rows_for(@gathered)
-  live languages =
-    dashboard.release.languages.filter(it => not dashboard.chosen.leaves_out(:language(it)))
   live columns = [
     data_table.column("id", "Sentence", width: 96),
     data_table.column("text", "Source text", cell_class: "wrap", also_shows: ["earlier"]),
@@ -56,7 +54,11 @@ pub view Sentences() {
           "text" => <MarkedText row={row} on.click={@opened = (row.id, row.language)}/>
           "work" => <b class="work">"{row.work}"</b>
           else => if @gathered.get(row.id) is some(lines) {
-            <Tiles lines={lines} languages={@languages} on.open={@opened = (row.id, value)}/>
+            <Tiles
+              lines={lines}
+              languages={dashboard.selected_languages}
+              on.open={@opened = (row.id, value)}
+            />
           }
         }
       }
@@ -79,7 +81,8 @@ view MarkedText(row: Row, ...button) {
   </button>
 }
 
-// A language whose line isn't in the selected band leaves a gap, so that the tiles stay in columns.
+// A language that's finished, or whose line isn't in the selected band, leaves a gap, so that the
+// tiles stay in columns.
 view Tiles(lines: List<Line>, languages: List<Language>, on.open: Language) {
   <span class="tiles">
     for language in languages {

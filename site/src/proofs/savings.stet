@@ -3,35 +3,52 @@ part of savings
 proof fn finishing_drops_a_manual(
   sentences: [Sentence],
   languages: [Language],
-  finished: [Manual],
+  finished: [Mark],
+  more: [Mark],
   first: Manual,
 ) {
-  claim still_to_do(sentences, languages, finished + [first])
+  require every mark: Mark {
+    more.has(mark) == (finished.has(mark) or mark.manual == first and languages.has(mark.language))
+  }
+
+  claim still_to_do(sentences, languages, more)
     == still_to_do(sentences, languages, finished).filter(job => job.0.manual != first)
 
   if sentences.last() is some(last) {
     earlier = sentences[..sentences.size - 1]
-    finishing_drops_a_manual(earlier, languages, finished, first)
+    finishing_drops_a_manual(earlier, languages, finished, more, first)
     last_sentence_comes_last(sentences, languages, finished)
 
     // The other side of the claim splits in the same way.
-    last_sentence_comes_last(sentences, languages, finished + [first])
-    own = languages.map(language => (last, language))
+    last_sentence_comes_last(sentences, languages, more)
+    own = jobs_for(last, languages, finished)
     prove own.filter(job => job.0.manual != first) == if last.manual == first { [] } else { own }
+    if last.manual == first {
+      prove jobs_for(last, languages, more).size == 0
+    } else {
+      proof same_marks_same_jobs(last, languages, finished, more)
+    }
   }
 }
 
-proof fn last_sentence_comes_last(
-  sentences: [Sentence],
-  languages: [Language],
-  finished: [Manual],
-) {
-  require sentences.size > 0
+proof fn same_marks_same_jobs(sentence: Sentence, languages: [Language], a: [Mark], b: [Mark]) {
+  require every language: Language {
+    a.has(Mark { manual: sentence.manual, language })
+      == b.has(Mark { manual: sentence.manual, language })
+  }
 
-  spec last = sentences[sentences.size - 1]
+  claim jobs_for(sentence, languages, a) == jobs_for(sentence, languages, b)
+
+  if languages.size > 0 {
+    same_marks_same_jobs(sentence, languages[..languages.size - 1], a, b)
+  }
+}
+
+proof fn last_sentence_comes_last(sentences: [Sentence], languages: [Language], finished: [Mark]) {
+  require sentences.size > 0
   claim still_to_do(sentences, languages, finished)
     == still_to_do(sentences[..sentences.size - 1], languages, finished)
-      + if finished.has(last.manual) { [] } else { languages.map(language => (last, language)) }
+      + jobs_for(sentences[sentences.size - 1], languages, finished)
 }
 
 proof fn manuals_add_up(lines: [Line]) {
