@@ -14,3 +14,7 @@
   color: var(--foreground);
   transition: background-color var(--glide);
 }
+
+#coverage { margin: 0; }
+.progress { display: grid; gap: 0.4rem; }
+.progress button { min-width: 12.5rem; justify-content: start; }

@@ -2,7 +2,8 @@
 import icons { Icon }
 import extra/data_table { Column }
 import ./dashboard
-import ./release { Manual }
+import ./progress
+import ./release { Language, Manual }
 import ./savings { Saving }
 import ./totals { percent }
 
@@ -23,6 +24,15 @@ fn columns_for(manuals: [Manual]) -> List<Column> {
   columns + [data_table.actions_column("Progress", width: 140)]
 }
 
+fn names_of(languages: [Language]) -> Text {
+  names = languages.map(it => "{it.label}")
+  if names.size < 2 { return names.join("") }
+  "{names[..names.size - 1].join(", ")} and {names[names.size - 1]}"
+}
+
+live covered = progress.covered_by(dashboard.chosen)
+live coverage = if @covered == release.targets { "every language" } else { names_of(@covered) }
+
 pub view Planner() {
   live most_saved = dashboard.ranking.first()?.saved else 0
   live largest_part = dashboard.ranking.flat_map(it => it.by_manual).max() else 0
@@ -34,6 +44,7 @@ pub view Planner() {
     <header>
       <h2>"Which manual first?"</h2><p class="advice"><Advice ranking={dashboard.ranking}/></p>
     </header>
+    <p id="coverage">"Marking a manual, or putting it back, covers " <b>{@coverage}</b> "."</p>
     <data_table.Table table={@table} label="Savings" empty="Put a manual back to plan it again.">
       view cell(saving, field) {
         match field {
@@ -55,14 +66,18 @@ pub view Planner() {
     <p class="hint">
       "Once a manual is translated, the others can match against it. Each row has the source characters that it saves on all the "
       "others together, and on each, in the selected languages and bands. The total at the top already allows for repeats, so only "
-      "part of a saving comes off that. Marking a manual finishes it in the picked languages, reviews included."
+      "part of a saving comes off that. Marking a manual finishes its reviews too. Pick languages above to mark it in just those."
     </p>
   </section>
 }
 
 view Advice(ranking: List<Saving>) {
   match ranking.first() {
-    none => "Every manual is translated."
+    none => if dashboard.done_manuals == Manual.all {
+      "Every manual is translated."
+    } else {
+      "Every manual is translated into {names_of(dashboard.selected_languages)}."
+    }
     some(best) if best.saved > 0 => {
       "Start with " <b>{best.first.label}</b> ". The others then fall from "
       "{best.before.with_commas()} to "
@@ -93,6 +108,7 @@ view MarkButton(manual: Manual) {
   <button
     class="small"
     aria-label="Mark {manual.label} translated"
+    title="Into {@coverage}"
     on.click={dashboard.mark_translated(manual)}
   >
     "Mark translated"
@@ -101,12 +117,22 @@ view MarkButton(manual: Manual) {
 
 view Finished() {
   if dashboard.finished.is_empty() { return }
-  <div class="row">
+  <div class="progress">
     <span class="success">"Translated so far"</span>
-    for manual in Manual.all.filter(it => dashboard.finished.any(mark => mark.manual == it)) {
-      <button class="small" on.click={dashboard.put_back(manual)}>
-        <Icon name={icons.undo_2}/>"Put {manual.label} back"
-      </button>
+    for manual in Manual.all {
+      languages = progress.finished_languages(dashboard.finished, manual)
+      if languages.is_empty() { continue }
+      <div class="row">
+        <button
+          class="small"
+          title="In {@coverage}"
+          disabled={not languages.any(it => @covered.has(it))}
+          on.click={dashboard.put_back(manual)}
+        >
+          <Icon name={icons.undo_2}/>"Put {manual.label} back"
+        </button>
+        <span class="marks"><b>{manual.label}</b>": {names_of(languages)}"</span>
+      </div>
     }
   </div>
 }

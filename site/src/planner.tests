@@ -166,6 +166,7 @@ test "a saving, a mark and putting back each follow the picked languages" {
   expect not tab.has_text(css("#planner thead"), "Safety")
   press(tab, ["French", "Put Safety back", "Clear selection"])
   expect tab.texts(css(".total strong")) == ["15,019"]
+  expect tab.texts(css(".marks")) == ["Safety: French"]
 }
 
 test "a mark covers every language if none is picked, and so does one from the first version" {
@@ -197,4 +198,41 @@ test "a manual keeps its bar and its pick until it's finished in every language 
   expect exported_rows(tab).all(row => row.contains(",English,"))
   tab.click("From English")
   expect tab.count(css(".pick")) == 0
+}
+
+test "the page says which languages a press covers" {
+  tab = open_tab("/")
+  for (pick, covered) in [
+    ("Safety", "every language"),
+    ("Italian", "Italian"),
+    ("100%", "Italian"),
+    ("German", "German and Italian"),
+    ("English", "English, German and Italian"),
+    ("From English", "German and Italian"),
+  ] {
+    tab.click(pick)
+    expect tab.texts(css("#coverage b")) == [covered]
+    expect tab.attribute("Mark Safety translated", "title") == "Into {covered}"
+  }
+}
+
+test "each manual's finished languages are named, whatever is picked" {
+  tab = open_tab("/")
+  press(tab, ["Mark Vision kit translated", "English", "Spanish", "Mark Safety translated"])
+  for label in ["Clear selection", "From English", "French"] {
+    tab.click(label)
+    expect tab.texts(css(".marks"))
+      == ["Safety: English and Spanish", "Vision kit: English, German, French, Spanish and Italian"]
+  }
+
+  expect tab.is_disabled("Put Safety back") and not tab.is_disabled("Put Vision kit back")
+  press(tab, ["French", "Put Safety back", "Put Vision kit back"])
+  expect not tab.is_visible("Translated so far")
+}
+
+test "a language that's all finished isn't passed off as the whole release" {
+  tab = open_tab("/")
+  tab.click("German")
+  for manual in Manual.all { tab.click("Mark {manual.label} translated") }
+  expect tab.texts(css(".advice")) == ["Every manual is translated into German."]
 }
