@@ -166,6 +166,10 @@ pub fn Backlog.new(neighbors: Neighbors, finished: [Mark]) -> Backlog {
     is_closest(it.closest, it.sentence.text, it.language, neighbors.next, finished)
   }
 
+  claim every it in result.segments {
+    it.closest == neighbors.first_translated(it.sentence.text, it.language, finished)
+  }
+
   next = neighbors.next
   known = Memory(neighbors, finished)
   var segments = List<Segment>()

@@ -136,3 +136,12 @@ pub fn lines(remaining: Backlog, chosen: Selection, prices: Rates) -> List<Line>
 
   found
 }
+
+// The rules leave no choice of class or charge.
+pub proof fn one_way_to_charge(a: [Line], b: [Line], prices: Rates) {
+  require a.map(line => line.segment) == b.map(line => line.segment)
+  require are_charged_right(a, prices) and are_charged_right(b, prices)
+  claim a == b
+
+  if a.size > 0 { one_way_to_charge(a[..a.size - 1], b[..b.size - 1], prices) }
+}

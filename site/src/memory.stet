@@ -1,7 +1,7 @@
 // The translation memory, which finds the closest sentence that a language has already translated.
 import ./distance { Score }
 import ./numbers
-import ./progress { Mark }
+import ./progress { Mark, agree_in }
 import ./release { Language, Release, Sentence }
 
 // Under this, it's quicker to translate afresh than to mend an old translation.
@@ -127,6 +127,29 @@ fn close_to(text: Str, candidates: Map<Text, List<Char>>) -> List<Match> {
   found.sorted_by(it => (-it.score, numbers.differ(it.source, text)))
 }
 
+// This settles any tie that `is_closest` leaves open.
+pub spec fn Neighbors.first_translated(
+  self,
+  text: Text,
+  language: Language,
+  finished: [Mark],
+) -> Match? {
+  close = @by_text.get(text) else return none
+  close.first_where(it => is_translated(@next, finished, language, it.source))
+}
+
+pub proof fn other_marks_change_no_match(
+  neighbors: Neighbors,
+  text: Text,
+  language: Language,
+  a: [Mark],
+  b: [Mark],
+) {
+  require agree_in(language, a, b)
+  claim neighbors.first_translated(text, language, a)
+    == neighbors.first_translated(text, language, b)
+}
+
 pub type Memory {
   pub readonly neighbors: read Neighbors,
   translated: Set<(Language, Text)>,
@@ -141,7 +164,7 @@ pub type Memory {
 
 // Holds the past translations, and each manual in the languages that it's `finished` in.
 pub fn Memory.new(neighbors: Neighbors, finished: [Mark]) -> Memory {
-  claim result.neighbors.next == neighbors.next and result.finished == finished
+  claim identical(result.neighbors, neighbors) and result.finished == finished
 
   next = neighbors.next
   var translated = Set.of(next.past.map(it => (it.language, it.source)))
@@ -180,6 +203,7 @@ pub fn Memory.new(neighbors: Neighbors, finished: [Mark]) -> Memory {
 pub fn Memory.closest(self, text: Text, language: Language) -> Match? {
   proved require @neighbors.next.sentences.any(it => it.text == text)
   claim is_closest(result, text, language, @neighbors.next, @finished)
+  claim result == @neighbors.first_translated(text, language, @finished)
 
   close = try @neighbors.by_text.get(text)
   close.first_where(it => @translated.has((language, it.source)))

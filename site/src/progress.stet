@@ -1,7 +1,13 @@
 // Which manuals have been translated, and into which languages.
 import json { Json }
-import ./release { Language, Manual, targets }
+import ./backlog { Backlog, Segment, jobs, jobs_for, still_to_do }
+import ./estimate { Line, are_charged_right }
+import ./memory { Neighbors }
+import ./rates { Rates }
+import ./release { Language, Manual, Sentence, targets }
 import ./selection { Selection }
+
+part proofs/progress
 
 // A manual that's finished in one language.
 pub data Mark { manual: Manual, language: Language }
@@ -46,4 +52,39 @@ pub fn is_finished(finished: [Mark], manual: Manual, languages: [Language]) -> B
 
 pub fn finished_languages(finished: [Mark], manual: Manual) -> List<Language> {
   targets.filter(language => finished.has(Mark { manual, language }))
+}
+
+pub spec fn agree_in(language: Language, a: [Mark], b: [Mark]) -> Bool {
+  every manual: Manual {
+    a.has(Mark { manual, language }) == b.has(Mark { manual, language })
+  }
+}
+
+spec fn lines_in(language: Language, lines: [Line]) -> [Line] {
+  lines.filter(line => line.segment.language == language)
+}
+
+// No press changes a line of a language that it doesn't cover, in any selection and at any rates. A
+// line has its sentence's match, review and charge.
+pub proof fn other_languages_are_untouched(
+  neighbors: Neighbors,
+  before: List<Mark>,
+  after: List<Mark>,
+  manual: Manual,
+  pressed_with: Selection,
+  language: Language,
+  chosen: Selection,
+  prices: Rates,
+) {
+  require after == marked(before, manual, pressed_with)
+    or after == put_back(before, manual, pressed_with)
+  require not pressed_with.lets_in(:language(language))
+  claim lines_in(language, estimate.lines(Backlog(neighbors, after), chosen, prices))
+    == lines_in(language, estimate.lines(Backlog(neighbors, before), chosen, prices))
+
+  prove agree_in(language, after, before)
+
+  (now, was) = (Backlog(neighbors, after), Backlog(neighbors, before))
+  same_segments(neighbors, language, after, before, now.segments, was.segments)
+  same_lines(language, now, was, chosen, prices)
 }
