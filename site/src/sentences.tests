@@ -65,3 +65,11 @@ test "a row shows the changes for a language that has some" {
   tab.click("German")
   expect tab.count(css("td del, td ins")) == 0
 }
+
+test "the list says so when everything is translated" {
+  tab = open_tab("/")
+  tab.click("From English")
+  for manual in release.Manual.all { tab.click("Mark {manual.label} translated") }
+  expect tab.has_text(css("#sentences"), "Everything is translated.")
+  expect not tab.has_text(css("#sentences"), "Remove a pick")
+}
