@@ -73,3 +73,21 @@ test "the list says so when everything is translated" {
   expect tab.has_text(css("#sentences"), "Everything is translated.")
   expect not tab.has_text(css("#sentences"), "Remove a pick")
 }
+
+test "an empty list asks to remove a pick just when that would bring back some work" {
+  set_time_limit(120s)
+  tab = open_tab("/")
+  tab.click("From English")
+
+  // In the last round, all that's left is the English, which isn't on the page.
+  for languages in ["German", "French Spanish Italian"] {
+    for label in languages.words() { tab.click(label) }
+    for manual in release.Manual.all { tab.click("Mark {manual.label} translated") }
+    with_picks = tab.texts(css("#sentences"))
+    tab.click("Clear selection")
+    has_work = tab.count(css("td .id")) > 0
+    expect with_picks.map(it => (it.contains("Remove a pick"), it.contains("is translated")))
+      == [(has_work, not has_work)]
+    expect tab.has_text(css("#sentences"), "Everything is translated.") == not has_work
+  }
+}
