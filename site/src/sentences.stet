@@ -20,6 +20,11 @@ pub view Sentences() {
     data_table.column("work", "Work", width: 72, cell_class: "card-top", searchable: false),
   ]
   live table = data_table.table(@listed, row => row.id, @columns, @query, on.query: @query = value)
+  live why_empty = if dashboard.remaining.segments.is_empty() {
+    "Everything is translated."
+  } else {
+    "No sentence is in this selection. Remove a pick at the top of the page to widen it."
+  }
 
   // Another tab can change the list too, even while a sentence is open in this one.
   task start_over {
@@ -43,11 +48,7 @@ pub view Sentences() {
       </div>
       <data_table.Search table={@table} label="Find a sentence"/>
     </header>
-    <data_table.Table
-      table={@table}
-      label="Sentences"
-      empty="No sentence is in this selection. Remove a pick at the top of the page to widen it."
-    >
+    <data_table.Table table={@table} label="Sentences" empty={@why_empty}>
       view cell(row, field) {
         match field {
           "id" => <span class="id">{row.id}</span>
