@@ -1,5 +1,9 @@
 import ./model
+import ./estimate { Line }
+import ./rates { Rates }
+import ./release { Translation }
 import ./sample { backlog_of, small_release }
+import ./selection { Selection }
 
 test "each band begins where its label says" {
   (score, band) = each(
@@ -57,4 +61,45 @@ test "a finished manual leaves the backlog, and the others match against it" {
   german = backlog_of(small_release(), finished: model.everywhere([:safety])).segments
     .filter(it => it.language == :german)
   expect german.map(it => it.band()) == [:exact, :exact, :medium, :high]
+}
+
+// Charges `text` at the usual rates, with `past` as the only translation.
+fn line_for(text: Text, past: Text? = none, previous: Text? = none) -> Line {
+  next = Release(
+    languages: [:german],
+    sentences: [Sentence { manual: :safety, number: 1, text, previous }],
+    past: if past is some(source) {
+      [Translation { language: :german, source, target: "" }]
+    } else {
+      []
+    },
+  )
+
+  estimate.lines(backlog_of(next), Selection {}, Rates {})[0]
+}
+
+test "another unit or bound than the match's goes to review" {
+  (past, text, score, work, note) = each(
+    ("Keep a gap of 5 mm.", "Keep a gap of 5 cm.", 94, 10, "match: 5 mm → 5 cm"),
+    ("Keep the load <5 kg.", "Keep the load >5 kg.", 95, 10, "match: < 5 kg → > 5 kg"),
+    (
+      "荷重は5kg以下にしてください。",
+      "荷重は5kg以上にしてください。",
+      93,
+      8,
+      "match: 5 kg 以下 → 5 kg 以上",
+    ),
+  )
+  line = line_for(text, past: past)
+  expect line.segment.needs_review and line.segment.number_change() == note
+  expect line.segment.closest?.score == score and line.work == work
+}
+
+test "another unit or bound than the last release's goes to review" {
+  (previous, text, note) = each(
+    ("Wait five seconds.", "Wait five minutes.", "five seconds → five minutes"),
+    ("Keep at least 5 mm clear.", "Keep 5 mm clear.", "at least 5 mm → 5 mm"),
+  )
+  line = line_for(text, previous: previous)
+  expect line.segment.needs_review and line.segment.number_change() == note and line.class == :new
 }
