@@ -42,6 +42,21 @@ pub const numerals = Set.of(
 pub const signs = "+＋⁺±∓-－⁻−\u{2010}\u{2011}\u{2012}\u{2013}/\u{ff0f}\u{2044}~～〜".chars.list()
 pub const marks = Set.of(signs + ".．,，:：".chars.list())
 
+// The owner's lists.
+pub const units: List<Text> = [
+  "µm", "mm", "cm", "m", "mm/s", "m/s", "g", "kg", "N", "N·m", "Nm", "V", "A", "mA", "W", "kW", "Hz", "kPa", "MPa", "°C", "°F", "℃", "°", "%", "ms", "s", "min", "h", "seconds", "minutes", "hours", "days", "秒", "分", "時間", "日", "度",
+]
+pub const bounds_before: List<Text> = [
+  "<", ">", "≤", "≥", "at least", "at most", "more than", "less than", "up to", "最大", "最小",
+]
+pub const bounds_after: List<Text> = [
+  "or more", "or less", "or above", "or below", "以上", "以下", "未満", "以内",
+]
+
+pub fn run_together(left: Str, right: Str) -> Bool {
+  [left.bytes.last(), right.bytes.first()].all(it => it is some('a'..='z' | 'A'..='Z'))
+}
+
 // Reads the text from its end. It leaves out number words, which numbers.tests checks by value.
 pub fn numbers_in(text: Str) -> List<Text> {
   var found = List<Text>(), is_inside = false, is_leading_up = false

@@ -118,3 +118,66 @@ test "a number can't be dropped, changed or swapped unnoticed, however it's writ
     }
   }
 }
+
+// A number's four parts are its bound before, its value, its unit and its bound after. This has the
+// choices for each, where "" leaves the part out.
+fn choices() -> List<List<Text>> {
+  absent: List<Text> = [""]
+  [
+    absent + model.bounds_before,
+    ["5", "-.5", "五", "five", "ふたつ"],
+    absent + model.units,
+    absent + model.bounds_after,
+  ]
+}
+
+fn meaning(parts: [Text]) -> Text { parts.filter(it => it != "").join(" ").replace("Nm", "N·m") }
+
+table Style | gap: Str          | has_capitals: Bool {
+  plain     | " "               | false
+  tight     | ""                | false
+  loose     | " \u{a0}\u{3000}" | true
+}
+
+fn Style.sentence(self, parts: [Text]) -> Text {
+  var text = "Set it to "
+  for at, part in parts {
+    if model.run_together(text, part) { text.add(" ") }
+    is_bound = at is 0 | 3
+    text.add(if is_bound and @has_capitals { part.upper_ascii().replace(" ", @gap) } else { part })
+    text.add(@gap)
+  }
+
+  "{text}."
+}
+
+test "every listed unit and bound is read with its number, whatever the spaces and capitals" {
+  all = choices()
+  for before in all[0] {
+    for value in all[1] {
+      for unit in all[2] {
+        for after in all[3] {
+          parts: List<Text> = [before, value, unit, after]
+          for style in Style.all { expect list(style.sentence(parts)) == [meaning(parts)] }
+        }
+      }
+    }
+  }
+}
+
+test "changing, adding or dropping any part of a number is noticed, and nothing else is" (
+  drawn: [u8; 4],
+  old_style: Style,
+  new_style: Style,
+) {
+  all = choices()
+  was = List.filled_by(4, at => all[at][Int(drawn[at]) % all[at].size])
+  for at, others in all {
+    for other in others {
+      var now = copy was
+      now[at] = other
+      (a, b) = (old_style.sentence(was), new_style.sentence(now))
+      expect (a, b, differ(a, b)) == (a, b, meaning(was) != meaning(now))
+    }
+  }
+}
