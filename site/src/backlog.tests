@@ -103,3 +103,13 @@ test "another unit or bound than the last release's goes to review" {
   line = line_for(text, previous: previous)
   expect line.segment.needs_review and line.segment.number_change() == note and line.class == :new
 }
+
+test "other words, and another spelling of a unit, bring no review" {
+  (was, text) = each(
+    ("ボルト4本を締める。", "※ボルト4本を締める。"),
+    ("Fit 4 more.", "Fit 4 again."),
+    ("Tighten to 25 N·m.", "Tighten to 25Nm."),
+    ("以下の手順を3回行う。", "以上の手順を3回行う。"),
+  )
+  expect not line_for(text, past: was, previous: was).segment.needs_review
+}

@@ -17,7 +17,7 @@ test "a tile opens the edits, the review, the past translation and the charge" {
   expect tab.has_text(css(".verdict"), "Similar. It's a 98% match")
   expect tab.is_visible("1 edit from the closest match (above) to this release (below)")
   expect tab.texts(css(".edited span")) == ["3", "2"] and tab.count(css(".pair")) == 51
-  expect tab.is_visible("Its numbers changed: 3.5 → 2.5.")
+  expect tab.is_visible("Its numbers changed: more than 3.5 kg → more than 2.5 kg.")
   expect tab.texts(css(".translation"))
     == ["Belasten Sie den Werkzeugwechsler mit höchstens 3,5 kg."]
   expect tab.texts(css(".charge")) == ["51 characters at 50% → 26"]
@@ -25,7 +25,8 @@ test "a tile opens the edits, the review, the past translation and the charge" {
   tab.click(role(:tab, "French"))
   expect tab.has_text(css(".verdict"), "New. Nothing that's been translated into French")
   expect tab.is_visible("1 edit from the last release (above) to this release (below)")
-  expect tab.is_visible("Its numbers changed: 3.5 → 2.5.") and tab.count(css(".translation")) == 0
+  expect tab.is_visible("Its numbers changed: more than 3.5 kg → more than 2.5 kg.")
+    and tab.count(css(".translation")) == 0
   expect tab.texts(css(".charge")) == ["51 characters in full → 51"]
 
   tab.press("escape")
@@ -70,7 +71,7 @@ test "a sentence's own past is shown when it's matched with another" {
   inspect(tab, "SAF-01", "German")
   expect tab.count(css(".previous")) == 0
   tab.click(role(:tab, "Italian"))
-  expect tab.is_visible("Its numbers changed: 1.5 → 1.8.")
+  expect tab.is_visible("Its numbers changed: 1.5 m → 1.8 m.")
   expect tab.texts(css(".previous")) == ["Mount the light curtain 1.5 m away from the arm."]
 }
 
@@ -104,8 +105,8 @@ test "a match's other numbers aren't passed off as a change to the sentence" {
   tab = open_tab("/")
   inspect(tab, "SAF-09", "German")
   expect tab.has_text(css(".previous"), "45℃")
-  expect tab.texts(css(".review b")) == ["Its match has other numbers: 35 → 45."]
-  expect tab.texts(css(".numbers")) == ["match: 35 → 45"]
+  expect tab.texts(css(".review b")) == ["Its match has other numbers: 35 ℃ 以下 → 45 ℃ 以下."]
+  expect tab.texts(css(".numbers")) == ["match: 35 ℃ 以下 → 45 ℃ 以下"]
 }
 
 test "a sentence that differs from both its past and its match shows both" {
@@ -113,5 +114,5 @@ test "a sentence that differs from both its past and its match shows both" {
   tab.click("Invent another")
   inspect(tab, "MNT-32", "German")
   expect tab.texts(css(".review b"))
-    == ["Its numbers changed: 20 → 15.", "Its match has other numbers: 10 → 15."]
+    == ["Its numbers changed: 20 分 → 15 分.", "Its match has other numbers: 10 分 → 15 分."]
 }

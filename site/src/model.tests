@@ -44,11 +44,15 @@ pub const marks = Set.of(signs + ".．,，:：".chars.list())
 
 // The owner's lists.
 pub const units: List<Text> = [
-  "µm", "mm", "cm", "m", "mm/s", "m/s", "g", "kg", "N", "N·m", "Nm", "V", "A", "mA", "W", "kW", "Hz", "kPa", "MPa", "°C", "°F", "℃", "°", "%", "ms", "s", "min", "h", "seconds", "minutes", "hours", "days", "秒", "分", "時間", "日", "度",
+  "µm", "mm", "cm", "m", "mm/s", "m/s", "g", "kg", "N", "N·m", "Nm", "V", "A", "mA", "W", "kW",
+  "Hz", "kPa", "MPa", "°C", "°F", "℃", "°", "%", "ms", "s", "min", "h", "seconds", "minutes",
+  "hours", "days", "秒", "分", "時間", "日", "度",
 ]
+
 pub const bounds_before: List<Text> = [
   "<", ">", "≤", "≥", "at least", "at most", "more than", "less than", "up to", "最大", "最小",
 ]
+
 pub const bounds_after: List<Text> = [
   "or more", "or less", "or above", "or below", "以上", "以下", "未満", "以内",
 ]
@@ -57,21 +61,45 @@ pub fn run_together(left: Str, right: Str) -> Bool {
   [left.bytes.last(), right.bytes.first()].all(it => it is some('a'..='z' | 'A'..='Z'))
 }
 
+// Adds the unit and the bounds to a number, given the text on each side of it.
+fn with_measure(before: Str, number: Str, after: Str) -> Text {
+  lead = before.trim().lower_ascii()
+  opening = bounds_before.first_where(
+    it => lead.strip_suffix(it) is some(rest) and not run_together(rest, it)
+  )
+  unit = units.filter(it => begins_with(after.trim(), it)).max_by(it => it.size) else ""
+  tail = after.trim()[unit.size..].trim().lower_ascii()
+  closing = bounds_after.first_where(it => begins_with(tail, it))
+  parts: List<Text> = [opening else "", number, unit.replace("Nm", "N·m"), closing else ""]
+  parts.filter(it => it != "").join(" ")
+}
+
+fn begins_with(text: Str, start: Str) -> Bool {
+  text.strip_prefix(start) is some(rest) and not run_together(start, rest)
+}
+
 // Reads the text from its end. It leaves out number words, which numbers.tests checks by value.
 pub fn numbers_in(text: Str) -> List<Text> {
-  var found = List<Text>(), is_inside = false, is_leading_up = false
-  for c in reverse text.chars.list() {
+  chars = text.chars.list()
+  var spans = List<(Int, Int)>(), is_inside = false, is_leading_up = false
+  for at, c in reverse chars {
     if is_inside and (numerals.has(c) or marks.has(c)) {
-      found[0] = "{c}{found[0]}"
+      spans[0].0 = at
       continue
     }
 
     is_inside = numerals.has(c)
     is_leading_up = is_inside or is_leading_up and (c == ' ' or signs.has(c))
-    if is_leading_up and c != ' ' { found.insert(0, "{c}") }
+    if is_leading_up and c != ' ' { spans.insert(0, (at, at + 1)) }
   }
 
-  found
+  spans.map(
+    ((from, to)) => with_measure(
+      Text.from_chars(chars[..from]),
+      Text.from_chars(chars[from..to]),
+      Text.from_chars(chars[to..]),
+    )
+  )
 }
 
 pub fn everywhere(manuals: [Manual]) -> List<Mark> {

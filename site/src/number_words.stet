@@ -13,23 +13,30 @@ const japanese_words = """
   ゼロ ひとつ ふたつ みっつ よっつ いつつ むっつ ななつ やっつ ここのつ ひとり ふたり プラス マイナス
   """
 
-const english = Set.of(english_words.words().list().map(word => word.chars.list()))
-const japanese = japanese_words.words().list().map(word => word.chars.list())
-const japanese_initials = Set.of(japanese.map(word => word[0]))
+const words: List<List<Char>> =
+  (english_words.words().list() + japanese_words.words().list()).map(word => word.chars.list())
+
+const initials = Set.of(words.map(word => word[0]))
 
 fn is_latin(c: Char) -> Bool { c is 'a'..='z' | 'A'..='Z' }
 
 // An English word has to be whole, so "often" has no ten in it. Japanese has no spaces to go by.
-pub fn starting_at(chars: [Char], at: Int) -> Text? {
-  require 0 <= at < chars.size
+pub fn is_edge(chars: [Char], at: Int) -> Bool {
+  not (0 < at < chars.size and is_latin(chars[at - 1]) and is_latin(chars[at]))
+}
 
-  rest = chars[at..]
-  if japanese_initials.has(rest[0]) {
-    return Text.from_chars(try japanese.first_where(it => rest.starts_with(it)))
+fn is_at(word: [Char], chars: [Char], from: Int) -> Bool {
+  if word.size > chars.size - from { return false }
+  for at, letter in word {
+    if chars[from + at].lower_ascii() != letter { return false }
   }
 
-  if not is_latin(rest[0]) or at > 0 and is_latin(chars[at - 1]) { return none }
-  end = rest.find_where(c => not is_latin(c)) else rest.size
-  word = rest[..end].map(c => c.lower_ascii())
-  if english.has(word) { Text.from_chars(word) } else { none }
+  is_edge(chars, from + word.size)
+}
+
+pub fn starting_at(chars: [Char], at: Int) -> [Char]? {
+  require 0 <= at < chars.size
+
+  if not is_edge(chars, at) or not initials.has(chars[at].lower_ascii()) { return none }
+  words[try words.find_where(word => is_at(word, chars, at))]
 }

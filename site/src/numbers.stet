@@ -1,6 +1,7 @@
 // Finds the numbers in a sentence. A wrong torque or payload in a manual can hurt someone, so
 // wherever it's unsure, this errs toward calling something a number.
 import unicode
+import ./measures { Measure }
 import ./number_words
 
 part proofs/numbers
@@ -60,40 +61,79 @@ fn is_in_number(chars: [Char], at: Int) -> Bool {
 }
 
 // A number that's spelled out, or a sign that leads up to a number without touching a numeral.
-fn word_at(chars: [Char], at: Int) -> Text? {
+fn word_at(chars: [Char], at: Int) -> [Char]? {
   if not is_sign(chars[at]) { return number_words.starting_at(chars, at) }
   next = at + try chars[at..].find_where(c => not is_sign(c) and not c.is_space())
   if not is_in_number(chars, next) and number_words.starting_at(chars, next) is none { return none }
-  "{chars[at]}"
+  chars[at..at + 1]
 }
 
-// Each word has its place among the numerals, so "four by 5" isn't "5 by four".
-data Reading { numerals: List<Char>, words: List<(Size, Text)> }
+// Where the numerals and marks from `from` onward end.
+fn end_of_numerals(chars: [Char], from: Int) -> Int {
+  require 0 <= from <= chars.size
+  claim from <= result <= chars.size and not starts_with_number(chars[result..])
+  claim every at in from..result { starts_with_number(chars[at..]) }
 
-fn read_numbers(chars: [Char]) -> Reading {
-  claim result.numerals == numbers_in(chars)
-  claim result.numerals.filter(is_numeral) == chars.filter(is_numeral)
-
-  var numerals = List<Char>(), words = List<(Size, Text)>()
-  for at, c in chars {
-    invariant numerals + numbers_in(chars[at..]) == numbers_in(chars)
-
-    if is_in_number(chars, at) {
-      numerals.push(c)
-      if not is_in_number(chars, at + 1) { numerals.push(' ') }
-    } else if word_at(chars, at) is some(word) {
-      words.push((numerals.size, word))
-    }
+  for at in from..chars.size {
+    if not is_in_number(chars, at) { return at }
   }
 
-  Reading { numerals, words }
+  chars.size
+}
+
+// A number's value is as it's written, but for a word's capitals.
+data Number { value: [Char], is_in_numerals: Bool, measure: Measure }
+
+// The number that starts at `at`, if one does.
+fn number_at(chars: [Char], at: Int) -> Number? {
+  require 0 <= at < chars.size
+  claim never panics
+
+  is_in_numerals = is_in_number(chars, at)
+  if is_in_numerals and at > 0 and is_in_number(chars, at - 1) { return none }
+  value = if is_in_numerals {
+    chars[at..end_of_numerals(chars, at)]
+  } else {
+    try word_at(chars, at)
+  }
+
+  Number { value, is_in_numerals, measure: measures.around(chars, at, at + value.size) }
+}
+
+spec fn numbers_from(chars: [Char], at: Int) -> [Number] {
+  require 0 <= at <= chars.size
+  decreases chars.size - at
+
+  if at == chars.size { return [] }
+  number = number_at(chars, at) else return numbers_from(chars, at + 1)
+  [number] + numbers_from(chars, at + 1)
+}
+
+spec fn numerals_of(found: [Number]) -> [Char] {
+  found.flat_map(it => if it.is_in_numerals { it.value + [' '] } else { [] })
+}
+
+fn read_numbers(chars: [Char]) -> List<Number> {
+  claim result == numbers_from(chars, 0)
+  claim numerals_of(result) == numbers_in(chars)
+  claim numerals_of(result).filter(is_numeral) == chars.filter(is_numeral)
+
+  proof numerals_are_read(chars, 0)
+  proof numerals_are_kept(chars)
+  var found = List<Number>()
+  for at in 0..chars.size {
+    invariant found + numbers_from(chars, at) == numbers_from(chars, 0)
+
+    if number_at(chars, at) is some(number) { found.push(number) }
+  }
+
+  found
 }
 
 pub spec fn are_same(a: Str, b: Str) -> Bool {
   opaque
 
-  numbers_in(a.chars.list()) == numbers_in(b.chars.list())
-    and read_numbers(a.chars.list()).words == read_numbers(b.chars.list()).words
+  numbers_from(a.chars.list(), 0) == numbers_from(b.chars.list(), 0)
 }
 
 pub fn differ(a: Str, b: Str) -> Bool {
@@ -101,6 +141,7 @@ pub fn differ(a: Str, b: Str) -> Bool {
 
   // No numeral can be added, dropped, changed or swapped with another unnoticed.
   claim if a.chars.list().filter(is_numeral) != b.chars.list().filter(is_numeral) { result }
+  claim if numbers_in(a.chars.list()) != numbers_in(b.chars.list()) { result }
   claim if a == b { not result }
 
   a != b and read_numbers(a.chars.list()) != read_numbers(b.chars.list())
@@ -154,11 +195,5 @@ pub proof fn other_words_are_no_change(before: [Char], was: [Char], now: [Char],
 }
 
 pub fn list(sentence: Str) -> List<Text> {
-  found = read_numbers(sentence.chars.list())
-  var written = copy found.numerals
-  for (place, word) in reverse found.words {
-    written = written[..place] + "{word} ".chars.list() + written[place..]
-  }
-
-  Text.from_chars(written).words().list().map(word => "{word}")
+  read_numbers(sentence.chars.list()).map(it => it.measure.written_with(it.value))
 }

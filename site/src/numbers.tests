@@ -1,10 +1,10 @@
 import ./model
 
-expect list("Keep it at -10 to 40.5 °C.") == ["-10", "40.5"]
+expect list("Keep it at -10 to 40.5 °C.") == ["-10", "40.5 °C"]
 expect list("ボルト４本を三回締める。") == ["４", "三"]
 expect list("Use the back-up battery, then wait.") == []
 expect list("Go to step 3.") == ["3"]
-expect list("Set -.5 mm, +/-0.1.") == ["-.5", "+/-0.1"]
+expect list("Set -.5 mm, +/-0.1.") == ["-.5 mm", "+/-0.1"]
 expect list("Four of 12, at minus 5 ± 2") == ["four", "12", "minus", "5", "±", "2"]
 expect list("Someone often tends it - for seconds -") == []
 
@@ -33,6 +33,41 @@ test "any change to a number is noticed" {
 
 test "new words round the same numbers aren't a change" {
   expect not differ("Tighten to 25 N·m.", "First, tighten the bolts to 25 N·m")
+}
+
+test "a unit is the longest that's listed, and doesn't run on into a word" {
+  (text, read_as) = each(
+    ("5 mm/s", "5 mm/s"),
+    ("5 mm/sec", "5 mm"),
+    ("5 m in all", "5 m"),
+    ("5 minutes", "5 minutes"),
+    ("5 motors", "5"),
+    ("5 MM", "5"),
+    ("90°Clockwise", "90 °"),
+    ("5mmの隙間", "5 mm"),
+    ("5時間ほど", "5 時間"),
+    ("5分x", "5 分"),
+  )
+  expect list(text) == [read_as]
+}
+
+expect list("Setup to 5 or lessen it, at most by 6 bolts or more") == ["5", "6"]
+
+expect list("From 5以上10以下 to at least twenty-five mm")
+  == ["5 以上", "10 以下", "at least twenty", "-", "five mm"]
+
+test "the units and bounds that were added to the owner's lists are noticed" {
+  for unit in ["\u{3bc}m", "％", "minute", "hour", "day"] {
+    expect list("1 {unit} or less") == ["1 {unit} or less"]
+  }
+
+  for bound in ["<=", ">=", "＜", "＞", "≦", "≧", "no more than", "no less than"] {
+    expect list("Use {bound} 5") == ["{bound} 5"]
+  }
+}
+
+test "a unit or a bound can't move to another number unnoticed" {
+  expect differ("Fit 5 mm by 6.", "Fit 5 by 6 mm.") and differ("Fit <5 by 6.", "Fit 5 by <6.")
 }
 
 test "each numeral is a number by itself" {

@@ -21,7 +21,8 @@ test "every translation of an instruction has its part and its number" {
     for language in Language.all {
       text = phrase.written_in(language)
       expect text.contains(parts[0].words[Int(language)]) and not text.contains("$")
-      expect numbers.list(text).has("77") == (instruction.numbers != [""])
+      expect numbers.list(text).any(it => it.words().list().has("77"))
+        == (instruction.numbers != [""])
     }
   }
 }

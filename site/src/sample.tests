@@ -43,6 +43,8 @@ table Wording   | text: Str {
   half          | "Set the gap to .5 mm"
   minus_half    | "Set the gap to -.5 mm"
   five          | "Set the gap to 5 mm"
+  centimeters   | "Set the gap to 5 cm"
+  up_to         | "Set the gap up to 5 mm"
   cap           | "Set the cap to .5 mm"
   caps          | "Set the caps to -.5 mm"
   tool          | "Set the tool to .5 mm"

@@ -7,12 +7,12 @@ del { background: var(--removed); color: var(--destructive); }
 ins { background: var(--added); color: var(--foreground); text-decoration-color: var(--success); text-underline-offset: 0.25em; }
 
 .numbers {
+  display: inline-block;
   margin-inline-start: 0.25rem;
   padding: 0.1rem 0.45rem;
   border-radius: 1rem;
   background: color-mix(in srgb, var(--review) 11%, transparent);
   font-size: 0.75rem;
-  white-space: nowrap;
 }
 
 .tiles { display: grid; grid-auto-columns: minmax(4.9rem, 5.75rem); grid-auto-flow: column; gap: 0.5rem; }

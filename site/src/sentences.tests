@@ -10,7 +10,7 @@ test "a row marks the changed characters, and has a tile for each language" {
   tab.click("From English")
   tab.type("Find a sentence", "SAF-07")
   expect tab.texts(css("td del")) == ["3"] and tab.texts(css("td ins")) == ["2"]
-  expect tab.texts(css(".numbers")) == ["3.5 → 2.5"]
+  expect tab.texts(css(".numbers")) == ["more than 3.5 kg → more than 2.5 kg"]
   expect tab.texts(css(".tile")) == ["de 98% #", "fr New #", "es New #", "it New #"]
 
   // It has 51 characters. German is a review at half of that, and the other three are in full.

@@ -31,3 +31,36 @@ proof fn gap_adds(gap: [Char], rest: [Char]) {
 
   if gap.size > 0 { gap_adds(gap[1..], rest) }
 }
+
+proof fn numerals_are_kept(chars: [Char]) {
+  claim numbers_in(chars).filter(is_numeral) == chars.filter(is_numeral)
+
+  if chars.size > 0 { numerals_are_kept(chars[1..]) }
+}
+
+proof fn reads_to_the_end(chars: [Char], from: Int, to: Int) {
+  require 0 <= from < to <= chars.size and not starts_with_number(chars[to..])
+  require every at in from..to { starts_with_number(chars[at..]) }
+  claim numbers_in(chars[from..]) == chars[from..to] + [' '] + numbers_in(chars[to..])
+  decreases to - from
+
+  if from + 1 < to { reads_to_the_end(chars, from + 1, to) }
+}
+
+// From the middle of a number, the next that's read is the one after it.
+proof fn numerals_are_read(chars: [Char], at: Int) {
+  require 0 <= at <= chars.size
+
+  spec next = if at > 0 and is_in_number(chars, at - 1) { end_of_numerals(chars, at) } else { at }
+  claim numerals_of(numbers_from(chars, at)) == numbers_in(chars[next..])
+
+  decreases chars.size - at
+
+  if at < chars.size {
+    numerals_are_read(chars, at + 1)
+    if is_in_number(chars, at) {
+      prove end_of_numerals(chars, at) == end_of_numerals(chars, at + 1)
+      reads_to_the_end(chars, at, end_of_numerals(chars, at))
+    }
+  }
+}
