@@ -1,6 +1,8 @@
 // The units and bounds that belong to a number. Only those that are listed here are noticed.
 import ./number_words { is_edge }
 
+part proofs/measures
+
 // The first two are the micro sign and the Greek letter, which look alike.
 const unit_names = """
   µm μm mm cm m mm/s m/s g kg N N·m Nm V A mA W kW Hz kPa MPa °C °F ℃ ° % ％
@@ -27,12 +29,40 @@ const openings = bounds([
 const closings =
   bounds(["or more", "or less", "or above", "or below", "以上", "以下", "未満", "以内"])
 
+spec fn is_unit(chars: [Char], from: Int, to: Int) -> Bool {
+  0 <= from < to <= chars.size
+    and is_edge(chars, from)
+    and is_edge(chars, to)
+    and any unit in units { unit == chars[from..to] }
+}
+
+spec fn squeezed(chars: [Char]) -> [Char] {
+  chars.filter(c => not c.is_space()).map(c => c.lower_ascii())
+}
+
+// It's whole words, with any spaces and capitals.
+spec fn Bound.spans(self, chars: [Char], from: Int, to: Int) -> Bool {
+  0 <= from < to <= chars.size
+    and is_edge(chars, from)
+    and is_edge(chars, to)
+    and @letters.size > 0
+    and squeezed(chars[from..to]) == @letters
+}
+
 fn after_spaces(chars: [Char], at: Int) -> Int {
+  require 0 <= at <= chars.size
+  claim at <= result <= chars.size and (result == chars.size or not chars[result].is_space())
+  claim every skipped in at..result { chars[skipped].is_space() }
+
   at + (chars[at..].find_where(c => not c.is_space()) else chars.size - at)
 }
 
 // Where the longest unit that starts at `from` ends, or `from` if there's none.
 fn unit_end(chars: [Char], from: Int) -> Int {
+  proved require 0 <= from <= chars.size and is_edge(chars, from)
+  claim result == from or is_unit(chars, from, result)
+  claim every to in result + 1..=chars.size { not is_unit(chars, from, to) }
+
   var longest = from
   for unit in units {
     if chars[from..].starts_with(unit) and is_edge(chars, from + unit.size) {
@@ -44,24 +74,46 @@ fn unit_end(chars: [Char], from: Int) -> Int {
 }
 
 fn Bound.starts_at(self, chars: [Char], from: Int) -> Bool {
+  proved require 0 <= from <= chars.size and is_edge(chars, from)
+  claim result == any to in from..=chars.size { @spans(chars, from, to) }
+
   var matched = 0
   for at in from..chars.size {
+    invariant (matched == 0 or 0 < matched < @letters.size)
+      and squeezed(chars[from..at]) == @letters[..matched]
+    invariant every to in from..=at { not @spans(chars, from, to) }
+
+    proof reading_forward(chars, from, at)
     if chars[at].is_space() { continue }
     if @letters.get(matched) != chars[at].lower_ascii() { return false }
     matched += 1
-    if matched == @letters.size { return is_edge(chars, at + 1) }
+    if matched == @letters.size {
+      prove @spans(chars, from, at + 1) == is_edge(chars, at + 1)
+      return is_edge(chars, at + 1)
+    }
   }
 
   false
 }
 
 fn Bound.ends_at(self, chars: [Char], to: Int) -> Bool {
+  proved require 0 <= to <= chars.size and is_edge(chars, to)
+  claim result == any from in 0..=to { @spans(chars, from, to) }
+
   var left = @letters.size
   for at in reverse 0..to {
+    invariant (left == @letters.size or 0 < left < @letters.size)
+      and squeezed(chars[at..to]) == @letters[left..]
+    invariant every from in at..=to { not @spans(chars, from, to) }
+
+    proof reading_back(chars, at, to)
     if chars[at].is_space() { continue }
     if @letters.get(left - 1) != chars[at].lower_ascii() { return false }
     left -= 1
-    if left == 0 { return is_edge(chars, at) }
+    if left == 0 {
+      prove @spans(chars, at, to) == is_edge(chars, at)
+      return is_edge(chars, at)
+    }
   }
 
   false
@@ -72,12 +124,37 @@ pub data Measure { opening: read Bound?, unit: [Char], closing: read Bound? }
 
 // What's read with the number in `chars[from..to]`.
 pub fn around(chars: [Char], from: Int, to: Int) -> Measure {
+  proved require 0 <= from <= to <= chars.size and is_edge(chars, from) and is_edge(chars, to)
+  claim result.is_around(chars, from, to)
+
   start = after_spaces(chars, to)
   end = unit_end(chars, start)
   Measure {
     opening: openings.first_where(it => it.ends_at(chars, from)),
     unit: if chars[start..end] == short_newton_meter { newton_meter } else { chars[start..end] },
     closing: closings.first_where(it => it.starts_at(chars, end)),
+  }
+}
+
+// It has the longest listed unit after the number, and on each side, a listed bound if there is
+// one.
+pub spec fn Measure.is_around(self, chars: [Char], from: Int, to: Int) -> Bool {
+  require 0 <= from <= to <= chars.size and is_edge(chars, to)
+
+  start = after_spaces(chars, to)
+  end = unit_end(chars, start)
+  written = chars[start..end]
+  (@unit == written and written != short_newton_meter
+      or @unit == newton_meter and written == short_newton_meter)
+    and is_found(@opening, openings, it => any at in 0..=from { it.spans(chars, at, from) })
+    and is_found(@closing, closings, it => any at in end..=chars.size { it.spans(chars, end, at) })
+}
+
+spec fn is_found(found: read Bound?, listed: [Bound], is_there: fn(Bound) -> Bool) -> Bool {
+  if found is some(bound) {
+    listed.has(bound) and is_there(bound)
+  } else {
+    not listed.any(is_there)
   }
 }
 

@@ -17,6 +17,7 @@ const words: List<List<Char>> =
   (english_words.words().list() + japanese_words.words().list()).map(word => word.chars.list())
 
 const initials = Set.of(words.map(word => word[0]))
+const has_every_initial: Bool = words.all(word => word.size > 0 and initials.has(word[0]))
 
 fn is_latin(c: Char) -> Bool { c is 'a'..='z' | 'A'..='Z' }
 
@@ -25,7 +26,18 @@ pub fn is_edge(chars: [Char], at: Int) -> Bool {
   not (0 < at < chars.size and is_latin(chars[at - 1]) and is_latin(chars[at]))
 }
 
+spec fn spans(word: [Char], chars: [Char], from: Int) -> Bool {
+  0 <= from
+    and from + word.size <= chars.size
+    and is_edge(chars, from)
+    and is_edge(chars, from + word.size)
+    and every at, letter in word { chars[from + at].lower_ascii() == letter }
+}
+
 fn is_at(word: [Char], chars: [Char], from: Int) -> Bool {
+  proved require 0 <= from <= chars.size and is_edge(chars, from)
+  claim result == spans(word, chars, from)
+
   if word.size > chars.size - from { return false }
   for at, letter in word {
     if chars[from + at].lower_ascii() != letter { return false }
@@ -36,6 +48,13 @@ fn is_at(word: [Char], chars: [Char], from: Int) -> Bool {
 
 pub fn starting_at(chars: [Char], at: Int) -> [Char]? {
   require 0 <= at < chars.size
+  claim if result is some(word) {
+    word.size > 0 and spans(word, chars, at) and any listed in words { listed == word }
+  } else {
+    every word in words { not spans(word, chars, at) }
+  }
+
+  prove has_every_initial
 
   if not is_edge(chars, at) or not initials.has(chars[at].lower_ascii()) { return none }
   words[try words.find_where(word => is_at(word, chars, at))]

@@ -88,6 +88,7 @@ data Number { value: [Char], is_in_numerals: Bool, measure: Measure }
 fn number_at(chars: [Char], at: Int) -> Number? {
   require 0 <= at < chars.size
   claim never panics
+  claim if result is some(it) { it.measure.is_around(chars, at, at + it.value.size) }
 
   is_in_numerals = is_in_number(chars, at)
   if is_in_numerals and at > 0 and is_in_number(chars, at - 1) { return none }
