@@ -49,7 +49,7 @@ spec fn Bound.spans(self, chars: [Char], from: Int, to: Int) -> Bool {
     and squeezed(chars[from..to]) == @letters
 }
 
-fn after_spaces(chars: [Char], at: Int) -> Int {
+pub fn after_spaces(chars: [Char], at: Int) -> Int {
   require 0 <= at <= chars.size
   claim at <= result <= chars.size and (result == chars.size or not chars[result].is_space())
   claim every skipped in at..result { chars[skipped].is_space() }
@@ -119,6 +119,27 @@ fn Bound.ends_at(self, chars: [Char], to: Int) -> Bool {
   false
 }
 
+fn find_opening(chars: [Char], to: Int) -> Size? {
+  proved require 0 <= to <= chars.size and is_edge(chars, to)
+  claim if result is some(found) { found < openings.size and openings[found].ends_at(chars, to) }
+  claim every earlier in 0..(result else openings.size) { not openings[earlier].ends_at(chars, to) }
+
+  openings.find_where(it => it.ends_at(chars, to))
+}
+
+fn find_closing(chars: [Char], from: Int) -> Size? {
+  proved require 0 <= from <= chars.size and is_edge(chars, from)
+  claim if result is some(found) {
+    found < closings.size and closings[found].starts_at(chars, from)
+  }
+
+  claim every earlier in 0..(result else closings.size) {
+    not closings[earlier].starts_at(chars, from)
+  }
+
+  closings.find_where(it => it.starts_at(chars, from))
+}
+
 // `unit` is empty if there's none.
 pub data Measure { opening: read Bound?, unit: [Char], closing: read Bound? }
 
@@ -130,9 +151,9 @@ pub fn around(chars: [Char], from: Int, to: Int) -> Measure {
   start = after_spaces(chars, to)
   end = unit_end(chars, start)
   Measure {
-    opening: openings.first_where(it => it.ends_at(chars, from)),
+    opening: if find_opening(chars, from) is some(at) { openings[at] } else { none },
     unit: if chars[start..end] == short_newton_meter { newton_meter } else { chars[start..end] },
-    closing: closings.first_where(it => it.starts_at(chars, end)),
+    closing: if find_closing(chars, end) is some(at) { closings[at] } else { none },
   }
 }
 
@@ -166,4 +187,10 @@ pub fn Measure.written_with(self, value: [Char]) -> Text {
     @closing?.label else "",
   ]
   parts.filter(it => it != "").join(" ")
+}
+
+pub spec fn is_listed(chars: [Char], from: Int, to: Int) -> Bool {
+  is_unit(chars, from, to)
+    or (any it in openings { it.spans(chars, from, to) })
+    or any it in closings { it.spans(chars, from, to) }
 }

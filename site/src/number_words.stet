@@ -1,5 +1,7 @@
 // Numbers that are spelled out in one of the source languages.
 
+part proofs/number_words
+
 // "First" is left out, since it usually opens a step. A change to "second" is still noticed.
 const english_words = """
   zero one two three four five six seven eight nine ten eleven twelve thirteen fourteen fifteen
@@ -46,6 +48,14 @@ fn is_at(word: [Char], chars: [Char], from: Int) -> Bool {
   is_edge(chars, from + word.size)
 }
 
+fn find_word(chars: [Char], at: Int) -> Size? {
+  proved require 0 <= at <= chars.size and is_edge(chars, at)
+  claim if result is some(found) { found < words.size and spans(words[found], chars, at) }
+  claim every earlier in 0..(result else words.size) { not spans(words[earlier], chars, at) }
+
+  words.find_where(word => is_at(word, chars, at))
+}
+
 pub fn starting_at(chars: [Char], at: Int) -> [Char]? {
   require 0 <= at < chars.size
   claim if result is some(word) {
@@ -57,5 +67,9 @@ pub fn starting_at(chars: [Char], at: Int) -> [Char]? {
   prove has_every_initial
 
   if not is_edge(chars, at) or not initials.has(chars[at].lower_ascii()) { return none }
-  words[try words.find_where(word => is_at(word, chars, at))]
+  words[try find_word(chars, at)]
+}
+
+pub spec fn is_listed(chars: [Char], from: Int, to: Int) -> Bool {
+  any word in words { word.size == to - from and spans(word, chars, from) }
 }

@@ -2,7 +2,7 @@
 // wherever it's unsure, this errs toward calling something a number.
 import unicode
 import ./measures { Measure }
-import ./number_words
+import ./number_words { is_edge }
 
 part proofs/numbers
 
@@ -186,13 +186,55 @@ spec fn is_plain(chars: [Char]) -> Bool {
 }
 
 // The words round the numerals don't change how those are read.
-pub proof fn other_words_are_no_change(before: [Char], was: [Char], now: [Char], after: [Char]) {
+pub proof fn other_words_keep_the_numerals(
+  before: [Char],
+  was: [Char],
+  now: [Char],
+  after: [Char],
+) {
   require is_plain(was) and is_plain(now)
   claim numbers_in(before + was + after) == numbers_in(before + now + after)
 
   skips_words(was, after)
   skips_words(now, after)  // So either way, only the numbers in `after` are left.
   start_hides_nothing(before, was + after, now + after)
+}
+
+// `chars[from..to]` isn't blank, and cuts no Latin word in two. It has no sign, and no part of a
+// number, a listed word, a unit, or a bound and the spaces round it. It may stand right beside one.
+spec fn are_other_words(chars: [Char], from: Int, to: Int) -> Bool {
+  require 0 <= from <= to <= chars.size
+
+  is_edge(chars, from)
+    and is_edge(chars, to)
+    and (any at in from..to { not chars[at].is_space() })
+    and (every at in from..to {
+      not is_sign(chars[at]) and not starts_with_number(chars[at..])
+    })
+    and every start in 0..to {
+      every end in from + 1..=chars.size {
+        not number_words.is_listed(chars, start, end) and not measures.is_listed(chars, start, end)
+      }
+    }
+}
+
+// The sentence has other words between `before` and `after`. At its start or end, it may have none.
+spec fn has_only_words_between(sentence: [Char], before: [Char], after: [Char]) -> Bool {
+  (from, to) = (before.size, sentence.size - after.size)
+  from <= to
+    and sentence[..from] == before
+    and sentence[to..] == after
+    and (are_other_words(sentence, from, to) or from == to and (from == 0 or to == sentence.size))
+}
+
+// Changing other words raises no review, and nor does adding or dropping some at either end.
+pub proof fn other_words_are_no_change(a: Str, b: Str, before: [Char], after: [Char]) {
+  require has_only_words_between(a.chars.list(), before, after)
+  require has_only_words_between(b.chars.list(), before, after)
+  claim not differ(a, b)
+
+  words_add_nothing(a.chars.list(), before, after)
+  words_add_nothing(b.chars.list(), before, after)
 }
 
 pub fn list(sentence: Str) -> List<Text> {

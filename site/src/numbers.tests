@@ -216,3 +216,17 @@ test "changing, adding or dropping any part of a number is noticed, and nothing 
     }
   }
 }
+
+test "the proof about other words covers ordinary edits, even right beside a number" {
+  (before, words, after) = each(
+    ("", "※", "4本を締める。"),
+    ("", "", "ボルト4本を締める。"),
+    ("Fit 4 ", "more.", ""),
+    ("Fit four ", "small motors", " to the arm."),
+    ("Keep at least 5 mm", " clear, as shown", "."),
+    ("", "Go up, and turn it", " at most -5°."),
+    ("5kg以下", "にして", "ください。"),
+  )
+  sentence = "{before}{words}{after}".chars.list()
+  claim has_only_words_between(sentence, before.chars.list(), after.chars.list())
+}

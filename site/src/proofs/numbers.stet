@@ -64,3 +64,110 @@ proof fn numerals_are_read(chars: [Char], at: Int) {
     }
   }
 }
+
+proof fn words_add_nothing(chars: [Char], before: [Char], after: [Char]) {
+  require has_only_words_between(chars, before, after)
+  claim numbers_from(chars, 0) == numbers_from(before, 0) + numbers_from(after, 0)
+
+  (from, to) = (before.size, chars.size - after.size)
+  if from < to {
+    side_is_read_alone(chars, from, to, 0, from, 0)
+    words_have_no_number(chars, from, to, from)
+    side_is_read_alone(chars, from, to, to, chars.size, to)
+  } else {
+    prove chars == before or chars == after
+  }
+}
+
+proof fn no_number_starts(chars: [Char], from: Int, to: Int, at: Int) {
+  require 0 <= from <= at < to <= chars.size and are_other_words(chars, from, to)
+  claim number_words.starting_at(chars, at) is none and number_at(chars, at) is none
+
+  if number_words.starting_at(chars, at) is some(word) {
+    prove number_words.is_listed(chars, at, at + word.size)
+  }
+}
+
+proof fn words_have_no_number(chars: [Char], from: Int, to: Int, at: Int) {
+  require 0 <= from <= at <= to <= chars.size and are_other_words(chars, from, to)
+  claim numbers_from(chars, at) == numbers_from(chars, to)
+  decreases to - at
+
+  if at < to {
+    no_number_starts(chars, from, to, at)
+    words_have_no_number(chars, from, to, at + 1)
+  }
+}
+
+// `low..high` is all that comes before the other words in `from..to`, or all that comes after.
+spec fn is_side(chars: [Char], from: Int, to: Int, low: Int, high: Int) -> Bool {
+  0 <= from < to <= chars.size
+    and are_other_words(chars, from, to)
+    and (low == 0 and high == from or low == to and high == chars.size)
+}
+
+proof fn side_is_read_alone(chars: [Char], from: Int, to: Int, low: Int, high: Int, at: Int) {
+  require is_side(chars, from, to, low, high) and low <= at <= high
+  claim numbers_from(chars, at)
+    == numbers_from(chars[low..high], at - low) + numbers_from(chars, high)
+  decreases high - at
+
+  if at < high {
+    same_number_at(chars, from, to, low, high, at)
+    side_is_read_alone(chars, from, to, low, high, at + 1)
+  }
+}
+
+proof fn same_numerals_at(chars: [Char], low: Int, high: Int, at: Int) {
+  require 0 <= low <= at <= high <= chars.size and not starts_with_number(chars[high..])
+  claim starts_with_number(chars[low..high][at - low..]) == starts_with_number(chars[at..])
+  decreases high - at
+
+  if at < high { same_numerals_at(chars, low, high, at + 1) }
+}
+
+proof fn same_word_at(chars: [Char], from: Int, to: Int, low: Int, high: Int, at: Int) {
+  require is_side(chars, from, to, low, high) and low <= at < high
+  claim word_at(chars[low..high], at - low) == word_at(chars, at)
+
+  number_words.reads_part_alike(chars, low, high, at)
+  if is_sign(chars[at]) {
+    next =
+      at + (chars[at..].find_where(c => not is_sign(c) and not c.is_space()) else chars.size - at)
+    prove chars[low..high][at - low..].find_where(c => not is_sign(c) and not c.is_space())
+      == if next < high { some(next - at) } else { none }
+    if next < high {
+      same_numerals_at(chars, low, high, next)
+      number_words.reads_part_alike(chars, low, high, next)
+    } else if next < chars.size {
+      no_number_starts(chars, from, to, next)
+    }
+
+    prove chars[low..high][at - low..at - low + 1] == chars[at..at + 1]
+  }
+}
+
+proof fn same_number_at(chars: [Char], from: Int, to: Int, low: Int, high: Int, at: Int) {
+  require is_side(chars, from, to, low, high) and low <= at < high
+  claim number_at(chars[low..high], at - low) == number_at(chars, at)
+
+  part = chars[low..high]
+  same_numerals_at(chars, low, high, at)
+  if at > low { same_numerals_at(chars, low, high, at - 1) }
+  if is_in_number(chars, at) {
+    end = end_of_numerals(chars, at)
+    prove end <= high
+    same_numerals_at(chars, low, high, end)
+    same_numerals_at(chars, low, high, low + end_of_numerals(part, at - low))
+    prove end_of_numerals(part, at - low) == end - low
+    prove part[at - low..end - low] == chars[at..end]
+  } else {
+    same_word_at(chars, from, to, low, high, at)
+  }
+
+  if number_at(chars, at) is some(number) {
+    prove at + number.value.size <= high
+    prove high == chars.size or measures.after_spaces(chars, high) < to
+    measures.reads_part_alike(chars, low, high, at, at + number.value.size)
+  }
+}
