@@ -15,45 +15,53 @@ part proofs/savings
 pub type HeadStart { first: Manual, unfinished: List<Language>, before: Backlog, after: Backlog }
   claim jobs(@before.segments) == jobs(@after.segments)
 
-pub fn head_starts(neighbors: Neighbors, finished: List<Mark>) -> List<HeadStart> {
-  claim result.map(it => it.first) == Manual.all
-  claim every it in result {
-    it.unfinished == neighbors.next.languages.filter(language => not finished.has(Mark {
-      manual: it.first,
-      language,
-    }))
-  }
+// It starts from the backlog, and ends with the closest matches that there would be.
+spec fn HeadStart.is_for(self, neighbors: Neighbors, finished: [Mark], remaining: Backlog) -> Bool {
+  opaque
 
-  claim every it in result {
-    it.before.segments == Backlog(neighbors, finished).segments
-      .filter(segment => segment.sentence.manual != it.first)
-  }
-
-  claim every it in result {
-    every segment in it.after.segments {
+  next = neighbors.next
+  @unfinished
+      == next.languages.filter(language => not finished.has(Mark { manual: @first, language }))
+    and @before.segments == remaining.segments.filter(it => it.sentence.manual != @first)
+    and every it in @after.segments {
       is_closest(
-        segment.closest,
-        segment.sentence.text,
-        segment.language,
-        neighbors.next,
-        finished + marks_for(it.first, neighbors.next.languages),
+        it.closest,
+        it.sentence.text,
+        it.language,
+        next,
+        finished + marks_for(@first, next.languages),
       )
     }
-  }
+}
+
+fn head_start(
+  first: Manual,
+  neighbors: Neighbors,
+  finished: List<Mark>,
+  remaining: Backlog,
+) -> HeadStart {
+  proved require jobs(remaining.segments)
+    == still_to_do(neighbors.next.sentences, neighbors.next.languages, finished)
+  claim result.first == first and result.is_for(neighbors, finished, remaining)
 
   languages = neighbors.next.languages
+  more = (copy finished) + marks_for(first, languages)
+  proof finishing_drops_a_manual(neighbors.next.sentences, languages, finished, more, first)
+  proof jobs_outside(remaining.segments, first)
+  HeadStart {
+    first,
+    unfinished: languages.filter(language => not finished.has(Mark { manual: first, language })),
+    before: remaining.only(segment => segment.sentence.manual != first),
+    after: Backlog(neighbors, more),
+  }
+}
+
+pub fn head_starts(neighbors: Neighbors, finished: List<Mark>) -> List<HeadStart> {
+  claim result.map(it => it.first) == Manual.all
+  claim every it in result { it.is_for(neighbors, finished, Backlog(neighbors, finished)) }
+
   remaining = Backlog(neighbors, finished)
-  Manual.all.map(first => {
-    more = (copy finished) + marks_for(first, languages)
-    proof finishing_drops_a_manual(neighbors.next.sentences, languages, finished, more, first)
-    proof jobs_outside(remaining.segments, first)
-    HeadStart {
-      first,
-      unfinished: languages.filter(language => not finished.has(Mark { manual: first, language })),
-      before: remaining.only(segment => segment.sentence.manual != first),
-      after: Backlog(neighbors, more),
-    }
-  })
+  Manual.all.map(first => head_start(first, neighbors, finished, remaining))
 }
 
 // `before` is the work in the other manuals, and `by_manual` splits `saved` in the order of
