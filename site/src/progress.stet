@@ -47,6 +47,8 @@ pub fn put_back(finished: [Mark], manual: Manual, chosen: Selection) -> List<Mar
 }
 
 pub fn is_finished(finished: [Mark], manual: Manual, languages: [Language]) -> Bool {
+  claim result == every language in languages { finished.has(Mark { manual, language }) }
+
   languages.all(language => finished.has(Mark { manual, language }))
 }
 

@@ -3,7 +3,7 @@ import fields
 import ./backlog { Backlog, Segment, jobs, jobs_for, still_to_do }
 import ./estimate { Line }
 import ./memory { Neighbors, is_closest }
-import ./progress { Mark, marks_for }
+import ./progress { Mark, is_finished, marks_for }
 import ./rates { Rates }
 import ./release { Language, Manual, Sentence }
 import ./selection { Selection }
@@ -57,11 +57,14 @@ fn head_start(
 }
 
 pub fn head_starts(neighbors: Neighbors, finished: List<Mark>) -> List<HeadStart> {
-  claim result.map(it => it.first) == Manual.all
+  claim result.map(it => it.first)
+    == Manual.all.filter(it => not is_finished(finished, it, neighbors.next.languages))
   claim every it in result { it.is_for(neighbors, finished, Backlog(neighbors, finished)) }
 
   remaining = Backlog(neighbors, finished)
-  Manual.all.map(first => head_start(first, neighbors, finished, remaining))
+  Manual.all
+    .filter(it => not is_finished(finished, it, neighbors.next.languages))
+    .map(first => head_start(first, neighbors, finished, remaining))
 }
 
 // `before` is the work in the other manuals, and `by_manual` splits `saved` in the order of
