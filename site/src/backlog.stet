@@ -56,6 +56,17 @@ pub fn Segment.new(sentence: Sentence, language: Language, closest: Match?) -> S
   Segment { sentence, language, closest, characters: sentence.text.char_count(), needs_review }
 }
 
+// A sentence often has the same match in the next language, and its numbers needn't be read again.
+fn next_segment(earlier: [Segment], sentence: Sentence, language: Language, closest: Match?) -> Segment {
+  claim result.sentence == sentence and result.language == language and result.closest == closest
+
+  if earlier.last() is some(last) and last.sentence == sentence and last.closest == closest {
+    return Segment { ..last, language }
+  }
+
+  Segment(sentence, language, closest)
+}
+
 // What happened to its numbers since the last release.
 pub fn Segment.own_change(self) -> Text? {
   claim (result is not none)
@@ -188,7 +199,8 @@ pub fn Backlog.new(neighbors: Neighbors, finished: [Mark]) -> Backlog {
       }
 
       if finished.has(Mark { manual: sentence.manual, language }) { continue }
-      segments.push(Segment(sentence, language, known.closest(sentence.text, language)))
+      closest = known.closest(sentence.text, language)
+      segments.push(next_segment(segments, sentence, language, closest))
     }
   }
 
