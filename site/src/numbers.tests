@@ -229,4 +229,5 @@ test "the proof about other words covers ordinary edits, even right beside a num
   )
   sentence = "{before}{words}{after}".chars.list()
   claim has_only_words_between(sentence, before.chars.list(), after.chars.list())
+  expect not differ("{before}{words}{after}", "{before}（注）{after}")
 }
