@@ -57,7 +57,12 @@ pub fn Segment.new(sentence: Sentence, language: Language, closest: Match?) -> S
 }
 
 // A sentence often has the same match in the next language, and its numbers needn't be read again.
-fn next_segment(earlier: [Segment], sentence: Sentence, language: Language, closest: Match?) -> Segment {
+fn next_segment(
+  earlier: [Segment],
+  sentence: Sentence,
+  language: Language,
+  closest: Match?,
+) -> Segment {
   claim result.sentence == sentence and result.language == language and result.closest == closest
 
   if earlier.last() is some(last) and last.sentence == sentence and last.closest == closest {

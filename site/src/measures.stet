@@ -81,16 +81,11 @@ fn Bound.starts_at(self, chars: [Char], from: Int) -> Bool {
   for at in from..chars.size {
     invariant (matched == 0 or 0 < matched < @letters.size)
       and squeezed(chars[from..at]) == @letters[..matched]
-    invariant every to in from..=at { not @spans(chars, from, to) }
 
-    proof reading_forward(chars, from, at)
     if chars[at].is_space() { continue }
     if @letters.get(matched) != chars[at].lower_ascii() { return false }
     matched += 1
-    if matched == @letters.size {
-      prove @spans(chars, from, at + 1) == is_edge(chars, at + 1)
-      return is_edge(chars, at + 1)
-    }
+    if matched == @letters.size { return is_edge(chars, at + 1) }
   }
 
   false
@@ -104,16 +99,12 @@ fn Bound.ends_at(self, chars: [Char], to: Int) -> Bool {
   for at in reverse 0..to {
     invariant (left == @letters.size or 0 < left < @letters.size)
       and squeezed(chars[at..to]) == @letters[left..]
-    invariant every from in at..=to { not @spans(chars, from, to) }
 
     proof reading_back(chars, at, to)
     if chars[at].is_space() { continue }
     if @letters.get(left - 1) != chars[at].lower_ascii() { return false }
     left -= 1
-    if left == 0 {
-      prove @spans(chars, at, to) == is_edge(chars, at)
-      return is_edge(chars, at)
-    }
+    if left == 0 { return is_edge(chars, at) }
   }
 
   false
@@ -157,8 +148,7 @@ pub fn around(chars: [Char], from: Int, to: Int) -> Measure {
   }
 }
 
-// It has the longest listed unit after the number, and on each side, a listed bound if there is
-// one.
+// It has the longest listed unit after the number, and on each side, any listed bound that's there.
 pub spec fn Measure.is_around(self, chars: [Char], from: Int, to: Int) -> Bool {
   require 0 <= from <= to <= chars.size and is_edge(chars, to)
 

@@ -123,8 +123,6 @@ fn read_numbers(chars: [Char]) -> List<Number> {
   proof numerals_are_kept(chars)
   var found = List<Number>()
   for at in 0..chars.size {
-    invariant found + numbers_from(chars, at) == numbers_from(chars, 0)
-
     if number_at(chars, at) is some(number) { found.push(number) }
   }
 

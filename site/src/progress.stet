@@ -84,6 +84,7 @@ pub proof fn other_languages_are_untouched(
   claim lines_in(language, estimate.lines(Backlog(neighbors, after), chosen, prices))
     == lines_in(language, estimate.lines(Backlog(neighbors, before), chosen, prices))
 
+  // The press leaves this language's marks alone, and its lines depend on no others.
   prove agree_in(language, after, before)
 
   (now, was) = (Backlog(neighbors, after), Backlog(neighbors, before))

@@ -88,6 +88,7 @@ fn HeadStart.estimates(self, chosen: Selection, prices: Rates) -> (List<Line>, L
   // A better match can move a sentence out of a selected band, and what's left of its work still
   // counts.
   selected = Set.of(before.map(line => line.segment.place()))
+  proof places_name_the_selected(@before, chosen, before)
   prove every it in @before.segments { selected.has(it.place()) == chosen.has(it) }
   proof same_jobs_kept(
     @before.segments,

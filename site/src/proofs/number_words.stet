@@ -10,7 +10,4 @@ pub proof fn reads_part_alike(chars: [Char], low: Int, high: Int, at: Int) {
   prove every word in words { spans(word, part, at - low) == spans(word, chars, at) } by {
     prove at + word.size <= high or not is_listed(chars, at, at + word.size)
   }
-
-  prove is_edge(part, at - low) == is_edge(chars, at) and part[at - low] == chars[at]
-  prove if is_edge(chars, at) { find_word(part, at - low) == find_word(chars, at) }
 }

@@ -58,10 +58,7 @@ proof fn numerals_are_read(chars: [Char], at: Int) {
 
   if at < chars.size {
     numerals_are_read(chars, at + 1)
-    if is_in_number(chars, at) {
-      prove end_of_numerals(chars, at) == end_of_numerals(chars, at + 1)
-      reads_to_the_end(chars, at, end_of_numerals(chars, at))
-    }
+    if is_in_number(chars, at) { reads_to_the_end(chars, at, end_of_numerals(chars, at)) }
   }
 }
 
@@ -74,8 +71,6 @@ proof fn words_add_nothing(chars: [Char], before: [Char], after: [Char]) {
     side_is_read_alone(chars, from, to, 0, from, 0)
     words_have_no_number(chars, from, to, from)
     side_is_read_alone(chars, from, to, to, chars.size, to)
-  } else {
-    prove chars == before or chars == after
   }
 }
 
@@ -134,16 +129,12 @@ proof fn same_word_at(chars: [Char], from: Int, to: Int, low: Int, high: Int, at
   if is_sign(chars[at]) {
     next =
       at + (chars[at..].find_where(c => not is_sign(c) and not c.is_space()) else chars.size - at)
-    prove chars[low..high][at - low..].find_where(c => not is_sign(c) and not c.is_space())
-      == if next < high { some(next - at) } else { none }
     if next < high {
       same_numerals_at(chars, low, high, next)
       number_words.reads_part_alike(chars, low, high, next)
     } else if next < chars.size {
       no_number_starts(chars, from, to, next)
     }
-
-    prove chars[low..high][at - low..at - low + 1] == chars[at..at + 1]
   }
 }
 

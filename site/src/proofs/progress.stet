@@ -31,11 +31,8 @@ proof fn same_segments(
   jobs_of_a_language(language, of_a)
   jobs_of_a_language(language, of_b)
   (left, right) = (segments_in(language, of_a), segments_in(language, of_b))
-  prove jobs(left) == jobs(right) and left.size == right.size
   prove every at in 0..left.size { left[at] == right[at] } by {
-    prove jobs(left)[at] == jobs(right)[at]
     memory.other_marks_change_no_match(neighbors, left[at].sentence.text, language, a, b)
-    prove left[at].closest == right[at].closest
   }
 }
 
@@ -58,10 +55,6 @@ proof fn same_jobs(
     earlier = sentences[..sentences.size - 1]
     same_jobs(earlier, languages, language, a, b)
     same_jobs_for(last, languages, language, a, b)
-    prove still_to_do(sentences, languages, a)
-      == still_to_do(earlier, languages, a) + jobs_for(last, languages, a)
-    prove still_to_do(sentences, languages, b)
-      == still_to_do(earlier, languages, b) + jobs_for(last, languages, b)
   }
 }
 
@@ -88,11 +81,11 @@ proof fn same_lines(language: Language, a: Backlog, b: Backlog, chosen: Selectio
 
   (of_a, of_b) = (estimate.lines(a, chosen, prices), estimate.lines(b, chosen, prices))
   segments_of_a_language(language, of_a)
-  segments_of_a_language(language, of_b)
+  segments_of_a_language(language, of_b)  // Each step is taken for both estimates.
   selecting_commutes(language, a.segments, chosen)
   selecting_commutes(language, b.segments, chosen)
   a_language_is_charged_alone(language, of_a, prices)
-  a_language_is_charged_alone(language, of_b, prices)
+  a_language_is_charged_alone(language, of_b, prices)  // So no repeat crosses languages.
   estimate.one_way_to_charge(lines_in(language, of_a), lines_in(language, of_b), prices)
 }
 

@@ -84,3 +84,16 @@ proof fn same_jobs_kept(
     same_jobs_kept(a[..a.size - 1], keeps_a, b[..b.size - 1], keeps_b)
   }
 }
+
+proof fn places_name_the_selected(remaining: Backlog, chosen: Selection, lines: [Line]) {
+  require lines.map(line => line.segment) == remaining.segments.filter(it => chosen.has(it))
+  claim every line in lines {
+    every it in remaining.segments { line.segment.place() != it.place() or chosen.has(it) }
+  }
+
+  prove every at, line in lines {
+    remaining.segments.has(line.segment) and chosen.has(line.segment)
+  } by {
+    prove lines.map(it => it.segment)[at] == line.segment
+  }
+}
