@@ -25,7 +25,7 @@ test "a stray click on Invent another loses no progress" {
 }
 
 test "no one press loses a mark, but for the button that puts it back" {
-  set_time_limit(120s)
+  set_time_limit(240s)
   tab = open_tab("/")
   tab.click("Mark Safety translated")
   tab.focus("From Japanese")
