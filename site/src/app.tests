@@ -1,5 +1,6 @@
 import csv
 import test_tabs { css, open_tab }
+import ./named
 import ./fake_fonts { FakeFonts }
 import ./model
 import ./progress { Mark }
@@ -62,7 +63,9 @@ test "two tabs mark one manual in their own languages, and neither loses the oth
   second.click("French")
   for tab in [first, second] { tab.click("Mark Safety translated") }
   for label in ["Put Safety back", "Clear selection"] { first.click(label) }
-  left = model.matched(model.first_release, finished: [Mark { manual: :safety, language: :french }])
+  left = model.matched(model.first_release, finished: [
+    Mark { manual: named.safety, language: named.french },
+  ])
   expect first.texts(css(".total strong")) == [model.work(left).with_commas()]
 }
 
@@ -75,13 +78,22 @@ test "the first version's release, source and rates are kept" {
     == [model.charged(entries, prices: Rates { high: 5 }).sum(it => it.work).with_commas()]
 }
 
+test "the second version's marks are kept" {
+  tab = open_tab("/")
+  marks = `[{"manual":"vision","language":"german"},{"manual":"safety","language":"english"}]`
+  tab.store(:local, "translation-work", "\{\"stet_version\":2,\"finished\":{marks}}")
+  tab.reload()
+  expect tab.texts(css(".marks")) == ["Safety: English", "Vision kit: German"]
+}
+
 test "two tabs share their progress, and keep their own selections" {
   (first, second) = (open_tab("/"), open_tab("/"))
   for label in ["Safety", "German"] { first.click(label) }
   second.click("Mark Safety translated")
   first.click("Mark Operation translated")
   expect first.texts(css(".pick")) == ["German"]
-  finished = model.everywhere([:safety]) + [Mark { manual: :operation, language: :german }]
+  finished =
+    model.everywhere([named.safety]) + [Mark { manual: named.operation, language: named.german }]
   left = model.work(model.matched(model.first_release, finished: finished))
   expect second.texts(css(".total strong")) == [left.with_commas()]
   first.reload()
@@ -114,7 +126,7 @@ test "the export has the selection, and adds up to its work" {
   exported = csv.decode<Exported>(tab.downloads()[0].text(), ',')
   expect exported.all(it => it.language == "French")
   expect exported.sum(it => it.work)
-    == model.work(model.first_entries.filter(it => it.language == :french))
+    == model.work(model.first_entries.filter(it => it.language == named.french))
 }
 
 test "the page fits a phone and a tablet" {

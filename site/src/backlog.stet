@@ -3,7 +3,7 @@
 import ./memory { Match, Memory, Neighbors, is_closest }
 import ./numbers
 import ./progress { Mark }
-import ./release { Language, Manual, Release, Sentence }
+import ./release { Id, Language, Manual, Release, Sentence }
 
 // How close a sentence is to a past translation. Repeats aren't a band: every copy of a sentence is
 // in the same one, so choosing a band never parts a repeat from the copy that pays for it.
@@ -115,11 +115,9 @@ pub fn Segment.earlier_wording(self) -> Text? {
 
 pub fn Segment.band(self) -> Band { band_of(@closest) }
 
-pub fn Segment.id(self) -> Text { "{@sentence.id()} {@language.label}" }
+pub fn Segment.name(self) -> Text { "{@sentence.name()} {@language}" }
 
-pub fn Segment.place(self) -> (Manual, Int, Language) {
-  (@sentence.manual, @sentence.number, @language)
-}
+pub fn Segment.place(self) -> (Manual, Id, Language) { (@sentence.manual, @sentence.id, @language) }
 
 pub fn Segment.is_copy_of(self, other: Segment) -> Bool {
   @language == other.language and @sentence.text == other.sentence.text
@@ -167,7 +165,12 @@ pub spec fn still_to_do(
 }
 
 // The segments are in the release's order.
-pub type Backlog { pub readonly languages: List<Language>, pub readonly segments: List<Segment> }
+pub type Backlog {
+  pub readonly manuals: List<Manual>,
+  pub readonly languages: List<Language>,
+  pub readonly segments: List<Segment>,
+}
+  claim every it in @segments { @manuals.count(manual => manual == it.sentence.manual) == 1 }
   claim every it in @segments { @languages.count(language => language == it.language) == 1 }
   claim copies_agree(@segments)
   claim has_no_place_twice(@segments)
@@ -175,7 +178,7 @@ pub type Backlog { pub readonly languages: List<Language>, pub readonly segments
 // In each language that it's `finished` in, a manual leaves the backlog, and joins the memory that
 // the others are matched against.
 pub fn Backlog.new(neighbors: Neighbors, finished: [Mark]) -> Backlog {
-  claim result.languages == neighbors.next.languages
+  claim result.manuals == neighbors.next.manuals and result.languages == neighbors.next.languages
   claim jobs(result.segments)
     == still_to_do(neighbors.next.sentences, neighbors.next.languages, finished)
   claim every it in result.segments {
@@ -209,11 +212,11 @@ pub fn Backlog.new(neighbors: Neighbors, finished: [Mark]) -> Backlog {
     }
   }
 
-  Backlog { languages: next.languages, segments }
+  Backlog { manuals: next.manuals, languages: next.languages, segments }
 }
 
 pub fn Backlog.only(self, is_kept: fn(Segment) -> Bool) -> Backlog {
-  claim result.segments == @segments.filter(is_kept)
+  claim result.manuals == @manuals and result.segments == @segments.filter(is_kept)
 
-  Backlog { languages: @languages, segments: @segments.filter(is_kept) }
+  Backlog { ..self, segments: @segments.filter(is_kept) }
 }

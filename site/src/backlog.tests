@@ -1,3 +1,5 @@
+import ./demo
+import ./named
 import ./model
 import ./estimate { Line }
 import ./rates { Rates }
@@ -20,21 +22,27 @@ test "each band begins where its label says" {
 
 test "each sentence is matched in each language" {
   segments = backlog_of(small_release()).segments
-  expect segments.filter(it => it.language == :german).map(it => it.band())
+  expect segments.filter(it => it.language == named.german).map(it => it.band())
     == [:exact, :no_match, :medium, :no_match, :no_match, :medium, :no_match]
-  expect segments.filter(it => it.language == :french).map(it => it.band())
+  expect segments.filter(it => it.language == named.french).map(it => it.band())
     == [:exact, :no_match, :no_match, :no_match, :no_match, :medium, :no_match]
 }
 
 test "changed numbers go to review even in a language that has no match" {
   segments = backlog_of(small_release()).segments
-  expect segments.filter(it => it.needs_review).map(it => it.id())
+  expect segments.filter(it => it.needs_review).map(it => it.name())
     == ["SAF-03 German", "SAF-03 French"]
 }
 
 test "changed numbers go to review even with a perfect match" {
-  sentence = Sentence { manual: :safety, number: 1, text: "最大12kg", previous: "最大10kg" }
-  segment = Segment(sentence, :german, Match { source: "最大12kg", score: 100 })
+  sentence = Sentence {
+    manual: named.safety,
+    id: named.id(:safety, 1),
+    text: "最大12kg",
+    previous: "最大10kg",
+  }
+
+  segment = Segment(sentence, named.german, Match { source: "最大12kg", score: 100 })
   expect segment.needs_review and segment.characters == 6
 }
 
@@ -45,31 +53,43 @@ test "a number that's spelled out, or whose sign stands apart, goes to review to
     ("マイナス5℃で保管", "5℃で保管"),
     ("ねじをふたつ外す", "ねじをみっつ外す"),
   ].filter(((previous, text)) => {
-    not Segment(Sentence { manual: :safety, number: 1, text, previous }, :german, none).needs_review
+    not Segment(
+      Sentence { manual: named.safety, id: named.id(:safety, 1), text, previous },
+      named.german,
+      none,
+    ).needs_review
   })
 
   expect missed == []
 }
 
 test "an added sentence goes to review if its match has other numbers" {
-  sentence = Sentence { manual: :safety, number: 1, text: "Wait 5 minutes." }
-  expect Segment(sentence, :german, Match { source: "Wait 3 minutes.", score: 93 }).needs_review
-  expect not Segment(sentence, :german, Match { source: "Wait 5 minutes!", score: 93 }).needs_review
+  sentence = Sentence { manual: named.safety, id: named.id(:safety, 1), text: "Wait 5 minutes." }
+  expect Segment(sentence, named.german, Match {
+    source: "Wait 3 minutes.",
+    score: 93,
+  }).needs_review
+
+  expect not Segment(sentence, named.german, Match {
+    source: "Wait 5 minutes!",
+    score: 93,
+  }).needs_review
 }
 
 test "a finished manual leaves the backlog, and the others match against it" {
-  german = backlog_of(small_release(), finished: model.everywhere([:safety])).segments
-    .filter(it => it.language == :german)
+  german = backlog_of(small_release(), finished: model.everywhere([named.safety])).segments
+    .filter(it => it.language == named.german)
   expect german.map(it => it.band()) == [:exact, :exact, :medium, :high]
 }
 
 // Charges `text` at the usual rates, with `past` as the only translation.
 fn line_for(text: Text, past: Text? = none, previous: Text? = none) -> Line {
   next = Release(
-    languages: [:german],
-    sentences: [Sentence { manual: :safety, number: 1, text, previous }],
+    manuals: demo.manuals,
+    languages: [named.german],
+    sentences: [Sentence { manual: named.safety, id: named.id(:safety, 1), text, previous }],
     past: if past is some(source) {
-      [Translation { language: :german, source, target: "" }]
+      [Translation { language: named.german, source, target: "" }]
     } else {
       []
     },

@@ -2,7 +2,6 @@
 import ./backlog { Backlog, Band }
 import ./estimate { Line }
 import ./rates { Rates }
-import ./release { Manual }
 import ./selection { Facet, Selection }
 import ./totals { Totals }
 
@@ -17,7 +16,7 @@ fn Axis.facets(self, remaining: Backlog) -> List<Facet> {
   claim not result.has(:review)
 
   match self {
-    :manuals => Manual.all.map(it => Facet.manual(it))
+    :manuals => remaining.manuals.map(it => Facet.manual(it))
     :languages => remaining.languages.map(it => Facet.language(it))
     :bands => Band.all.map(it => Facet.band(it))
   }

@@ -28,7 +28,7 @@ view Chart(title: Str, axis: Axis, children: view(), ...section) {
     <div class="bars">
       for bar in @bars {
         if bar.facet is :manual(manual) and dashboard.done_manuals.has(manual) {
-          <div class="bar finished">{manual.label}<span class="success">"Translated"</span></div>
+          <div class="bar finished">"{manual}"<span class="success">"Translated"</span></div>
         } else {
           <BarButton bar={bar} longest={@longest}/>
         }

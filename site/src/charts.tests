@@ -1,9 +1,10 @@
 import test_tabs { BrowserTab, css, open_tab }
+import ./demo
+import ./named
 import ./fake_fonts { FakeFonts }
 import ./fonts { Fonts }
 import ./model { Entry, first_entries, first_release }
 import ./rates { Rates }
-import ./release { Manual }
 
 with test_tabs, Fonts = FakeFonts {}
 
@@ -30,15 +31,15 @@ test "every bar's figures agree with the plain model" {
   tab = open_tab("/")
   priced = model.charged(first_entries)
   expect tab.texts(css("#manuals .figure"))
-    == Manual.all.map(manual => figure(priced.filter(it => it.sentence.manual == manual)))
+    == demo.manuals.map(manual => figure(priced.filter(it => it.sentence.manual == manual)))
   expect_languages_and_bands(tab, first_entries)
 }
 
 test "a manual that's clicked pays for its own repeats, and a second click lets it go" {
   tab = open_tab("/")
-  alone = first_entries.filter(it => it.sentence.manual == :vision)
+  alone = first_entries.filter(it => it.sentence.manual == named.vision)
   share =
-    model.charged(first_entries).filter(it => it.sentence.manual == :vision).sum(it => it.work)
+    model.charged(first_entries).filter(it => it.sentence.manual == named.vision).sum(it => it.work)
   expect model.work(alone) > share
   tab.click("Vision kit")
   expect_total(tab, alone)
@@ -50,8 +51,8 @@ test "a manual that's clicked pays for its own repeats, and a second click lets 
 test "a faded bar says how much it would add" {
   tab = open_tab("/")
   tab.click("Vision kit")
-  alone = first_entries.filter(it => it.sentence.manual == :vision)
-  both = first_entries.filter(it => it.sentence.manual is :vision | :installation)
+  alone = first_entries.filter(it => it.sentence.manual == named.vision)
+  both = first_entries.filter(it => [named.vision, named.installation].has(it.sentence.manual))
   expect tab.texts(css("#manuals .figure b"))[1]
     == "+{(model.work(both) - model.work(alone)).with_commas()}"
   characters = both.sum(it => it.characters()) - alone.sum(it => it.characters())
@@ -65,7 +66,7 @@ test "picks of different kinds narrow each other, and can be taken back" {
   tab.click("German")
   tab.click("85–94%")
   close = first_entries.filter(it => 85 <= it.score <= 94)
-  expect_total(tab, close.filter(it => it.language == :german))
+  expect_total(tab, close.filter(it => it.language == named.german))
   tab.click("Remove German")
   expect_total(tab, close)
   tab.click("{close.count(it => it.needs_review)} to review for changed numbers")
@@ -85,9 +86,9 @@ test "English is dropped from the selection when it becomes the source" {
 test "the bars of a chart are drawn to one scale" {
   tab = open_tab("/")
   priced = model.charged(first_entries)
-  safety = priced.filter(it => it.sentence.manual == :safety).sum(it => it.characters())
+  safety = priced.filter(it => it.sentence.manual == named.safety).sum(it => it.characters())
   scale = tab.bounding_box(css("#manuals .bar:first-child .track")).width / F64(safety)
-  for at, manual in Manual.all {
+  for at, manual in demo.manuals {
     for class in ["similar", "new"] {
       work =
         priced.filter(it => it.sentence.manual == manual and it.class == class).sum(it => it.work)
@@ -107,18 +108,18 @@ test "the bars follow the picks, the rates and the finished manuals together" {
   tab.type("But if its numbers changed, at least", "99")
   for label in ["Done", "100%", "Under 75%"] { tab.click(label) }
 
-  entries = model.matched(first_release, finished: model.everywhere([:safety])).filter(
-    it => it.sentence.manual is :operation | :vision
-      and it.language is :french | :italian
+  entries = model.matched(first_release, finished: model.everywhere([named.safety])).filter(
+    it => [named.operation, named.vision].has(it.sentence.manual)
+      and [named.french, named.italian].has(it.language)
       and (it.score == 100 or it.score < 75)
   )
   priced = model.charged(entries, prices: Rates { unchanged: 5, review: 99 })
   expect tab.texts(css(".total strong")) == [priced.sum(it => it.work).with_commas()]
   expect tab.texts(css(".bar:not(.left-out) .figure")) == [
-    figure(priced.filter(it => it.sentence.manual == :operation)),
-    figure(priced.filter(it => it.sentence.manual == :vision)),
-    figure(priced.filter(it => it.language == :french)),
-    figure(priced.filter(it => it.language == :italian)),
+    figure(priced.filter(it => it.sentence.manual == named.operation)),
+    figure(priced.filter(it => it.sentence.manual == named.vision)),
+    figure(priced.filter(it => it.language == named.french)),
+    figure(priced.filter(it => it.language == named.italian)),
     figure(priced.filter(it => it.score == 100)),
     figure(priced.filter(it => it.score < 75)),
   ]

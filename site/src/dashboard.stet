@@ -2,13 +2,14 @@
 import json { Json }
 import storage
 import ./backlog { Backlog }
+import ./demo { DemoLanguage, DemoManual }
 import ./estimate
 import ./fonts { Fonts }
 import ./invent { Source }
 import ./memory { Neighbors }
 import ./progress { Mark }
 import ./rates { Rates }
-import ./release { Manual, targets }
+import ./release { Manual }
 import ./savings
 import ./selection { Facet, Selection }
 import ./totals { Totals }
@@ -23,11 +24,34 @@ data Saved {
 
 Saved is Json {
   is_saved = true
+  version = 3
+
+  fn upgrade(take old: SavedV2) -> Saved {
+    marks =
+      old.finished.map(it => Mark { manual: it.manual.manual(), language: it.language.language() })
+    Saved { seed: old.seed, source: old.source, finished: marks, prices: old.prices }
+  }
+}
+
+// In the second version, a mark could only name an invented manual and language.
+data MarkV2 { manual: DemoManual, language: DemoLanguage }
+
+MarkV2 is Json
+
+data SavedV2 {
+  seed: Int = 1,
+  source: Source? = none,
+  finished: List<MarkV2> = [],
+  prices: Rates = Rates {},
+}
+
+SavedV2 is Json {
   version = 2
 
-  fn upgrade(take old: SavedV1) -> Saved {
-    marks = old.finished.flat_map(manual => progress.marks_for(manual, targets))
-    Saved { seed: old.seed, source: old.source, finished: marks, prices: old.prices }
+  fn upgrade(take old: SavedV1) -> SavedV2 {
+    languages = DemoLanguage.all.filter(it => it != :japanese)
+    marks = old.finished.flat_map(manual => languages.map(language => MarkV2 { manual, language }))
+    SavedV2 { seed: old.seed, source: old.source, finished: marks, prices: old.prices }
   }
 }
 
@@ -35,7 +59,7 @@ Saved is Json {
 data SavedV1 {
   seed: Int = 1,
   source: Source? = none,
-  finished: List<Manual> = [],
+  finished: List<DemoManual> = [],
   prices: Rates = Rates {},
 }
 
@@ -54,11 +78,12 @@ pub live prices = @saved.value.prices
 pub var chosen = Selection {}
 
 pub live release = invent.next_release(@seed, @source)
+pub live targets = demo.targets
 pub live selected_languages = @chosen.among(@release.languages)
 
 // These are finished in every language on the page.
 pub live done_manuals =
-  Manual.all.filter(it => progress.is_finished(@finished, it, @release.languages))
+  @release.manuals.filter(it => progress.is_finished(@finished, it, @release.languages))
 
 live neighbors = Neighbors(@release)
 pub live remaining = Backlog(@neighbors, @finished)
@@ -73,7 +98,7 @@ pub live ranking = savings.ranked(@head_starts, @chosen.in_every_manual(), @pric
 task drop_stale_picks {
   restart on @source, @finished
 
-  stale = @done_manuals.map(it => Facet.manual(it)) + [Facet.language(@source.language)]
+  stale = @done_manuals.map(it => Facet.manual(it)) + [Facet.language(@source.language.language())]
   if @chosen.picked.any(pick => stale.has(pick)) {
     @chosen.picked.retain(pick => not stale.has(pick))
   }
@@ -96,10 +121,10 @@ pub fn invent_another() {
 
 pub fn mark_translated(manual: Manual) {
   picks = @chosen
-  @saved.change(it => it.finished = progress.marked(it.finished, manual, picks))
+  @saved.change(it => it.finished = progress.marked(it.finished, manual, demo.targets, picks))
 }
 
 pub fn put_back(manual: Manual) {
   picks = @chosen
-  @saved.change(it => it.finished = progress.put_back(it.finished, manual, picks))
+  @saved.change(it => it.finished = progress.put_back(it.finished, manual, demo.targets, picks))
 }

@@ -1,5 +1,7 @@
-import ./release { Manual, Release, Sentence, Translation }
-import ./sample { Scene, backlog_of, small_release }
+import ./demo { DemoManual }
+import ./named
+import ./release { Release, Sentence, Translation }
+import ./sample { Pick, Scene, backlog_of, small_release }
 import ./selection { Facet }
 
 fn charges(picked: List<Facet>, prices: Rates = Rates {}) -> List<(Class, Int)> {
@@ -8,19 +10,19 @@ fn charges(picked: List<Facet>, prices: Rates = Rates {}) -> List<(Class, Int)> 
 }
 
 test "each class is charged at its rate, and a review at no less than its own" {
-  expect charges([:language(:german)]) == [
+  expect charges([:language(named.german)]) == [
     (:unchanged, 0), (:new, 20), (:similar, 9), (:repeated, 2), (:repeated, 2), (:similar, 6),
     (:new, 20),
   ]
 }
 
 test "a repeat pays in full when its first copy isn't selected, once in each language" {
-  expect charges([:manual(:operation), :band(:no_match)])
+  expect charges([:manual(named.operation), :band(:no_match)])
     == [(:new, 20), (:new, 20), (:repeated, 2), (:repeated, 2)]
 }
 
 test "two picks of one kind select both" {
-  expect charges([:manual(:safety), :language(:french), :manual(:vision)])
+  expect charges([:manual(named.safety), :language(named.french), :manual(named.vision)])
     == [(:unchanged, 0), (:new, 20), (:new, 17), (:new, 20)]
 }
 
@@ -41,26 +43,27 @@ table Wording | text: Str {
 }
 
 test "a new sentence is charged in full once per language, in any selection and at any rates" (
-  written: List<(Manual, Wording)>,
+  written: List<(DemoManual, Wording)>,
   translated: Wording?,
-  chosen: Selection,
+  picks: List<Pick>,
   prices: Rates,
 ) {
   next = Release(
-    languages: [:german, :french],
+    manuals: demo.manuals,
+    languages: [named.german, named.french],
     sentences: List.filled_by(written.size, at => Sentence {
-      manual: written[at].0,
-      number: at + 1,
+      manual: written[at].0.manual(),
+      id: named.id(written[at].0, at + 1),
       text: written[at].1.text,
     }),
     past: if translated is some(it) {
-      [Translation { language: :german, source: it.text, target: "" }]
+      [Translation { language: named.german, source: it.text, target: "" }]
     } else {
       []
     },
   )
 
-  found = lines(backlog_of(next), chosen, prices)
+  found = lines(backlog_of(next), Selection { picked: picks.map(it => it.facet()) }, prices)
   for line in found {
     copies = found.filter(it => it.segment.is_copy_of(line.segment))
     in_full = copies.count(it => it.work == it.segment.sentence.text.char_count())

@@ -5,6 +5,7 @@ import widgets/tabs
 import ./backlog { Segment }
 import ./changes
 import ./dashboard
+import ./demo
 import ./estimate { Line }
 import ./memory { least_score }
 import ./release { Language }
@@ -15,10 +16,11 @@ pub view Inspector(lines: List<Line>, first_language: Language, on.close) {
 
   line = lines.first_where(it => it.segment.language == @language) else return
   sentence = line.segment.sentence
+  number = if sentence.id is :invented(_, place) { "{place}" } else { sentence.id.text() }
 
-  <dialog.Dialog class="inspector" aria-label="Sentence {sentence.id()}" on.close={on.close()}>
+  <dialog.Dialog class="inspector" aria-label="Sentence {sentence.name()}" on.close={on.close()}>
     <header>
-      <h2>"{sentence.manual.label} manual, sentence {sentence.number}"</h2>
+      <h2>"{sentence.manual} manual, sentence {number}"</h2>
       <button class="ghost icon" aria-label="Close" on.click={on.close()}>
         <Icon name={icons.x}/>
       </button>
@@ -30,7 +32,7 @@ pub view Inspector(lines: List<Line>, first_language: Language, on.close) {
       selected={@language}
       on.select={@language = value}
     >
-      view label(item) { {item.label} }
+      view label(item) { "{item}" }
     </tabs.Tabs>
     <tabs.Panel id="language" class="findings">
       <p class="verdict is-{line.class.name}">
@@ -46,7 +48,7 @@ pub view Inspector(lines: List<Line>, first_language: Language, on.close) {
 }
 
 fn reason(line: Line, selected: [Line]) -> Text {
-  language = line.segment.language.label
+  language = line.segment.language
   match line.class {
     :unchanged => "This very sentence has already been translated into {language}."
     :new => "Nothing that's been translated into {language} is a {least_score}% match."
@@ -56,7 +58,7 @@ fn reason(line: Line, selected: [Line]) -> Text {
     }
     :repeated => {
       first = selected.first_where(it => it.segment.is_copy_of(line.segment)) else line
-      "It's the same as {first.segment.sentence.id()}, where this selection pays for its {language}."
+      "It's the same as {first.segment.sentence.name()}, where this selection pays for its {language}."
     }
   }
 }
@@ -132,9 +134,9 @@ view PastTranslation(segment: Segment) {
   )
 
   <figure>
-    <figcaption>"The match's {segment.language.label} translation"</figcaption>
+    <figcaption>"The match's {segment.language} translation"</figcaption>
     if past is some(translation) {
-      <p class="translation" lang={segment.language.code}>{translation.target}</p>
+      <p class="translation" lang={demo.code_of(segment.language)}>{translation.target}</p>
     } else {
       <p class="translation muted">"It's in a manual that you marked as translated."</p>
     }

@@ -1,4 +1,5 @@
 import test_tabs { BrowserTab, css, open_tab, role }
+import ./named
 import ./fake_fonts { FakeFonts }
 import ./fonts { Fonts }
 import ./model { first_entries }
@@ -39,7 +40,7 @@ test "a tile opens the edits, the review, the past translation and the charge" {
 }
 
 test "a repeat names its first copy, is new without it, and is unchanged once that's translated" {
-  german = first_entries.filter(it => it.language == :german and it.score < 75)
+  german = first_entries.filter(it => it.language == named.german and it.score < 75)
   (first, later) = german.filter_map(entry => {
     original = try german.first_where(it => it.sentence.text == entry.sentence.text)
     if original.sentence.manual == entry.sentence.manual {
@@ -50,17 +51,17 @@ test "a repeat names its first copy, is new without it, and is unchanged once th
   })[0]
 
   tab = open_tab("/")
-  inspect(tab, later.id(), "German")
-  expect tab.has_text(css(".verdict"), "Repeated. It's the same as {first.id()},")
+  inspect(tab, later.name(), "German")
+  expect tab.has_text(css(".verdict"), "Repeated. It's the same as {first.name()},")
   tab.click("Close")
-  tab.click(later.manual.label)
-  inspect(tab, later.id(), "German")
+  tab.click("{later.manual}")
+  inspect(tab, later.name(), "German")
   size = later.text.char_count()
   expect tab.texts(css(".charge")) == ["{size} characters in full → {size}"]
 
   tab.click("Close")
-  tab.click("Mark {first.manual.label} translated")
-  inspect(tab, later.id(), "German")
+  tab.click("Mark {first.manual} translated")
+  inspect(tab, later.name(), "German")
   expect tab.has_text(css(".verdict"), "Unchanged.")
   expect tab.is_visible("It's in a manual that you marked as translated.")
 }
@@ -86,14 +87,15 @@ test "a sentence that another tab takes away doesn't open again by itself" {
 
 test "a review shows on the tile and in the inspector, whatever the class" {
   class = each("unchanged", "repeated", "similar", "new")
-  entry = model.charged(model.matched(model.first_release, finished: model.everywhere([:safety])))
-      .first_where(it => it.needs_review and it.class == class)
+  entry = model.charged(model.matched(model.first_release, finished: model.everywhere([
+    named.safety,
+  ]))).first_where(it => it.needs_review and it.class == class)
     else panic("each class has a review")
-  tile = "{entry.sentence.id()} {entry.language.label}"
+  tile = "{entry.sentence.name()} {entry.language}"
 
   tab = open_tab("/")
   tab.click("Mark Safety translated")
-  tab.type("Find a sentence", entry.sentence.id())
+  tab.type("Find a sentence", entry.sentence.name())
   expect tab.has_text(tile, "#")
   expect (tab.attribute(tile, "aria-description") else "").ends_with(", to review")
   tab.click(tile)

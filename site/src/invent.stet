@@ -3,10 +3,11 @@ import json { Json }
 import random
 import ./instructions { established, introduced }
 import ./phrasebook { Instruction, Part, Phrase, occasions, parts, respellings }
-import ./release { Language, Manual, Release, Sentence, Translation, has_no_id_twice }
+import ./demo { DemoLanguage, DemoManual }
+import ./release { Release, Sentence, Translation, has_no_id_twice }
 
 // The European languages can be translated from the Japanese, or by way of an English master.
-pub table Source | language: Language {
+pub table Source | language: DemoLanguage {
   japanese       | :japanese
   english        | :english
 }
@@ -14,7 +15,7 @@ pub table Source | language: Language {
 pub Source is Json
 
 // How much of the last release was translated. Italy is the company's newest market.
-const coverage: List<(Language, F64)> = [
+const coverage: List<(DemoLanguage, F64)> = [
   (:english, 1.0), (:german, 0.95), (:french, 0.85), (:spanish, 0.7), (:italian, 0.35),
 ]
 
@@ -24,12 +25,14 @@ data Revision { now: Phrase, before: Phrase?, has_old_spelling: Bool = false }
 pub fn next_release(seed: Int, source: Source) -> Release {
   var rng = random.new(seed), written = List<Revision>()
   var sentences = List<Sentence>(), last_release = Map<Text, Phrase>()
-  for done, manual in Manual.all {
-    invariant has_no_id_twice(sentences) and every it in sentences { Int(it.manual) < done }
+  for done, manual in DemoManual.all {
+    invariant has_no_id_twice(sentences)
+      and every it in sentences { demo.manuals[..done].has(it.manual) }
 
     for at, revision in write_manual(edit rng, manual, edit written) {
       invariant every it in sentences {
-        Int(it.manual) < done or it.manual == manual and it.number <= at
+        demo.manuals[..done].has(it.manual)
+          or it.manual == manual.manual() and it.id is :invented(_, number) and number <= at
       }
 
       // The vision kit is a new product, so its manual has no earlier release.
@@ -41,21 +44,27 @@ pub fn next_release(seed: Int, source: Source) -> Release {
       }
 
       text = revision.now.written_in(source.language)
-      sentences.push(Sentence { manual, number: at + 1, text, previous })
+      sentences.push(Sentence {
+        manual: manual.manual(),
+        id: :invented(manual.code, at + 1),
+        text,
+        previous,
+      })
     }
   }
 
   Release(
-    languages: coverage.map(it => it.0).filter(it => it != source.language),
+    manuals: demo.manuals,
+    languages: demo.targets.filter(it => it != source.language.language()),
     sentences,
-    past: translate(edit rng, last_release).filter(it => it.language != source.language),
+    past: translate(edit rng, last_release).filter(it => it.language != source.language.language()),
   )
 }
 
 // Manuals share many sentences with each other, but one seldom repeats itself.
 fn write_manual(
   edit rng: random.Rng,
-  manual: Manual,
+  manual: DemoManual,
   edit written: List<Revision>,
 ) -> List<Revision> {
   var kept = List<Revision>(), texts = Set<Text>()
@@ -72,7 +81,7 @@ fn write_manual(
 }
 
 // Writers copy a sentence that they already have, so one part never gets two different numbers.
-fn next_revision(edit rng: random.Rng, manual: Manual, written: [Revision]) -> Revision {
+fn next_revision(edit rng: random.Rng, manual: DemoManual, written: [Revision]) -> Revision {
   is_introduced = rng.chance(if manual == :vision { 0.7 } else { 0.22 })
   choices = if is_introduced { introduced } else { established }
   instruction = pick(edit rng, choices.filter(it => it.manuals.has(manual)))
@@ -123,7 +132,11 @@ fn translate(edit rng: random.Rng, last_release: Map<Text, Phrase>) -> List<Tran
   for source, phrase in last_release {
     for (language, share) in coverage {
       if rng.chance(share) {
-        past.push(Translation { language, source, target: phrase.written_in(language) })
+        past.push(Translation {
+          language: language.language(),
+          source,
+          target: phrase.written_in(language),
+        })
       }
     }
   }

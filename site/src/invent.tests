@@ -1,3 +1,4 @@
+import ./named
 import ./backlog { Band }
 import ./estimate { Class }
 import ./rates { Rates }
@@ -11,8 +12,8 @@ test "a seed gives one release, and another seed gives another" {
 
 test "the English master is the same release, and isn't translated into English" {
   (original, master) = (next_release(1, :japanese), next_release(1, :english))
-  expect master.sentences.map(it => it.id()) == original.sentences.map(it => it.id())
-  expect original.languages == [Language.english] + master.languages
+  expect master.sentences.map(it => it.name()) == original.sentences.map(it => it.name())
+  expect original.languages == [named.english] + master.languages
 }
 
 test "a release has every class and band, and something to review" {

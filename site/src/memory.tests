@@ -1,38 +1,42 @@
+import ./demo
+import ./named
 import ./release { Sentence, Translation }
 
 fn closest_in(language: Language, text: Text, in_german: List<Text>) -> Match? {
   next = Release(
-    languages: [:german, :french],
-    sentences: [Sentence { manual: :safety, number: 1, text }],
-    past: in_german.map(source => Translation { language: :german, source, target: "" }),
+    manuals: demo.manuals,
+    languages: [named.german, named.french],
+    sentences: [Sentence { manual: named.safety, id: named.id(:safety, 1), text }],
+    past: in_german.map(source => Translation { language: named.german, source, target: "" }),
   )
 
   Memory(Neighbors(next), []).closest(text, language)
 }
 
 test "the closest past sentence wins, wherever it's listed" {
-  found =
-    closest_in(:german, "Check the belt.", ["Check the gate.", "Check the bolt.", "Check a belt."])
+  found = closest_in(named.german, "Check the belt.", [
+    "Check the gate.", "Check the bolt.", "Check a belt.",
+  ])
   expect found == Match { source: "Check the bolt.", score: 93 }
 }
 
 test "one language's translations don't help another" {
-  expect closest_in(:french, "Check the belt.", ["Check the belt."]) is none
+  expect closest_in(named.french, "Check the belt.", ["Check the belt."]) is none
 }
 
 test "a match needs 75%" {
-  expect closest_in(:german, "belt", ["bolt"])?.score == 75
-  expect closest_in(:german, "Check the belt.", ["Check the door."]) is none  // That's 73%.
+  expect closest_in(named.german, "belt", ["bolt"])?.score == 75
+  expect closest_in(named.german, "Check the belt.", ["Check the door."]) is none  // That's 73%.
 }
 
 test "a tie goes to the sentence with the same numbers" {
-  expect closest_in(:german, "Use 4 bolts.", ["Use 6 bolts.", "Use 4 belts."])?.source
+  expect closest_in(named.german, "Use 4 bolts.", ["Use 6 bolts.", "Use 4 belts."])?.source
     == "Use 4 belts."
-  expect closest_in(:german, "Set -.5 mm", ["Set +.5 mm", "Sit -.5 mm", "Set -.6 mm"])?.source
+  expect closest_in(named.german, "Set -.5 mm", ["Set +.5 mm", "Sit -.5 mm", "Set -.6 mm"])?.source
     == "Sit -.5 mm"
 }
 
 test "a closer sentence wins even if it has other numbers" {
-  expect closest_in(:german, "Use 4 bolts.", ["Use 4 bells.", "Use 6 bolts."])?.source
+  expect closest_in(named.german, "Use 4 bolts.", ["Use 4 bells.", "Use 6 bolts."])?.source
     == "Use 6 bolts."
 }

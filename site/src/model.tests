@@ -5,6 +5,7 @@ import ./progress { Mark }
 import ./rates { Rates }
 import ./release { Language, Manual, Release, Sentence }
 import ./selection { Facet }
+import ./demo
 
 pub data Entry {
   sentence: Sentence,
@@ -103,7 +104,7 @@ pub fn numbers_in(text: Str) -> List<Text> {
 }
 
 pub fn everywhere(manuals: [Manual]) -> List<Mark> {
-  manuals.flat_map(manual => Language.all.map(language => Mark { manual, language }))
+  manuals.flat_map(manual => demo.targets.map(language => Mark { manual, language }))
 }
 
 // In each language, matches every sentence of the unfinished manuals against every translation.

@@ -1,7 +1,7 @@
 // The words that sentences are invented from. They're samples, and not advice about any real robot.
-import ./release { Language, Manual }
+import ./demo { DemoLanguage, DemoManual }
 
-// The same thing in each language, in the order of `Language.all`.
+// The same thing in each language, in the order of `DemoLanguage.all`.
 pub type Words = [Text; 6]
 
 pub type Kind = bolts | cable | drive | safeguard | unit | optics | tool
@@ -11,7 +11,12 @@ pub data Part { kind: Kind, words: Words }
 
 // In its words, $part stands for a part of its kind, $n for one of its numbers, and $when for an
 // occasion.
-pub data Instruction { kind: Kind, manuals: List<Manual>, numbers: List<Text> = [""], words: Words }
+pub data Instruction {
+  kind: Kind,
+  manuals: List<DemoManual>,
+  numbers: List<Text> = [""],
+  words: Words,
+}
 
 pub const occasions: List<Words> = [
   ["", "", "", "", "", ""],
@@ -274,7 +279,7 @@ pub const parts: List<Part> = [
 // One sentence's meaning, which can be written in any of the languages.
 pub data Phrase { instruction: Instruction, part: Part, number: Text, occasion: Words }
 
-pub fn Phrase.written_in(self, language: Language) -> Text {
+pub fn Phrase.written_in(self, language: DemoLanguage) -> Text {
   column = Int(language)
   number = if language is :japanese | :english { @number } else { @number.replace(".", ",") }
   @instruction.words[column]

@@ -18,7 +18,7 @@ test "a phrase is written in each language's own order" {
 test "every translation of an instruction has its part and its number" {
   for instruction in established + introduced {
     phrase = Phrase { instruction, part: parts[0], number: "77", occasion: occasions[1] }
-    for language in Language.all {
+    for language in DemoLanguage.all {
       text = phrase.written_in(language)
       expect text.contains(parts[0].words[Int(language)]) and not text.contains("$")
       expect numbers.list(text).any(it => it.words().list().has("77"))
@@ -28,7 +28,7 @@ test "every translation of an instruction has its part and its number" {
 }
 
 test "two wordings of an instruction have other numbers just when they were given other numbers" {
-  language = each(Language.japanese, Language.english)
+  language = each(DemoLanguage.japanese, DemoLanguage.english)
   for instruction in established + introduced {
     for was in instruction.numbers {
       before = Phrase { instruction, part: parts[0], number: was, occasion: occasions[0] }

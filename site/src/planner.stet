@@ -7,38 +7,37 @@ import ./release { Language, Manual }
 import ./savings { Saving }
 import ./totals { percent }
 
-fn columns_for(manuals: [Manual]) -> List<Column> {
+// A manual's column is known by its place in the release, since its name could be any other
+// field's.
+fn columns_for(manuals: [Manual], ranking: [Saving]) -> List<Column> {
   var columns: List<Column> = [
     data_table.column("first", "Translate first", sortable: false, width: 140),
     data_table.column("saved", "Saves in all", sortable: false),
   ]
-  columns += manuals.map(
-    it => data_table.column(
-      it.name,
-      it.label,
-      numeric: true,
-      cell_class: "wide-only",
-      has_data: false,
+  for at, manual in manuals {
+    if not ranking.any(saving => saving.first == manual) { continue }
+    columns.push(
+      data_table.column("{at}", "{manual}", numeric: true, cell_class: "wide-only", has_data: false)
     )
-  )
+  }
+
   columns + [data_table.actions_column("Progress", width: 140)]
 }
 
 fn names_of(languages: [Language]) -> Text {
-  names = languages.map(it => "{it.label}")
+  names = languages.map(it => "{it}")
   if names.size < 2 { return names.join("") }
   "{names[..names.size - 1].join(", ")} and {names[names.size - 1]}"
 }
 
-live covered = progress.covered_by(dashboard.chosen)
-live coverage = if @covered == release.targets { "every language" } else { names_of(@covered) }
+live covered = dashboard.chosen.among(dashboard.targets)
+live coverage = if @covered == dashboard.targets { "every language" } else { names_of(@covered) }
 
 pub view Planner() {
   live most_saved = dashboard.ranking.first()?.saved else 0
   live largest_part = dashboard.ranking.flat_map(it => it.by_manual).max() else 0
-  live columns =
-    columns_for(Manual.all.filter(it => dashboard.ranking.any(saving => saving.first == it)))
-  live table = data_table.table(dashboard.ranking, saving => "{saving.first.name}", @columns)
+  live columns = columns_for(dashboard.release.manuals, dashboard.ranking)
+  live table = data_table.table(dashboard.ranking, saving => "{saving.first}", @columns)
 
   <section class="panel stack" id="planner" tabindex="-1">
     <header>
@@ -52,12 +51,14 @@ pub view Planner() {
             class="first"
             class.picked={dashboard.chosen.picked.has(:manual(saving.first))}
           >
-            {saving.first.label}
+            "{saving.first}"
           </span>
           "saved" => <Saved saving={saving} most={@most_saved}/>
           "actions" => <MarkButton manual={saving.first}/>
-          else => if Manual.from_name(field) is some(other) and other != saving.first {
-            <Part saved={saving.by_manual[Int(other)]} largest={@largest_part}/>
+          else => if field.to_int() is some(at)
+              and dashboard.release.manuals.get(at) is some(other)
+              and other != saving.first {
+            <Part saved={saving.by_manual[at]} largest={@largest_part}/>
           }
         }
       }
@@ -73,13 +74,13 @@ pub view Planner() {
 
 view Advice(ranking: List<Saving>) {
   match ranking.first() {
-    none => if dashboard.done_manuals == Manual.all {
+    none => if dashboard.done_manuals == dashboard.release.manuals {
       "Every manual is translated."
     } else {
       "Every manual is translated into {names_of(dashboard.selected_languages)}."
     }
     some(best) if best.saved > 0 => {
-      "Start with " <b>{best.first.label}</b> ". The others then fall from "
+      "Start with " <b>"{best.first}"</b> ". The others then fall from "
       "{best.before.with_commas()} to "
       <b>{(best.before - best.saved).with_commas()}</b>
       " characters."
@@ -107,7 +108,7 @@ view Part(saved: Int, largest: Int) {
 view MarkButton(manual: Manual) {
   <button
     class="small"
-    aria-label="Mark {manual.label} translated"
+    aria-label="Mark {manual} translated"
     title="Into {@coverage}"
     on.click={dashboard.mark_translated(manual)}
   >
@@ -119,8 +120,8 @@ view Finished() {
   if dashboard.finished.is_empty() { return }
   <div class="progress">
     <span class="success">"Translated so far"</span>
-    for manual in Manual.all {
-      languages = progress.finished_languages(dashboard.finished, manual)
+    for manual in dashboard.release.manuals {
+      languages = progress.finished_languages(dashboard.finished, manual, dashboard.targets)
       if languages.is_empty() { continue }
       <div class="row">
         <button
@@ -129,9 +130,9 @@ view Finished() {
           disabled={not languages.any(it => @covered.has(it))}
           on.click={dashboard.put_back(manual)}
         >
-          <Icon name={icons.undo_2}/>"Put {manual.label} back"
+          <Icon name={icons.undo_2}/>"Put {manual} back"
         </button>
-        <span class="marks"><b>{manual.label}</b>": {names_of(languages)}"</span>
+        <span class="marks"><b>"{manual}"</b>": {names_of(languages)}"</span>
       </div>
     }
   </div>

@@ -1,13 +1,17 @@
 import test_tabs { BrowserTab, css, open_tab, wait }
+import ./demo
+import ./named
 import ./fake_fonts { FakeFonts }
 import ./fonts { Fonts }
 import ./model { first_entries, first_release }
 
 with test_tabs, Fonts = FakeFonts {}
 
+fn place_of(manual: Manual) -> Int { demo.manuals.find(manual) else panic("it's invented") }
+
 // The plain model's savings in one language, with the largest first.
 fn expected_in(language: release.Language) -> List<Saving> {
-  Manual.all
+  demo.manuals
     .map(first => {
       before = model.charged(
         first_entries.filter(it => it.language == language and it.sentence.manual != first)
@@ -16,9 +20,9 @@ fn expected_in(language: release.Language) -> List<Saving> {
         model.matched(first_release, finished: model.everywhere([first]))
           .filter(it => it.language == language)
       )
-      var by_manual = List.filled(Manual.all.size, 0)
+      var by_manual = List.filled(demo.manuals.size, 0)
       for at, entry in before {
-        by_manual[Int(entry.sentence.manual)] += entry.work - after[at].work
+        by_manual[place_of(entry.sentence.manual)] += entry.work - after[at].work
       }
 
       Saving { first, before: before.sum(it => it.work), saved: by_manual.sum(), by_manual }
@@ -30,23 +34,21 @@ test "the ranking, each part and the advice agree with the plain model" {
   tab = open_tab("/")
   tab.click("Spanish")
   tab.click("Safety")
-  expected = expected_in(:spanish)
-  expect tab.texts(css("#planner .first")) == expected.map(it => "{it.first.label}")
+  expected = expected_in(named.spanish)
+  expect tab.texts(css("#planner .first")) == expected.map(it => "{it.first}")
   expect tab.texts(css("#planner .picked")) == ["Safety"]
   expect tab.texts(css(".saved b")) == expected.map(it => it.saved.with_commas())
   expect tab.texts(css(".part")) == expected.flat_map(
-    saving => Manual.all
+    saving => demo.manuals
       .filter(it => it != saving.first)
-      .map(it => saving.by_manual[Int(it)].with_commas())
+      .map(it => saving.by_manual[place_of(it)].with_commas())
   )
 
   best = expected[0]
-  expect tab.is_visible(
-    "Doing {best.first.label} first saves {best.saved.with_commas()} on the others"
-  )
+  expect tab.is_visible("Doing {best.first} first saves {best.saved.with_commas()} on the others")
   fall = "from {best.before.with_commas()} to {(best.before - best.saved).with_commas()}"
   expect tab.texts(css(".advice"))
-    == ["Start with {best.first.label}. The others then fall {fall} characters."]
+    == ["Start with {best.first}. The others then fall {fall} characters."]
 }
 
 test "marking the best manual leaves the work that was promised, and putting it back undoes that" {
@@ -68,7 +70,7 @@ test "a double click marks one manual" {
 
 test "nothing is left once every manual is translated, until there's another release" {
   tab = open_tab("/")
-  for manual in Manual.all { tab.click("Mark {manual.label} translated") }
+  for manual in demo.manuals { tab.click("Mark {manual} translated") }
   expect tab.texts(css(".total strong")) == ["0"] and tab.is_visible("Every manual is translated.")
   for label in ["Invent another", "Discard"] { tab.click(label) }
   expect tab.count(css("#planner .first")) == 6
@@ -127,14 +129,13 @@ test "no mark in one language, made or taken back, changes a row of another" {
   set_time_limit(120s)
   tab = open_tab("/")
   for at, language in first_release.languages {
-    manual = Manual.all[at].label
+    manual = demo.manuals[at]
     for button in ["Mark {manual} translated", "Put {manual} back", "Mark Vision kit translated"] {
       before = exported_rows(tab)
-      press(tab, [language.label, button, "Clear selection"])
+      press(tab, ["{language}", button, "Clear selection"])
       after = exported_rows(tab)
       changed = before.filter(it => not after.has(it)) + after.filter(it => not before.has(it))
-      expect Set.of(changed.map(row => "{row.split(',').list()[1]}"))
-        == Set.of(["{language.label}"])
+      expect Set.of(changed.map(row => "{row.split(',').list()[1]}")) == Set.of(["{language}"])
     }
   }
 }
@@ -233,6 +234,6 @@ test "each manual's finished languages are named, whatever is picked" {
 test "a language that's all finished isn't passed off as the whole release" {
   tab = open_tab("/")
   tab.click("German")
-  for manual in Manual.all { tab.click("Mark {manual.label} translated") }
+  for manual in demo.manuals { tab.click("Mark {manual} translated") }
   expect tab.texts(css(".advice")) == ["Every manual is translated into German."]
 }

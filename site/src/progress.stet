@@ -4,7 +4,7 @@ import ./backlog { Backlog, Segment, jobs, jobs_for, still_to_do }
 import ./estimate { Line, are_charged_right }
 import ./memory { Neighbors }
 import ./rates { Rates }
-import ./release { Language, Manual, Sentence, targets }
+import ./release { Language, Manual, Sentence }
 import ./selection { Selection }
 
 part proofs/progress
@@ -22,27 +22,36 @@ pub fn marks_for(manual: Manual, languages: [Language]) -> List<Mark> {
   languages.map(language => Mark { manual, language })
 }
 
-// A press covers the picked languages, or every one if none is picked. No other pick narrows it.
-spec fn is_covered(mark: Mark, manual: Manual, chosen: Selection) -> Bool {
-  mark.manual == manual and mark.language != :japanese and chosen.lets_in(:language(mark.language))
+// A press covers the picked languages, or all the `targets` if none is picked. No other pick
+// narrows it.
+spec fn is_covered(mark: Mark, manual: Manual, targets: [Language], chosen: Selection) -> Bool {
+  mark.manual == manual and targets.has(mark.language) and chosen.lets_in(:language(mark.language))
 }
 
-pub fn covered_by(chosen: Selection) -> List<Language> { chosen.among(targets) }
-
-pub fn marked(finished: [Mark], manual: Manual, chosen: Selection) -> List<Mark> {
+pub fn marked(
+  finished: [Mark],
+  manual: Manual,
+  targets: [Language],
+  chosen: Selection,
+) -> List<Mark> {
   claim every mark: Mark {
-    result.has(mark) == (finished.has(mark) or is_covered(mark, manual, chosen))
+    result.has(mark) == (finished.has(mark) or is_covered(mark, manual, targets, chosen))
   }
 
-  put_back(finished, manual, chosen) + marks_for(manual, covered_by(chosen))
+  put_back(finished, manual, targets, chosen) + marks_for(manual, chosen.among(targets))
 }
 
-pub fn put_back(finished: [Mark], manual: Manual, chosen: Selection) -> List<Mark> {
+pub fn put_back(
+  finished: [Mark],
+  manual: Manual,
+  targets: [Language],
+  chosen: Selection,
+) -> List<Mark> {
   claim every mark: Mark {
-    result.has(mark) == (finished.has(mark) and not is_covered(mark, manual, chosen))
+    result.has(mark) == (finished.has(mark) and not is_covered(mark, manual, targets, chosen))
   }
 
-  covered = marks_for(manual, covered_by(chosen))
+  covered = marks_for(manual, chosen.among(targets))
   finished.filter(mark => not covered.has(mark))
 }
 
@@ -52,7 +61,7 @@ pub fn is_finished(finished: [Mark], manual: Manual, languages: [Language]) -> B
   languages.all(language => finished.has(Mark { manual, language }))
 }
 
-pub fn finished_languages(finished: [Mark], manual: Manual) -> List<Language> {
+pub fn finished_languages(finished: [Mark], manual: Manual, targets: [Language]) -> List<Language> {
   targets.filter(language => finished.has(Mark { manual, language }))
 }
 
@@ -73,13 +82,14 @@ pub proof fn other_languages_are_untouched(
   before: List<Mark>,
   after: List<Mark>,
   manual: Manual,
+  targets: List<Language>,
   pressed_with: Selection,
   language: Language,
   chosen: Selection,
   prices: Rates,
 ) {
-  require after == marked(before, manual, pressed_with)
-    or after == put_back(before, manual, pressed_with)
+  require after == marked(before, manual, targets, pressed_with)
+    or after == put_back(before, manual, targets, pressed_with)
   require not pressed_with.lets_in(:language(language))
   claim lines_in(language, estimate.lines(Backlog(neighbors, after), chosen, prices))
     == lines_in(language, estimate.lines(Backlog(neighbors, before), chosen, prices))

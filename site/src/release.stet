@@ -1,73 +1,64 @@
 // What the dashboard is given: the next release's sentences, and what has been translated before.
-import json { Json }
 
-// The manuals are in reading order, which decides where a repeated sentence is first met.
-pub table Manual  | label: Str        | code: Str {
-  safety          | "Safety"          | "SAF"
-  installation    | "Installation"    | "INS"
-  operation       | "Operation"       | "OPE"
-  maintenance     | "Maintenance"     | "MNT"
-  troubleshooting | "Troubleshooting" | "TRB"
-  vision          | "Vision kit"      | "VIS"
+// A manual or a language is known by its name.
+pub type Manual = distinct Text
+pub type Language = distinct Text
+
+// What tells a sentence from the others in its manual. An invented one has its manual's code and a
+// number.
+pub type Id = invented(code: Text, number: Int) | loaded(Text)
+
+pub fn Id.text(self) -> Text {
+  match self {
+    :invented(code, number) => "{code}-{number.zero_pad(2)}"
+    :loaded(id) => id
+  }
 }
-
-pub Manual is Json
-
-// If two manuals shared a code, the list would put their sentences in one row.
-claim every a: Manual {
-  every b: Manual { a == b or a.code != b.code }
-}
-
-pub table Language | label: Str | code: Literal {
-  japanese         | "Japanese" | "ja"
-  english          | "English"  | "en"
-  german           | "German"   | "de"
-  french           | "French"   | "fr"
-  spanish          | "Spanish"  | "es"
-  italian          | "Italian"  | "it"
-}
-
-pub Language is Json
-
-// The manuals are written in Japanese, so nothing is translated into it, whichever the source.
-pub const targets = Language.all.filter(it => it != :japanese)
 
 // `previous` is how this sentence read in the last release, if it was there.
-pub data Sentence { manual: Manual, number: Int, text: Text, previous: Text? = none }
+pub data Sentence { manual: Manual, id: Id, text: Text, previous: Text? = none }
 
-pub fn Sentence.id(self) -> Text { "{@manual.code}-{@number.zero_pad(2)}" }
+// What the page calls it, such as "SAF-07" or "Arm 3".
+pub fn Sentence.name(self) -> Text {
+  if @id is :loaded(id) { "{@manual} {id}" } else { @id.text() }
+}
 
 pub data Translation { language: Language, source: Text, target: Text }
 
+// The sentences are in reading order, which decides where a repeated one is first met.
 pub type Release {
+  pub readonly manuals: List<Manual>,
   pub readonly languages: List<Language>,
   pub readonly sentences: List<Sentence>,
   pub readonly past: List<Translation>,
 }
-  claim has_no_language_twice(@languages) and has_no_id_twice(@sentences)
+  claim has_none_twice(@manuals) and has_none_twice(@languages) and has_no_id_twice(@sentences)
+  claim every it in @sentences { @manuals.has(it.manual) }
 
-// A language that was listed twice would be charged twice.
-spec fn has_no_language_twice(languages: [Language]) -> Bool {
-  every later in 0..languages.size {
-    every earlier in 0..later { languages[earlier] != languages[later] }
+// A language that was listed twice would be charged twice, and a manual would have two bars.
+pub spec fn has_none_twice<T: Equal>(names: [T]) -> Bool {
+  every later in 0..names.size {
+    every earlier in 0..later { names[earlier] != names[later] }
   }
 }
 
-// The list and the savings tell sentences apart by their manual and number.
+// The list and the savings tell sentences apart by their manual and Id.
 pub spec fn has_no_id_twice(sentences: [Sentence]) -> Bool {
   every later, sentence in sentences {
     every earlier in 0..later {
-      sentences[earlier].manual != sentence.manual or sentences[earlier].number != sentence.number
+      sentences[earlier].manual != sentence.manual or sentences[earlier].id != sentence.id
     }
   }
 }
 
 pub fn Release.new(
+  take manuals: List<Manual>,
   take languages: List<Language>,
   take sentences: List<Sentence>,
   take past: List<Translation>,
 ) -> Release {
-  proved require has_no_language_twice(languages) and has_no_id_twice(sentences)
+  proved require has_none_twice(manuals) and has_none_twice(languages)
+  proved require has_no_id_twice(sentences) and every it in sentences { manuals.has(it.manual) }
 
-  Release { languages, sentences, past }
+  Release { manuals, languages, sentences, past }
 }

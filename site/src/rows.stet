@@ -1,11 +1,12 @@
 // Gathers an estimate's lines into one row for each sentence.
 import fields
 import ./estimate { Line }
-import ./release { Language }
+import ./release { Language, Sentence }
 
 // Languages may have different matches. `earlier` and `number_change` are those of `language`.
 pub data Row {
   id: Text,
+  name: Text,
   text: Text,
   work: Int,
   language: Language,
@@ -15,10 +16,13 @@ pub data Row {
 
 pub Row is fields.Fields
 
+// Names won't do, since "Arm 2 1" may be Arm's sentence "2 1", or the first of "Arm 2".
+fn row_id(sentence: Sentence) -> Text { "{Text(sentence.manual).size} {sentence.name()}" }
+
 pub fn by_sentence(lines: [Line]) -> Map<Text, List<Line>> {
   var gathered = Map<Text, List<Line>>()
   for line in lines {
-    gathered.get_or_insert(line.segment.sentence.id(), []).push(line)
+    gathered.get_or_insert(row_id(line.segment.sentence), []).push(line)
   }
 
   gathered
@@ -40,7 +44,8 @@ fn has_close_match(line: Line) -> Bool { line.segment.band() is :high | :medium 
 fn row_for(lines: [Line]) -> Row {
   shown = lines[lines.find_where(has_close_match) else 0].segment
   Row {
-    id: shown.sentence.id(),
+    id: row_id(shown.sentence),
+    name: shown.sentence.name(),
     text: shown.sentence.text,
     work: lines.sum(line => line.work),
     language: shown.language,

@@ -1,3 +1,5 @@
+import ./demo
+import ./named
 import ./rates { Rates }
 import ./release { Release, Sentence, Translation }
 import ./sample { Scene, backlog_of }
@@ -5,22 +7,24 @@ import ./selection { Selection }
 
 test "a row's language, changes and numbers all come from its first close match" {
   next = Release(
-    languages: [:german, :french, :spanish],
-    sentences: [Sentence { manual: :safety, number: 1, text: "Fit 4 bolts." }],
+    manuals: demo.manuals,
+    languages: [named.german, named.french, named.spanish],
+    sentences: [Sentence { manual: named.safety, id: named.id(:safety, 1), text: "Fit 4 bolts." }],
     past: [
-      Translation { language: :german, source: "Fit 4 bolts.", target: "" },
-      Translation { language: :french, source: "Fit 6 bolts.", target: "" },
-      Translation { language: :spanish, source: "Fit 8 bolts.", target: "" },
+      Translation { language: named.german, source: "Fit 4 bolts.", target: "" },
+      Translation { language: named.french, source: "Fit 6 bolts.", target: "" },
+      Translation { language: named.spanish, source: "Fit 8 bolts.", target: "" },
     ],
   )
 
   lines = estimate.lines(backlog_of(next), Selection {}, Rates {})
   expect rows_for(by_sentence(lines)) == [
     Row {
-      id: "SAF-01",
+      id: "6 SAF-01",
+      name: "SAF-01",
       text: "Fit 4 bolts.",
       work: 12,
-      language: :french,
+      language: named.french,
       earlier: "Fit 6 bolts.",
       number_change: "match: 6 → 4",
     },
@@ -33,7 +37,7 @@ test "each selected sentence has one row, with the work in all its languages" (s
   expect listed.size == Set.of(expected.map(it => it.sentence)).size
   for entry in expected {
     work = expected.filter(it => it.sentence == entry.sentence).sum(it => it.work)
-    expect listed.filter(it => it.id == entry.sentence.id()).map(it => (it.text, it.work))
+    expect listed.filter(it => it.name == entry.sentence.name()).map(it => (it.text, it.work))
       == [(entry.sentence.text, work)]
   }
 }

@@ -13,7 +13,7 @@ part proofs/savings
 // The other manuals' segments, as they stand now and once `first` has been translated into the
 // languages that it's `unfinished` in.
 pub type HeadStart { first: Manual, unfinished: List<Language>, before: Backlog, after: Backlog }
-  claim jobs(@before.segments) == jobs(@after.segments)
+  claim @before.manuals == @after.manuals and jobs(@before.segments) == jobs(@after.segments)
 
 // It starts from the backlog, and ends with the closest matches that there would be.
 spec fn HeadStart.is_for(self, neighbors: Neighbors, finished: [Mark], remaining: Backlog) -> Bool {
@@ -22,6 +22,7 @@ spec fn HeadStart.is_for(self, neighbors: Neighbors, finished: [Mark], remaining
   next = neighbors.next
   @unfinished
       == next.languages.filter(language => not finished.has(Mark { manual: @first, language }))
+    and @before.manuals == next.manuals
     and @before.segments == remaining.segments.filter(it => it.sentence.manual != @first)
     and every it in @after.segments {
       is_closest(
@@ -42,6 +43,7 @@ fn head_start(
 ) -> HeadStart {
   proved require jobs(remaining.segments)
     == still_to_do(neighbors.next.sentences, neighbors.next.languages, finished)
+  proved require remaining.manuals == neighbors.next.manuals
   claim result.first == first and result.is_for(neighbors, finished, remaining)
 
   languages = neighbors.next.languages
@@ -58,18 +60,18 @@ fn head_start(
 
 pub fn head_starts(neighbors: Neighbors, finished: List<Mark>) -> List<HeadStart> {
   claim result.map(it => it.first)
-    == Manual.all.filter(it => not is_finished(finished, it, neighbors.next.languages))
+    == neighbors.next.manuals.filter(it => not is_finished(finished, it, neighbors.next.languages))
   claim every it in result { it.is_for(neighbors, finished, Backlog(neighbors, finished)) }
 
   remaining = Backlog(neighbors, finished)
-  Manual.all
+  neighbors.next.manuals
     .filter(it => not is_finished(finished, it, neighbors.next.languages))
     .map(first => head_start(first, neighbors, finished, remaining))
 }
 
 // `before` is the work in the other manuals, and `by_manual` splits `saved` in the order of
-// `Manual.all`. A part can be under zero, since a closer match that has other numbers brings a
-// review with it.
+// the release's manuals. A part can be under zero, since a closer match that has other numbers
+// brings a review with it.
 pub data Saving { key first: Manual, before: Int, saved: Int, by_manual: List<Int> }
 
 pub Saving is fields.Fields
@@ -103,13 +105,13 @@ fn HeadStart.saving(self, chosen: Selection, prices: Rates) -> Saving {
   spec both = @estimates(chosen, prices)
   claim result.first == @first and result.before == both.0.sum(line => line.work)
   claim result.before - result.saved == both.1.sum(line => line.work)
-  claim result.by_manual == Manual.all.map(it => share_of(both.0, it) - share_of(both.1, it))
+  claim result.by_manual == @before.manuals.map(it => share_of(both.0, it) - share_of(both.1, it))
   claim result.by_manual.sum() == result.saved
 
   (before, after) = @estimates(chosen, prices)
-  proof manuals_add_up(before)
-  proof manuals_add_up(after)
-  by_manual = Manual.all.map(manual => work_in(before, manual) - work_in(after, manual))
+  proof manuals_add_up(@before.manuals, before)
+  proof manuals_add_up(@before.manuals, after)
+  by_manual = @before.manuals.map(manual => work_in(before, manual) - work_in(after, manual))
   Saving { first: @first, before: before.sum(line => line.work), saved: by_manual.sum(), by_manual }
 }
 

@@ -7,8 +7,8 @@ pub type Facet = manual(Manual) | language(Language) | band(Band) | review
 
 pub fn Facet.label(self) -> Text {
   match self {
-    :manual(manual) => manual.label
-    :language(language) => language.label
+    :manual(manual) => "{manual}"
+    :language(language) => "{language}"
     :band(band) => band.label
     :review => "Numbers changed"
   }

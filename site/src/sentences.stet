@@ -2,6 +2,7 @@
 import extra/data_table { Query }
 import ./changes
 import ./dashboard
+import ./demo
 import ./estimate { Line }
 import ./inspector { Inspector }
 import ./release { Language }
@@ -14,7 +15,7 @@ pub view Sentences() {
   live gathered = rows.by_sentence(dashboard.lines)
   live listed = rows.rows_for(@gathered)
   live columns = [
-    data_table.column("id", "Sentence", width: 96),
+    data_table.column("name", "Sentence", width: 96),
     data_table.column("text", "Source text", cell_class: "wrap", also_shows: ["earlier"]),
     data_table.column("tiles", "In each language", has_data: false),
     data_table.column("work", "Work", width: 72, cell_class: "card-top", searchable: false),
@@ -51,7 +52,7 @@ pub view Sentences() {
     <data_table.Table table={@table} label="Sentences" empty={@why_empty}>
       view cell(row, field) {
         match field {
-          "id" => <span class="id">{row.id}</span>
+          "name" => <span class="id">{row.name}</span>
           "text" => <MarkedText row={row} on.click={@opened = (row.id, row.language)}/>
           "work" => <b class="work">"{row.work}"</b>
           else => if @gathered.get(row.id) is some(lines) {
@@ -100,11 +101,11 @@ view Tile(line: Line, ...button) {
   review = if line.segment.needs_review { ", to review" } else { "" }
   <button
     class="plain tile is-{line.class.name}"
-    aria-label={line.segment.id()}
+    aria-label={line.segment.name()}
     aria-description="{line.class.label}{review}"
     ...
   >
-    <small>{line.segment.language.code}</small>
+    <small>{demo.code_of(line.segment.language) else ""}</small>
     match line.class {
       :new => "New"
       :repeated => "Repeat"

@@ -1,4 +1,5 @@
 import test_tabs { css, open_tab }
+import ./named
 import ./fake_fonts { FakeFonts }
 import ./fonts { Fonts }
 import ./model { first_entries }
@@ -23,9 +24,11 @@ test "the rows are the selection's sentences, each with its own charge" {
   tab.type("Rows per page", "50")
   tab.click("Sentence")
   priced = model.charged(
-    first_entries.filter(it => it.sentence.manual == :operation and it.language == :spanish)
+    first_entries.filter(
+      it => it.sentence.manual == named.operation and it.language == named.spanish
+    )
   )
-  expect tab.texts(css("td .id")) == priced.map(it => it.sentence.id())
+  expect tab.texts(css("td .id")) == priced.map(it => it.sentence.name())
   expect tab.texts(css("td .work")) == priced.map(it => "{it.work}")
   expect tab.count(css(".flag")) == priced.count(it => it.needs_review)
   for class in ["unchanged", "repeated", "similar", "new"] {
@@ -69,7 +72,7 @@ test "a row shows the changes for a language that has some" {
 test "the list says so when everything is translated" {
   tab = open_tab("/")
   tab.click("From English")
-  for manual in release.Manual.all { tab.click("Mark {manual.label} translated") }
+  for manual in demo.manuals { tab.click("Mark {manual} translated") }
   expect tab.has_text(css("#sentences"), "Everything is translated.")
   expect not tab.has_text(css("#sentences"), "Remove a pick")
 }
@@ -82,7 +85,7 @@ test "an empty list asks to remove a pick just when that would bring back some w
   // In the last round, all that's left is the English, which isn't on the page.
   for languages in ["German", "French Spanish Italian"] {
     for label in languages.words() { tab.click(label) }
-    for manual in release.Manual.all { tab.click("Mark {manual.label} translated") }
+    for manual in demo.manuals { tab.click("Mark {manual} translated") }
     with_picks = tab.texts(css("#sentences"))
     tab.click("Clear selection")
     has_work = tab.count(css("td .id")) > 0

@@ -21,7 +21,7 @@ pub view Summary() {
       </p>
       if dashboard.ranking.first() is some(best) and best.saved > 0 {
         <a href="#planner">
-          "Doing {best.first.label} first saves {best.saved.with_commas()} on the others"
+          "Doing {best.first} first saves {best.saved.with_commas()} on the others"
         </a>
       }
       <button

@@ -1,4 +1,5 @@
 import test_tabs { css, open_tab }
+import ./named
 import ./fake_fonts { FakeFonts }
 import ./fonts { Fonts }
 import ./model { first_entries }
@@ -41,8 +42,9 @@ test "each of the funnel's bars starts where the last one ends" {
 test "the review count has sentences of every class" {
   tab = open_tab("/")
   tab.click("Mark Safety translated")
-  reviews = model.charged(model.matched(model.first_release, finished: model.everywhere([:safety])))
-    .filter(it => it.needs_review)
+  reviews = model.charged(model.matched(model.first_release, finished: model.everywhere([
+    named.safety,
+  ]))).filter(it => it.needs_review)
   expect Class.all.all(class => reviews.any(it => it.class == class.name))
   expect tab.is_visible("{reviews.size} to review for changed numbers")
 }

@@ -13,8 +13,8 @@ pub fn as_csv(lines: [Line]) -> Text {
   for line in lines {
     segment = line.segment
     sheet.write_row([
-      segment.sentence.id(),
-      segment.language.label,
+      segment.sentence.id.text(),
+      "{segment.language}",
       segment.sentence.text,
       line.class.label,
       segment.closest.map(it => "{it.score}") else "",

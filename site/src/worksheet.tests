@@ -1,3 +1,5 @@
+import ./demo
+import ./named
 import ./model
 import ./rates { Rates }
 import ./release { Release, Sentence, Translation }
@@ -14,11 +16,17 @@ test "each line is a row, with its match, its review and its charge" {
 
 test "a review gives the match's numbers as well as the last release's" {
   next = Release(
-    languages: [:german],
+    manuals: demo.manuals,
+    languages: [named.german],
     sentences: [
-      Sentence { manual: :safety, number: 1, text: "Fit 4 bolts.", previous: "Fit 6 bolts." },
+      Sentence {
+        manual: named.safety,
+        id: named.id(:safety, 1),
+        text: "Fit 4 bolts.",
+        previous: "Fit 6 bolts.",
+      },
     ],
-    past: [Translation { language: :german, source: "Fit 8 bolts.", target: "" }],
+    past: [Translation { language: named.german, source: "Fit 8 bolts.", target: "" }],
   )
 
   sheet = as_csv(estimate.lines(backlog_of(next), Selection {}, Rates {}))

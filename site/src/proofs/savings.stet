@@ -51,17 +51,24 @@ proof fn last_sentence_comes_last(sentences: [Sentence], languages: [Language], 
       + jobs_for(sentences[sentences.size - 1], languages, finished)
 }
 
-proof fn manuals_add_up(lines: [Line]) {
-  claim Manual.all.map(manual => share_of(lines, manual)).sum() == lines.sum(line => line.work)
+proof fn manuals_add_up(manuals: [Manual], lines: [Line]) {
+  require every line in lines { manuals.count(it => it == line.segment.sentence.manual) == 1 }
+  claim manuals.sum(manual => share_of(lines, manual)) == lines.sum(line => line.work)
 
   if lines.last() is some(last) {
     earlier = lines[..lines.size - 1]
-    manuals_add_up(earlier)
-    prove every manual: Manual {
-      share_of(lines, manual)
-        == share_of(earlier, manual)
-          + if last.segment.sentence.manual == manual { last.work } else { 0 }
-    }
+    manuals_add_up(manuals, earlier)
+    a_line_adds_to_its_manual(manuals, earlier, last)
+  }
+}
+
+proof fn a_line_adds_to_its_manual(manuals: [Manual], lines: [Line], added: Line) {
+  claim manuals.sum(manual => share_of(lines + [added], manual))
+    == manuals.sum(manual => share_of(lines, manual))
+      + added.work * manuals.count(it => it == added.segment.sentence.manual)
+
+  if manuals.size > 0 {
+    a_line_adds_to_its_manual(manuals[..manuals.size - 1], lines, added)
   }
 }
 
