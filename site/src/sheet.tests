@@ -1,3 +1,4 @@
+import ./cases { copies }
 import ./refusal { Fault }
 
 fn sentences_in(text: Str) -> List<(Int, Text, Text, Text)> {
@@ -66,10 +67,6 @@ test "Manual, Id and Source each need just one column" {
 test "Shift JIS and UTF-16 are refused" {
   expect problem_in(concat(["Manual,Id,Source\nA,1,", [0x94, 0xe0]]))?.fault == :not_utf8
   expect problem_in([0xff, 0xfe, 'M', 0])?.fault == :not_utf8
-}
-
-fn copies(count: Size, source: Str) -> Text {
-  "Manual,Id,Source\n" + List.filled_by(count, at => "Arm,{at + 1},{source}\n").join("")
 }
 
 test "each limit can be reached, but not passed" {
