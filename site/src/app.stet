@@ -5,6 +5,8 @@ import ./charts { Charts }
 import ./dashboard
 import ./fonts { DeviceFonts, Fonts }
 import ./invent { Source }
+import ./loader { Loader }
+import ./ours
 import ./planner { Planner }
 import ./rate_card { RateCard }
 import ./sentences { Sentences }
@@ -17,14 +19,15 @@ view Page() {
   <main class="dashboard">
     <Masthead/>
     <SelectionBar/>
-    if dashboard.source == :japanese and not dashboard.can_draw_japanese {
+    if dashboard.is_japanese and not dashboard.can_draw_japanese {
       <p class="alert warning">
-        "This device has no Japanese font, so the sentences show as boxes. Choose From English to read them."
+        "This device has no Japanese font, so the sentences show as boxes."
+        if dashboard.is_demo { " Choose From English to read them." }
       </p>
     }
     <Summary/>
     <Charts/>
-    <Sentences/>
+    <Sentences key={dashboard.loaded_id else ""}/>
     <Planner/>
   </main>
   <dialog.ConfirmDialog/>
@@ -53,23 +56,40 @@ action leave_release() {
 
 view Masthead() {
   var is_editing_rates = false
+  var is_loading = false
 
   <header class="masthead">
     <span class="seal"><Icon name={icons.languages}/></span>
     <hgroup>
       <h1>"Translation work remaining"</h1>
-      <p>"Tsubame Robotics · arm manuals · invented release {dashboard.seed}"</p>
+      if ours.loaded is some(loaded) {
+        <p>"Our manuals · {loaded.name}"</p>
+      } else {
+        <p>"Tsubame Robotics · arm manuals · invented release {dashboard.seed}"</p>
+      }
     </hgroup>
     <div class="row tools">
-      <div class="segmented" role="group" aria-label="Source language">
-        for source in Source.all {
-          <button aria-pressed={dashboard.source == source} on.click={dashboard.set_source(source)}>
-            "From {source.language.label}"
-          </button>
-        }
-      </div>
-      <button on.click={leave_release()}>
-        <Icon name={icons.dices}/>"Invent another"
+      if dashboard.is_demo {
+        <div class="segmented" role="group" aria-label="Source language">
+          for source in Source.all {
+            <button
+              aria-pressed={dashboard.source == source}
+              on.click={dashboard.set_source(source)}
+            >
+              "From {source.language.label}"
+            </button>
+          }
+        </div>
+        <button on.click={leave_release()}>
+          <Icon name={icons.dices}/>"Invent another"
+        </button>
+      } else {
+        <button on.click={loader.back_to_the_demo()}>
+          <Icon name={icons.undo_2}/>"Back to the demo"
+        </button>
+      }
+      <button on.click={@is_loading = true}>
+        <Icon name={icons.folder_open}/>"Load our manuals"
       </button>
       <button on.click={@is_editing_rates = true}><Icon name={icons.percent}/>"Rates"</button>
       <button disabled={dashboard.lines.is_empty()} on.click={download_selection()}>
@@ -77,6 +97,7 @@ view Masthead() {
       </button>
     </div>
   </header>
+  if @is_loading { <Loader on.close={@is_loading = false}/> }
   if @is_editing_rates { <RateCard on.close={@is_editing_rates = false}/> }
 }
 

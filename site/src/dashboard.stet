@@ -7,9 +7,10 @@ import ./estimate
 import ./fonts { Fonts }
 import ./invent { Source }
 import ./memory { Neighbors }
+import ./ours
 import ./progress { Mark }
 import ./rates { Rates }
-import ./release { Manual }
+import ./release { Language, Manual }
 import ./savings
 import ./selection { Facet, Selection }
 import ./totals { Totals }
@@ -73,19 +74,36 @@ pub live seed = @saved.value.seed
 pub live source: Source = @saved.value.source
   else if @can_draw_japanese { :japanese } else { :english }
 
-pub live finished = @saved.value.finished
+pub live invented = invent.next_release(@seed, @source)
+pub live is_demo = ours.loaded is none
+pub live loaded_id = ours.loaded?.id
+pub live finished = ours.loaded?.finished else @saved.value.finished
 pub live prices = @saved.value.prices
 pub var chosen = Selection {}
 
-pub live release = invent.next_release(@seed, @source)
-pub live targets = demo.targets
+live neighbors = ours.neighbors else Neighbors(@invented)
+pub live release = @neighbors.next
+pub live targets = if @is_demo { demo.targets } else { @release.languages }
 pub live selected_languages = @chosen.among(@release.languages)
+
+// A loaded file doesn't say what language it's in, but only Japanese has kana.
+pub live is_japanese = if @is_demo {
+  @source == :japanese
+} else {
+  @release.sentences.any(it => it.text.chars.list().any(c => c is 'ぁ'..='ヺ'))
+}
+
+pub live source_code: Literal = if @is_japanese { "ja" } else if @is_demo { "en" } else { "" }
+
+// A loaded language goes by its own name alone.
+pub fn code_of(language: Language) -> Literal? {
+  if @is_demo { demo.code_of(language) } else { none }
+}
 
 // These are finished in every language on the page.
 pub live done_manuals =
   @release.manuals.filter(it => progress.is_finished(@finished, it, @release.languages))
 
-live neighbors = Neighbors(@release)
 pub live remaining = Backlog(@neighbors, @finished)
 pub live lines = estimate.lines(@remaining, @chosen, @prices)
 pub live sums = Totals(@lines)
@@ -98,10 +116,18 @@ pub live ranking = savings.ranked(@head_starts, @chosen.in_every_manual(), @pric
 task drop_stale_picks {
   restart on @source, @finished
 
-  stale = @done_manuals.map(it => Facet.manual(it)) + [Facet.language(@source.language.language())]
+  var stale = @done_manuals.map(it => Facet.manual(it))
+  if @is_demo { stale.push(:language(@source.language.language())) }
   if @chosen.picked.any(pick => stale.has(pick)) {
     @chosen.picked.retain(pick => not stale.has(pick))
   }
+}
+
+// One release's picks mean nothing in another.
+task start_with_no_picks {
+  restart on @loaded_id
+
+  select_everything()
 }
 
 pub fn toggle(facet: Facet) { @chosen = @chosen.toggled(facet) }
@@ -120,11 +146,16 @@ pub fn invent_another() {
 }
 
 pub fn mark_translated(manual: Manual) {
-  picks = @chosen
-  @saved.change(it => it.finished = progress.marked(it.finished, manual, demo.targets, picks))
+  (languages, picks) = (@targets, @chosen)
+  change_marks(marks => progress.marked(marks, manual, languages, picks))
 }
 
 pub fn put_back(manual: Manual) {
-  picks = @chosen
-  @saved.change(it => it.finished = progress.put_back(it.finished, manual, demo.targets, picks))
+  (languages, picks) = (@targets, @chosen)
+  change_marks(marks => progress.put_back(marks, manual, languages, picks))
+}
+
+fn change_marks(change: pure fn(List<Mark>) -> List<Mark>) {
+  if not @is_demo { return ours.change_marks(change) }
+  @saved.change(it => it.finished = change(it.finished))
 }

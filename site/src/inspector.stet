@@ -5,7 +5,6 @@ import widgets/tabs
 import ./backlog { Segment }
 import ./changes
 import ./dashboard
-import ./demo
 import ./estimate { Line }
 import ./memory { least_score }
 import ./release { Language }
@@ -85,7 +84,7 @@ view Squares(segment: Segment) {
     </figcaption>
     <div
       class="squares"
-      lang={dashboard.source.language.code}
+      lang={dashboard.source_code}
       role="img"
       aria-label={if earlier is some(was) { "{was} → {text}" } else { text }}
     >
@@ -123,7 +122,7 @@ view LastRelease(segment: Segment) {
   if previous == (segment.earlier_wording() else previous) { return }
   <figure>
     <figcaption>"In the last release, this sentence read"</figcaption>
-    <p class="previous" lang={dashboard.source.language.code}>{previous}</p>
+    <p class="previous" lang={dashboard.source_code}>{previous}</p>
   </figure>
 }
 
@@ -136,7 +135,9 @@ view PastTranslation(segment: Segment) {
   <figure>
     <figcaption>"The match's {segment.language} translation"</figcaption>
     if past is some(translation) {
-      <p class="translation" lang={demo.code_of(segment.language)}>{translation.target}</p>
+      <p class="translation" lang={dashboard.code_of(segment.language) else ""}>
+        {translation.target}
+      </p>
     } else {
       <p class="translation muted">"It's in a manual that you marked as translated."</p>
     }

@@ -1,6 +1,7 @@
 import test_tabs { BrowserTab, css, open_tab, wait }
 import ./demo
 import ./named
+import ./steps { expect_left, press }
 import ./fake_fonts { FakeFonts }
 import ./fonts { Fonts }
 import ./model { first_entries, first_release }
@@ -94,15 +95,6 @@ test "the savings follow the rates" {
   (best, advice) = (tab.texts(css("#planner .first"))[0], tab.texts(css(".advice"))[0])
   tab.click("Mark {best} translated")
   expect advice.ends_with(" to {tab.texts(css(".total strong"))[0]} characters.")
-}
-
-fn press(tab: BrowserTab, labels: [Str]) {
-  for label in labels { tab.click(label) }
-}
-
-fn expect_left(tab: BrowserTab, work: Str, reviews: Int) {
-  expect tab.texts(css(".total strong, .reviews"))
-    == [work, "{reviews} to review for changed numbers"]
 }
 
 test "finishing the German leaves the French as it was" {

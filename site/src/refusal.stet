@@ -28,7 +28,8 @@ pub type Fault =
 pub fn Fault.message(self) -> Text {
   match self {
     :not_utf8 => "The text isn't UTF-8. Save the file as \"CSV UTF-8\", and choose it again."
-    :broken_quotes => "Its quotes are broken. A cell that has a quote goes in quotes, with its own doubled."
+    :broken_quotes =>
+      "Its quotes are broken. A cell that has a quote goes in quotes, with its own doubled."
     :mixed_line_ends => "It has a line break that's outside quotes, and unlike the others."
     :cell_count(found, wanted) => {
       amount = if found > wanted { "many" } else { "few" }
@@ -36,7 +37,8 @@ pub fn Fault.message(self) -> Text {
     }
     :missing_column(heading) => "There's no {heading} column."
     :repeated_column(heading) => "There's more than one {heading} column."
-    :unnamed_language(column) => "Column {column} has translations, but no heading to name their language."
+    :unnamed_language(column) =>
+      "Column {column} has translations, but no heading to name their language."
     :repeated_language(name) => "The language {name} has more than one column."
     :no_language => "There's no language. Give each one a column, with its name as the heading."
     :no_sentences => "There are no sentences to translate."
@@ -46,7 +48,8 @@ pub fn Fault.message(self) -> Text {
     :too_many_languages => "There are more than {most_languages} languages."
     :long_source => "Its Source has more than {longest_source} characters."
     :too_many_sentences => "The file has more than {most_sentences.with_commas()} sentences."
-    :too_many_characters => "The file has more than {most_characters.with_commas()} source characters."
+    :too_many_characters =>
+      "The file has more than {most_characters.with_commas()} source characters."
   }
 }
 

@@ -2,7 +2,6 @@
 import extra/data_table { Query }
 import ./changes
 import ./dashboard
-import ./demo
 import ./estimate { Line }
 import ./inspector { Inspector }
 import ./release { Language }
@@ -73,7 +72,7 @@ pub view Sentences() {
 }
 
 view MarkedText(row: Row, ...button) {
-  <button class="plain marked" lang={dashboard.source.language.code} ...>
+  <button class="plain marked" lang={dashboard.source_code} ...>
     for at, stretch in changes.stretches(row.earlier else row.text, row.text) key at {
       {stretch.kept}
       if not stretch.removed.is_empty() { <del>{stretch.removed}</del> }
@@ -105,7 +104,13 @@ view Tile(line: Line, ...button) {
     aria-description="{line.class.label}{review}"
     ...
   >
-    <small>{demo.code_of(line.segment.language) else ""}</small>
+    <small>
+      if dashboard.code_of(line.segment.language) is some(code) {
+        {code}
+      } else {
+        "{line.segment.language}"
+      }
+    </small>
     match line.class {
       :new => "New"
       :repeated => "Repeat"

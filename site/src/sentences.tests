@@ -3,6 +3,7 @@ import ./named
 import ./fake_fonts { FakeFonts }
 import ./fonts { Fonts }
 import ./model { first_entries }
+import ./demo
 
 with test_tabs, Fonts = FakeFonts {}
 

@@ -1,16 +1,19 @@
+import ./cases
 import ./demo
+import ./invent { Source }
+import ./loading { read_release }
 import ./named
 import ./model
 import ./rates { Rates }
-import ./release { Release, Sentence, Translation }
+import ./release { Sentence, Translation }
 import ./sample { Scene, backlog_of, small_release }
 import ./selection { Selection }
 
 test "each line is a row, with its match, its review and its charge" {
   lines = estimate.lines(backlog_of(small_release()), Selection { picked: [:review] }, Rates {})
   expect as_csv(lines).replace("\"", "").lines()[1..] == [
-    "SAF-03,German,Tighten to 30 N·m,Similar,94,Tighten to 20 N·m,20 N·m → 30 N·m,17,9",
-    "SAF-03,French,Tighten to 30 N·m,New,,,20 N·m → 30 N·m,17,17",
+    "SAF-03,German,Tighten to 30 N·m,Similar,94,Tighten to 20 N·m,20 N·m → 30 N·m,17,9,Safety",
+    "SAF-03,French,Tighten to 30 N·m,New,,,20 N·m → 30 N·m,17,17,Safety",
   ]
 }
 
@@ -76,4 +79,37 @@ test "any review gives all the earlier numbers, and says whose they were" (scene
     expect told.has("match: {matched} → {now}") == (matched != now and matched != last)
     expect told.size == Set.of([now, last, matched]).size - 1
   }
+}
+
+fn export_of(next: Release) -> Text {
+  as_csv(estimate.lines(backlog_of(next), Selection {}, Rates {}))
+}
+
+test "a loaded sentence is exported with its Id first, and its manual last" {
+  rows = export_of(read_release(cases.next_csv, cases.last_csv)).replace("\"", "").lines()
+  expect rows[0].starts_with("Sentence,") and rows[0].ends_with(",Work,Manual")
+  expect rows[1..].map(row => "{row.cut_last(',').1 else ""}")
+    == List<Text>.filled(6, "Arm") + List<Text>.filled(6, "Gripper")
+  expect [1, 3, 7, 9, 10].map(at => "{rows[at]}") == [
+    "1,German,Tighten the bolts to 30 Nm.,Similar,92,Tighten the bolts to 25 Nm.,25 N·m → 30 N·m,27,14,Arm",
+    "2,German,Wipe the lens with a dry cloth.,New,,,,31,31,Arm",
+    "1,German,Wipe the lens with a dry cloth.,Repeated,,,,31,4,Gripper",
+    "2,German,Keep a gap of 5 mm.,Unchanged,100,Keep a gap of 5 mm.,8 mm → 5 mm,19,10,Gripper",
+    "2,Polish,Keep a gap of 5 mm.,New,,,8 mm → 5 mm,19,19,Gripper",
+  ]
+}
+
+test "nothing that was loaded can run as a formula in the export" {
+  loaded = read_release("Manual,Id,Source\n=A1,@B1,+C1()", "Manual,Id,Source,-D1()")
+  row = csv.rows(export_of(loaded), ',')[1]
+  expect [0, 1, 2, 9].map(at => row[at]) == ["'@B1", "'-D1()", "'+C1()", "'=A1"]
+}
+
+test "the sample files load to the invented release's own estimate and translations" {
+  invented = invent.next_release(each(1..=4), each(Source.japanese, Source.english))
+  (next, last) = sample_files(invented)
+  loaded = read_release(next, last)
+  expect [next, last, export_of(loaded)].all(it => it.starts_with("\u{feff}"))
+  expect export_of(loaded) == export_of(invented)
+  expect Set.of(loaded.past) == Set.of(invented.past)
 }

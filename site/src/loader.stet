@@ -1,0 +1,141 @@
+// The dialog that loads our own manuals, and the way back from them.
+import browser
+import icons { Icon }
+import uploads
+import widgets/dialog
+import ./dashboard
+import ./loading { Side }
+import ./ours { Loaded }
+import ./worksheet
+
+// There's no way back to a loaded release's marks, so this asks first if it has any.
+fn may_discard(loaded: Loaded?) -> Bool {
+  it = loaded else return true
+  it.finished.is_empty()
+    or await dialog.confirm(
+      "Discard {it.name}?",
+      detail: "You've marked some of it as translated, and those marks will be lost.",
+      accept: "Discard",
+      is_destructive: true,
+    )
+}
+
+pub action back_to_the_demo() {
+  skip if running
+
+  if await may_discard(ours.loaded) { ours.discard() }
+}
+
+fn download_samples() {
+  (next, last) = worksheet.sample_files(dashboard.invented)
+  Files.download(File([next], "sample-next.csv"))
+  Files.download(File([last], "sample-last.csv"))
+}
+
+pub view Loader(on.close) {
+  var next: File? = none
+  var last: File? = none
+  var problem: Text? = none
+  var is_matching = false
+
+  fn read(file: File) -> List<u8>? {
+    bytes = await Files.read_bytes(file)
+    if bytes is none {
+      @problem = "{Files.name(file)} couldn't be read. If you've changed it, choose it again."
+    }
+
+    bytes
+  }
+
+  // Nothing changes until both files have been read and every sentence has been matched.
+  action load() {
+    skip if running
+
+    @problem = none
+    (next_file, last_file) = (@next else return, @last else return)
+    next_bytes = await read(next_file) else return
+    last_bytes = await read(last_file) else return
+    release = loading.read_release(next_bytes, last_bytes) catch refusal {
+      @problem =
+        refusal.message(Files.name(if refusal.side == :next { next_file } else { last_file }))
+      return
+    }
+
+    if not await may_discard(ours.loaded) { return }
+    @is_matching = true
+    ours.replace_with(Files.name(next_file), await ours.matched(release))
+    await on.close()
+  }
+
+  fn cancel() {
+    load.stop()
+    on.close()
+  }
+
+  <dialog.AlertDialog class="stack loader" aria-label="Our files" on.close={cancel()}>
+    <h2>"Load our manuals"</h2>
+    <p class="muted">
+      "Choose two files that are saved as CSV UTF-8, each with the headings Manual, Id and Source. "
+      "Ids must stay the same between releases. Nothing leaves your browser."
+    </p>
+    <Chooser side={:next} file={edit @next} is_disabled={load.running}>
+      "A row for each sentence to translate."
+    </Chooser>
+    <Chooser side={:last} file={edit @last} is_disabled={load.running}>
+      "A row for each old sentence, if any, and a column of past translations for each language."
+    </Chooser>
+    if @problem is some(message) {
+      <p class="alert danger" role="alert">"Nothing was loaded. {message}"</p>
+    }
+    if load.running and @is_matching { <Matching/> }
+    <div class="row">
+      <button
+        class="ghost"
+        title="The invented release, as two such files"
+        on.click={download_samples()}
+      >
+        <Icon name={icons.download}/>"Sample files"
+      </button>
+      <span class="row end">
+        <button on.click={cancel()}>"Cancel"</button>
+        <button class="primary" disabled={@next is none or @last is none} on.click={load()}>
+          "Load"
+        </button>
+      </span>
+    </div>
+  </dialog.AlertDialog>
+}
+
+view Chooser(side: Side, edit file: File?, is_disabled: Bool, children: view()) {
+  var name = "No file chosen"
+
+  fn choose(files: List<File>) {
+    chosen = files.first() else return
+    if is_disabled { return }
+    @name = Files.name(chosen)
+    @file = chosen
+  }
+
+  <uploads.DropZone class="chooser" id="file-{side.name}" on.files={choose(value)}>
+    <b>{side.label}</b>
+    <small class="muted">children()</small>
+    <span class="row">
+      <uploads.FileButton
+        class="small"
+        accept=".csv,text/csv"
+        multiple={false}
+        disabled={is_disabled}
+        on.files={choose(value)}
+      >
+        "Choose the {side.name} release"
+      </uploads.FileButton>
+      <span class="file-name">{@name}</span>
+    </span>
+  </uploads.DropZone>
+}
+
+pub view Matching() {
+  <p class="matching" role="status">
+    <span class="spinner"></span>"Matching the sentences. A large release can take half a minute."
+  </p>
+}

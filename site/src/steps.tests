@@ -1,0 +1,26 @@
+// What the page tests of loaded releases share.
+import test_tabs { BrowserTab, css, wait }
+
+pub fn press(tab: BrowserTab, labels: [Str]) {
+  for label in labels { tab.click(label) }
+}
+
+// Opens the dialog, and gives it both files.
+pub fn choose_files(tab: BrowserTab, next: [u8], last: [u8], name: Str = "next.csv") {
+  tab.add_file(name, "text/csv", next)
+  tab.add_file("last.csv", "text/csv", last)
+  tab.click("Load our manuals")
+  tab.type(css("#file-next input"), name)
+  tab.type(css("#file-last input"), "last.csv")
+}
+
+pub fn load(tab: BrowserTab, next: [u8], last: [u8], name: Str = "next.csv") {
+  choose_files(tab, next, last, name: name)
+  tab.click("Load")
+  wait(1s)
+}
+
+pub fn expect_left(tab: BrowserTab, work: Str, reviews: Int) {
+  expect tab.texts(css(".total strong, .reviews"))
+    == [work, "{reviews} to review for changed numbers"]
+}
