@@ -18,19 +18,38 @@ with Fonts = DeviceFonts {}
 view Page() {
   <main class="dashboard">
     <Masthead/>
-    <SelectionBar/>
-    if dashboard.is_japanese and not dashboard.can_draw_japanese {
-      <p class="alert warning">
-        "This device has no Japanese font, so the sentences show as boxes."
-        if dashboard.is_demo { " Choose From English to read them." }
+    if not ours.is_kept {
+      <p class="alert warning" role="alert">
+        if dashboard.is_demo {
+          "This browser couldn't save that change, so a release that you discarded may be back after a reload."
+        } else {
+          "This browser couldn't keep this release or its marks, so they may be gone after a reload."
+        }
       </p>
     }
-    <Summary/>
-    <Charts/>
-    <Sentences key={dashboard.loaded_id else ""}/>
-    <Planner/>
+    match ours.stage {
+      :demo | :ready => <Estimate key={ours.id else ""}/>
+      :matching => <section class="panel"><loader.Matching/></section>
+      :unreadable => <p class="alert danger" role="alert">
+        "This browser couldn't read back the release that you loaded. Reload to try again, load its files again, or go back to the demo."
+      </p>
+    }
   </main>
   <dialog.ConfirmDialog/>
+}
+
+view Estimate() {
+  <SelectionBar/>
+  if dashboard.is_japanese and not dashboard.can_draw_japanese {
+    <p class="alert warning">
+      "This device has no Japanese font, so the sentences show as boxes."
+      if dashboard.is_demo { " Choose From English to read them." }
+    </p>
+  }
+  <Summary/>
+  <Charts/>
+  <Sentences/>
+  <Planner/>
 }
 
 fn download_selection() {
@@ -62,10 +81,13 @@ view Masthead() {
     <span class="seal"><Icon name={icons.languages}/></span>
     <hgroup>
       <h1>"Translation work remaining"</h1>
-      if ours.loaded is some(loaded) {
-        <p>"Our manuals · {loaded.name}"</p>
-      } else {
+      if dashboard.is_demo {
         <p>"Tsubame Robotics · arm manuals · invented release {dashboard.seed}"</p>
+      } else {
+        <p>
+          "Our manuals"
+          if ours.loaded is some(loaded) { " · {loaded.name}" }
+        </p>
       }
     </hgroup>
     <div class="row tools">
@@ -91,7 +113,9 @@ view Masthead() {
       <button on.click={@is_loading = true}>
         <Icon name={icons.folder_open}/>"Load our manuals"
       </button>
-      <button on.click={@is_editing_rates = true}><Icon name={icons.percent}/>"Rates"</button>
+      <button disabled={ours.stage is :matching | :unreadable} on.click={@is_editing_rates = true}>
+        <Icon name={icons.percent}/>"Rates"
+      </button>
       <button disabled={dashboard.lines.is_empty()} on.click={download_selection()}>
         <Icon name={icons.download}/>"Export"
       </button>

@@ -10,7 +10,7 @@ import ./memory { Neighbors }
 import ./ours
 import ./progress { Mark }
 import ./rates { Rates }
-import ./release { Language, Manual }
+import ./release { Language, Manual, Release }
 import ./savings
 import ./selection { Facet, Selection }
 import ./totals { Totals }
@@ -75,13 +75,14 @@ pub live source: Source = @saved.value.source
   else if @can_draw_japanese { :japanese } else { :english }
 
 pub live invented = invent.next_release(@seed, @source)
-pub live is_demo = ours.loaded is none
-pub live loaded_id = ours.loaded?.id
-pub live finished = ours.loaded?.finished else @saved.value.finished
+pub live is_demo = ours.stage == :demo
+pub live finished = if @is_demo { @saved.value.finished } else { ours.loaded?.finished else [] }
 pub live prices = @saved.value.prices
 pub var chosen = Selection {}
 
-live neighbors = ours.neighbors else Neighbors(@invented)
+// Until a loaded release is ready, there's nothing to size.
+live neighbors = if @is_demo { Neighbors(@invented) } else { ours.neighbors else Neighbors(Release([], [], [], [])) }
+
 pub live release = @neighbors.next
 pub live targets = if @is_demo { demo.targets } else { @release.languages }
 pub live selected_languages = @chosen.among(@release.languages)
@@ -125,7 +126,7 @@ task drop_stale_picks {
 
 // One release's picks mean nothing in another.
 task start_with_no_picks {
-  restart on @loaded_id
+  restart on ours.id
 
   select_everything()
 }
@@ -157,5 +158,8 @@ pub fn put_back(manual: Manual) {
 
 fn change_marks(change: pure fn(List<Mark>) -> List<Mark>) {
   if not @is_demo { return ours.change_marks(change) }
-  @saved.change(it => it.finished = change(it.finished))
+
+  // Another tab may have moved on, and this one not have heard yet.
+  shown = @seed
+  @saved.change(it => if it.seed == shown { it.finished = change(it.finished) })
 }

@@ -5,7 +5,8 @@ import uploads
 import widgets/dialog
 import ./dashboard
 import ./loading { Side }
-import ./ours { Loaded }
+import ./ours { Texts }
+import ./shelf { Loaded }
 import ./worksheet
 
 // There's no way back to a loaded release's marks, so this asks first if it has any.
@@ -23,7 +24,8 @@ fn may_discard(loaded: Loaded?) -> Bool {
 pub action back_to_the_demo() {
   skip if running
 
-  if await may_discard(ours.loaded) { ours.discard() }
+  seen = ours.loaded
+  if await may_discard(seen) { ours.discard(seen) }
 }
 
 fn download_samples() {
@@ -51,7 +53,7 @@ pub view Loader(on.close) {
   action load() {
     skip if running
 
-    @problem = none
+    (@problem, @is_matching) = (none, false)
     (next_file, last_file) = (@next else return, @last else return)
     next_bytes = await read(next_file) else return
     last_bytes = await read(last_file) else return
@@ -61,10 +63,16 @@ pub view Loader(on.close) {
       return
     }
 
-    if not await may_discard(ours.loaded) { return }
+    seen = ours.loaded
+    if not await may_discard(seen) { return }
     @is_matching = true
-    ours.replace_with(Files.name(next_file), await ours.matched(release))
-    await on.close()
+    texts = Texts { next: next_bytes.utf8_lossy(), last: last_bytes.utf8_lossy() }
+    if await ours.switch_to(seen, Files.name(next_file), release, texts) {
+      await on.close()
+    } else {
+      @problem =
+        "Another tab has just changed the release or its marks. Press Load to replace them."
+    }
   }
 
   fn cancel() {

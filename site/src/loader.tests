@@ -1,16 +1,10 @@
-import test_tabs { BrowserTab, css, open_tab, wait }
+import test_tabs { css, open_tab, wait }
 import ./cases { last_csv, next_csv, nothing_in_german }
 import ./fake_fonts { FakeFonts }
 import ./fonts { Fonts }
-import ./steps { choose_files, expect_left, load, press }
+import ./steps { choose_files, expect_left, load, loaded_tab, press }
 
 with test_tabs, Fonts = FakeFonts {}
-
-fn loaded_tab() -> BrowserTab {
-  tab = open_tab("/")
-  load(tab, next_csv, last_csv)
-  tab
-}
 
 test "two files are sized under our own names" {
   tab = loaded_tab()

@@ -1,5 +1,6 @@
 // What the page tests of loaded releases share.
-import test_tabs { BrowserTab, css, wait }
+import test_tabs { BrowserTab, css, open_tab, wait }
+import ./cases
 
 pub fn press(tab: BrowserTab, labels: [Str]) {
   for label in labels { tab.click(label) }
@@ -23,4 +24,10 @@ pub fn load(tab: BrowserTab, next: [u8], last: [u8], name: Str = "next.csv") {
 pub fn expect_left(tab: BrowserTab, work: Str, reviews: Int) {
   expect tab.texts(css(".total strong, .reviews"))
     == [work, "{reviews} to review for changed numbers"]
+}
+
+pub fn loaded_tab() -> BrowserTab {
+  tab = open_tab("/")
+  load(tab, cases.next_csv, cases.last_csv)
+  tab
 }

@@ -1,0 +1,169 @@
+import test_tabs { BrowserTab, css, open_tab, role, wait }
+import ./cases { copies, last_csv, next_csv, nothing_in_german }
+import ./fake_fonts { FakeFonts }
+import ./fonts { Fonts }
+import ./steps { choose_files, expect_left, load, loaded_tab, press }
+
+with test_tabs, Fonts = FakeFonts {}
+
+fn reload(tab: BrowserTab) {
+  tab.reload()
+  wait(1s)
+}
+
+fn file_key(tab: BrowserTab) -> Text {
+  kept = json.decode_saved<Shelf>(tab.stored(:local, "our-manuals") else "")
+  folder + (kept.loaded?.id else panic("a release is loaded"))
+}
+
+test "a loaded release and its marks outlast a reload" {
+  tab = loaded_tab()
+  press(tab, ["German", "Mark Arm translated", "Clear selection"])
+  tab.reload()
+  expect tab.has_text(css("main"), "Matching the sentences") and tab.count(css(".total")) == 0
+  wait(1s)
+  expect_left(tab, "169", 3)
+  expect tab.texts(css("#languages .figure b")) == ["23", "146"]
+  expect tab.texts(css("#planner .first, .saved b")) == ["Arm", "50", "Gripper", "31"]
+  expect tab.has_text(css("hgroup"), "next.csv") and tab.count(css(".alert")) == 0
+  tab.click("Gripper 3 German")
+  expect tab.has_text(css(".verdict"), "87% match") and tab.texts(css(".charge b")) == ["13"]
+}
+
+test "a refused load changes nothing that's kept" {
+  tab = loaded_tab()
+  press(tab, ["German", "Mark Arm translated"])
+  load(tab, copies(1, "Go."), "Manual,Id,Source")
+  reload(tab)
+  expect_left(tab, "169", 3)
+}
+
+test "a discarded release is erased, and doesn't come back" {
+  tab = loaded_tab()
+  first = file_key(tab)
+  load(tab, copies(1, "Go."), nothing_in_german)
+  second = file_key(tab)
+  expect tab.stored_file(first) is none and tab.stored_file(second) is not none
+  tab.click("Back to the demo")
+  reload(tab)
+  expect tab.stored_file(second) is none and tab.is_visible("Invent another")
+}
+
+test "a release that can't be kept is sized with a warning, and the earlier one isn't damaged" {
+  tab = loaded_tab()
+  tab.set_storage_full(true)
+  load(tab, copies(1, "Go."), nothing_in_german)
+  expect_left(tab, "3", 0)
+  expect tab.has_text(role(:alert), "couldn't keep this release or its marks")
+  reload(tab)
+  expect_left(tab, "237", 4)
+}
+
+test "the warning stays if the marks can be kept, but the files weren't" {
+  tab = open_tab("/")
+  tab.set_storage_full(true)
+  load(tab, next_csv, last_csv)
+  tab.set_storage_full(false)
+  tab.click("Mark Arm translated")
+  expect tab.has_text(role(:alert), "couldn't keep this release or its marks")
+}
+
+test "a mark that can't be kept brings a warning, until one can" {
+  tab = loaded_tab()
+  tab.set_storage_full(true)
+  press(tab, ["German", "Mark Arm translated", "Clear selection"])
+  expect_left(tab, "169", 3)
+  expect tab.has_text(role(:alert), "couldn't keep this release or its marks")
+  tab.set_storage_full(false)
+  tab.click("Mark Gripper translated")
+  expect tab.count(css(".alert")) == 0
+}
+
+test "the page says so if it can't read a release back, and there's a way on" {
+  set_time_limit(120s)
+  tab = loaded_tab()
+  key = file_key(tab)
+  match each("missing", "cut short", "refused", "marks") {
+    "missing" => tab.store_file(key, none)
+    "cut short" => tab.store_file(key, `{"next":"Manual,Id,Source\nArm,1,Go."`.bytes)
+    "refused" => tab.store_file(key, `{"next":"Manual,Id,Source","last":""}`.bytes)
+    else => tab.store(:local, "our-manuals", `{"loaded":{"id":7}}`)
+  }
+
+  reload(tab)
+  expect tab.has_text(role(:alert), "couldn't read back") and tab.count(css(".total")) == 0
+  is_loading_again = each(true, false)
+  if is_loading_again { load(tab, next_csv, last_csv) } else { tab.click("Back to the demo") }
+  reload(tab)
+  expect tab.count(css(".alert")) == 0
+  expect tab.texts(css(".total strong")) == [if is_loading_again { "237" } else { "10,060" }]
+}
+
+test "another tab follows a load, drops its picks, and shares the marks" {
+  other = open_tab("/")
+  other.click("Safety")
+  tab = loaded_tab()
+  expect_left(other, "237", 4)
+  tab.click("German")
+  other.click("Polish")
+  for it in [tab, other] { it.click("Mark Arm translated") }
+  expect tab.texts(css(".marks")) == ["Arm: German and Polish"]
+}
+
+test "of two loads at once, one is kept whole, and the other says that it wasn't" {
+  (first, second) = (open_tab("/"), open_tab("/"))
+  choose_files(first, next_csv, last_csv)
+  choose_files(second, copies(1, "Go."), nothing_in_german)
+  for tab in [first, second] { tab.click("Load") }
+  wait(1s)
+  expect second.has_text(css(".loader"), "Nothing was loaded. Another tab")
+  reload(second)
+  expect_left(second, "237", 4)
+}
+
+test "a mark that's made while another tab is matching isn't discarded unasked" {
+  (tab, other) = (loaded_tab(), open_tab("/"))
+  wait(1s)
+  choose_files(other, copies(1, "Go."), nothing_in_german)
+  other.click("Load")
+  tab.click("Mark Arm translated")
+  wait(1s)
+  expect tab.texts(css(".marks")) == ["Arm: German and Polish"]
+  other.click("Load")
+  expect other.is_visible("Discard next.csv?")
+}
+
+test "agreeing to discard one loaded release doesn't discard the next" {
+  (tab, other) = (loaded_tab(), open_tab("/"))
+  press(tab, ["Mark Arm translated", "Back to the demo"])
+  load(other, copies(1, "Go."), nothing_in_german)
+  other.click("Discard")
+  wait(1s)
+  tab.click("Discard")
+  expect_left(tab, "3", 0)
+}
+
+test "a tab that hasn't heard of another load puts no mark on it" {
+  tab = loaded_tab()
+  newer = Shelf { loaded: Loaded { id: "newer", name: "next.csv" } }
+  tab.store(:local, "our-manuals", json.encode(newer), is_heard: false)
+  tab.click("Mark Arm translated")
+  expect json.decode_saved<Shelf>(tab.stored(:local, "our-manuals") else "") == newer
+}
+
+test "nor does one that hasn't heard of another invented release" {
+  tab = open_tab("/")
+  tab.store(:local, "translation-work", `{"seed":2}`, is_heard: false)
+  tab.click("Mark Safety translated")
+  expect tab.has_text(css("hgroup"), "invented release 2") and tab.count(css(".marks")) == 0
+}
+
+test "the samples share the invented release's names, and none of its marks" {
+  tab = open_tab("/")
+  press(tab, ["German", "Mark Safety translated", "Load our manuals", "Sample files", "Cancel"])
+  load(tab, tab.downloads()[0].body, tab.downloads()[1].body)
+  press(tab, ["Mark Safety translated", "Mark Operation translated", "Put Safety back"])
+  expect tab.texts(css(".marks b")) == ["Operation"]
+  press(tab, ["Back to the demo", "Discard"])
+  expect tab.texts(css(".marks")) == ["Safety: German"]
+}

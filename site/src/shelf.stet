@@ -1,0 +1,33 @@
+// Which of our own releases is loaded, and its marks. Every tab shares this, and one of them may
+// not have heard of another's change, so each change says which release it was meant for.
+import json { Json }
+import ./progress { Mark }
+
+// Each load has its own `id`, even of the same files. `name` is that of the next release's file.
+pub data Loaded { id: Text, name: Text, finished: List<Mark> = [] }
+
+pub Loaded is Json
+
+pub data Shelf { loaded: Loaded? = none }
+
+pub Shelf is Json
+
+// `seen` is what the person agreed to give up. Returns false if that's no longer what's there.
+pub fn Shelf.replace(edit self, seen: Loaded?, next: Loaded?) -> Bool {
+  claim result == (old @loaded == seen)
+  claim if result { @loaded == next } else { identical(self, old self) }
+
+  if @loaded != seen { return false }
+  @loaded = next
+  true
+}
+
+pub fn Shelf.change_marks(edit self, id: Text, change: pure fn(List<Mark>) -> List<Mark>) {
+  claim if old @loaded is some(was) and was.id == id {
+    @loaded == Loaded { ..was, finished: change(was.finished) }
+  } else {
+    identical(self, old self)
+  }
+
+  if edit @loaded is some(it) and it.id == id { it.finished = change(it.finished) }
+}
