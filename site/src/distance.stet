@@ -54,14 +54,14 @@ proof fn diagonals_rise(a: [Char], b: [Char], i: Int, j: Int) {
   if j > 0 { diagonals_rise(a, b, i, j - 1) }
 }
 
-proof fn last_diagonal_rises(a: [Char], b: [Char], unread: Int) {
-  require 0 <= unread <= min(a.size, b.size)
-  claim fewest_edits(a, b, a.size - unread, b.size - unread) <= fewest_edits(a, b, a.size, b.size)
-  decreases unread
+proof fn rises_from(a: [Char], b: [Char], i: Int, j: Int, more: Int) {
+  require 0 <= i and 0 <= j and 0 <= more <= min(a.size - i, b.size - j)
+  claim fewest_edits(a, b, i, j) <= fewest_edits(a, b, i + more, j + more)
+  decreases more
 
-  if unread > 0 {
-    diagonals_rise(a, b, a.size - unread, b.size - unread)
-    last_diagonal_rises(a, b, unread - 1)
+  if more > 0 {
+    rises_from(a, b, i, j, more - 1)
+    diagonals_rise(a, b, i + more - 1, j + more - 1)
   }
 }
 
@@ -73,25 +73,63 @@ proof fn only_equals_need_no_edits(a: [Char], b: [Char], size: Int) {
   if size > 0 { only_equals_need_no_edits(a, b, size - 1) }
 }
 
-// Returns the distance, unless it's over `limit`. Most pairs of sentences are nothing alike, and
-// this gives up on them after a few rows.
-fn within(a: [Char], b: [Char], limit: Int) -> Int? {
-  spec edits = fewest_edits(a, b, a.size, b.size)
-  claim if result is some(found) { found == edits and edits <= limit } else { edits > limit }
+// A diagonal of the table has the cells where `shift` more characters of `b` have been read than of
+// `a`. With this many `edits`, it can be followed just as far as row `reach`.
+spec fn is_reach(a: [Char], b: [Char], edits: Int, shift: Int, reach: Int) -> Bool {
+  every i in max(0, -shift)..=min(a.size, b.size - shift) {
+    (fewest_edits(a, b, i, i + shift) <= edits) == (i <= reach)
+  }
+}
 
-  if (a.size - b.size).abs() > limit { return none }
-  var row = List.filled_by(b.size + 1, j => Int(j))
-  for i in 0..a.size {
-    unread = a.size - i
-    if unread <= b.size and row[b.size - unread] > limit {
-      proof last_diagonal_rises(a, b, unread)
-      return none
+// How far one more edit gets along a diagonal, from how far the others got along it and beside it.
+fn next_reach(
+  a: [Char],
+  b: [Char],
+  edits: Int,
+  shift: Int,
+  left: Int,
+  own: Int,
+  right: Int,
+) -> Int {
+  proved require -min(edits, a.size) <= shift <= min(edits, b.size) and own >= -1
+  proved require is_reach(a, b, edits - 1, shift - 1, left)
+    and is_reach(a, b, edits - 1, shift, own)
+    and is_reach(a, b, edits - 1, shift + 1, right)
+  claim is_reach(a, b, edits, shift, result) and result >= 0
+
+  end = min(a.size, b.size - shift)
+  var reach = min(max(left, max(own, right) + 1), end)
+  while reach < end and a[reach] == b[reach + shift] { reach += 1 }
+  reach
+}
+
+// Returns the distance, unless it's over `limit`. This is Ukkonen's method, which takes about
+// `limit`² / 2 steps for sentences that are nothing alike, and far fewer for close ones.
+fn within(a: [Char], b: [Char], limit: Size) -> Int? {
+  spec fewest = fewest_edits(a, b, a.size, b.size)
+  claim if result is some(found) { found == fewest and fewest <= limit } else { fewest > limit }
+
+  goal = b.size - a.size
+  if goal.abs() > limit { return none }
+  middle = limit + 1
+  var reaches = List.filled(2 * middle + 1, -1)
+  for edits in 0..=limit {
+    // From any other diagonal, there aren't enough edits left to get to the goal's.
+    spare = limit - edits
+    first = max(-min(edits, a.size), goal - spare)
+    last = min(min(edits, b.size), goal + spare)
+    var left = reaches[middle + first - 1]
+    for shift in first..=last {
+      own = reaches[middle + shift]
+      reaches[middle + shift] =
+        next_reach(a, b, edits, shift, left, own, reaches[middle + shift + 1])
+      left = own
     }
 
-    advance(edit row, a, b, i)
+    if reaches[middle + goal] >= a.size { return edits }
   }
 
-  if row[b.size] <= limit { row[b.size] } else { none }
+  none
 }
 
 // The share of the longer sentence that needs no edit. It's rounded down, so a single edit in a
