@@ -1,7 +1,7 @@
 // All that's left to translate, with each sentence matched against the memory. Nothing here depends
 // on what's selected, or on the rates.
 import ./memory { Match, Memory, Neighbors, is_closest }
-import ./numbers
+import ./numbers { Readings }
 import ./progress { Mark }
 import ./release { Id, Language, Manual, Release, Sentence }
 
@@ -48,28 +48,18 @@ pub type Segment {
     == (@sentence.previous is some(previous) and numbers.differ(previous, @sentence.text)
       or @closest is some(found) and numbers.differ(found.source, @sentence.text))
 
-pub fn Segment.new(sentence: Sentence, language: Language, closest: Match?) -> Segment {
-  claim result.sentence == sentence and result.language == language and result.closest == closest
-
-  needs_review = sentence.previous is some(previous) and numbers.differ(previous, sentence.text)
-    or closest is some(found) and numbers.differ(found.source, sentence.text)
-  Segment { sentence, language, closest, characters: sentence.text.char_count(), needs_review }
-}
-
-// A sentence often has the same match in the next language, and its numbers needn't be read again.
-fn next_segment(
-  earlier: [Segment],
+// `readings` only saves time.
+pub fn Segment.new(
   sentence: Sentence,
   language: Language,
   closest: Match?,
+  readings: Readings = Readings([]),
 ) -> Segment {
   claim result.sentence == sentence and result.language == language and result.closest == closest
 
-  if earlier.last() is some(last) and last.sentence == sentence and last.closest == closest {
-    return Segment { ..last, language }
-  }
-
-  Segment(sentence, language, closest)
+  needs_review = sentence.previous is some(previous) and readings.differ(previous, sentence.text)
+    or closest is some(found) and readings.differ(found.source, sentence.text)
+  Segment { sentence, language, closest, characters: sentence.text.char_count(), needs_review }
 }
 
 // What happened to its numbers since the last release.
@@ -208,7 +198,7 @@ pub fn Backlog.new(neighbors: Neighbors, finished: [Mark]) -> Backlog {
 
       if finished.has(Mark { manual: sentence.manual, language }) { continue }
       closest = known.closest(sentence.text, language)
-      segments.push(next_segment(segments, sentence, language, closest))
+      segments.push(Segment(sentence, language, closest, readings: neighbors.readings))
     }
   }
 

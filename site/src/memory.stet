@@ -1,8 +1,8 @@
 // The translation memory, which finds the closest sentence that a language has already translated.
 import ./distance { Score }
-import ./numbers
+import ./numbers { Readings }
 import ./progress { Mark, agree_in }
-import ./release { Language, Release, Sentence }
+import ./release { Language, Manual, Release, Sentence }
 
 // Under this, it's quicker to translate afresh than to mend an old translation.
 pub const least_score = 75
@@ -70,61 +70,87 @@ spec fn are_ranked(close: [Match], text: Str) -> Bool {
   }
 }
 
-spec fn is_in_release(next: Release, source: Text) -> Bool {
-  next.past.any(it => it.source == source) or next.sentences.any(it => it.text == source)
+// Where a match can come from: one language's past translations, or a manual once it's finished.
+type Origin = past(Language) | manual(Manual)
+
+spec fn comes_from(origin: Origin, next: Release, source: Text) -> Bool {
+  match origin {
+    :past(language) => next.past.any(it => it.language == language and it.source == source)
+    :manual(manual) => next.sentences.any(it => it.manual == manual and it.text == source)
+  }
 }
 
 spec fn are_neighbors(close: [Match], text: Str, next: Release) -> Bool {
-  are_ranked(close, text) and every source: Text {
-    if is_in_release(next, source) and likeness(source, text) >= 75 {
-      close.any(it => it.source == source)
+  are_ranked(close, text) and every origin: Origin {
+    every source: Text {
+      if comes_from(origin, next, source) and likeness(source, text) >= 75 {
+        close.any(
+          it => comes_from(origin, next, it.source) and is_no_worse(it.source, source, text)
+        )
+      }
     }
   }
 }
 
-// For each sentence of a release, the old and new sentences that are close to it, best first. This
-// is the slow part, and it's the same for every language, so it's worked out once. It holds the
+// For each sentence of a release, the closest sentence from each origin, best first. No other could
+// be its match, whatever is finished. This is the slow part, so it's worked out once. It holds the
 // release, so that it can't be used with another.
-pub type Neighbors { pub readonly next: Release, by_text: Map<Text, List<Match>> }
+pub type Neighbors {
+  pub readonly next: Release,
+  pub readonly readings: Readings,
+  by_text: Map<Text, List<Match>>,
+}
   claim every sentence in @next.sentences { @by_text.has(sentence.text) }
   claim every text, close in @by_text { are_neighbors(close, text, @next) }
+
+data Candidate { source: Text, chars: List<Char>, numbers: Int? }
 
 pub fn Neighbors.new(next: Release) -> Neighbors {
   claim result.next == next
 
-  var chars = Map<Text, List<Char>>()
-  for text in next.past.map(it => it.source) + next.sentences.map(it => it.text) {
-    if not chars.has(text) { chars[text] = text.chars.list() }
-  }
-
+  held = next.past.map(it => (Origin.past(it.language), it.source))
+    + next.sentences.map(it => (Origin.manual(it.manual), it.text))
+  sources = Set.of(held.map(it => it.1)).keys()
+  readings = Readings(sources + next.sentences.filter_map(it => it.previous))
+  candidates = sources.map(it => candidate_for(it, readings))
+  groups = places_by_origin(held, sources)
   var by_text = Map<Text, List<Match>>()
-  prove every source: Text {
-    if is_in_release(next, source) { chars.has(source) }
-  }
-
   for sentence in next.sentences {
-    if not by_text.has(sentence.text) { by_text[sentence.text] = close_to(sentence.text, chars) }
+    if by_text.has(sentence.text) { continue }
+    by_text[sentence.text] = close_to(candidate_for(sentence.text, readings), candidates, groups)
   }
 
-  Neighbors { next, by_text }
+  Neighbors { next, readings, by_text }
 }
 
-// Of two equally close sentences, one with the same numbers is the safer to start from.
-fn close_to(text: Str, candidates: Map<Text, List<Char>>) -> List<Match> {
-  proved require every source, source_chars in candidates { source_chars == source.chars.list() }
-  claim are_ranked(result, text)
-  claim every source, _ in candidates {
-    if likeness(source, text) >= 75 { result.any(it => it.source == source) }
-  }
+fn candidate_for(source: Text, readings: Readings) -> Candidate {
+  Candidate { source, chars: source.chars.list(), numbers: readings.kind_of(source) }
+}
 
-  chars = text.chars.list()
-  var found = List<Match>()
-  for source, source_chars in candidates {
-    score = distance.score(source_chars, chars, least_score) else continue
-    found.push(Match { source, score })
-  }
+// For each origin, where its sentences are among the `sources`.
+fn places_by_origin(held: [(Origin, Text)], sources: [Text]) -> List<List<Int>> {
+  pairs = Set.of(held)
+  places = List.filled_by(sources.size, at => at)
+  Set.of(held.map(it => it.0))
+    .keys()
+    .map(origin => places.filter(at => pairs.has((origin, sources[at]))))
+}
 
-  found.sorted_by(it => (-it.score, numbers.differ(it.source, text)))
+// Twice the score, or 0 for no match. Of two equally close sentences, one with the same numbers is
+// the safer to start from, so that has one more.
+fn rank_of(candidate: Candidate, own: Candidate) -> Int {
+  score = distance.score(candidate.chars, own.chars, least_score) else return 0
+  2 * score + Int(candidate.numbers == own.numbers)
+}
+
+// Any tie goes to the earlier candidate.
+fn close_to(own: Candidate, candidates: [Candidate], groups: [List<Int>]) -> List<Match> {
+  ranks = candidates.map(it => rank_of(it, own))
+  groups
+    .filter_map(group => group.max_by(at => ranks[at]))
+    .filter(at => ranks[at] > 0)
+    .sorted_by(at => (-ranks[at], at))
+    .map(at => Match { source: candidates[at].source, score: ranks[at] / 2 })
 }
 
 // This settles any tie that `is_closest` leaves open.

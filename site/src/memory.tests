@@ -1,4 +1,5 @@
 import ./demo
+import ./loading
 import ./named
 import ./release { Sentence, Translation }
 
@@ -39,4 +40,22 @@ test "a tie goes to the sentence with the same numbers" {
 test "a closer sentence wins even if it has other numbers" {
   expect closest_in(named.german, "Use 4 bolts.", ["Use 4 bells.", "Use 6 bolts."])?.source
     == "Use 6 bolts."
+}
+
+test "a tie between the past and a finished manual goes to the past, and then to the earlier" {
+  next = loading.read_release(
+    "Manual,Id,Source\nA,1,Check the bell.\nB,1,Check the melt.\nC,1,Check the belt.",
+    "Manual,Id,Source,German,French\nA,1,Check the bolt.,x,\nA,2,Check the felt.,x,",
+  )
+  finished = next.manuals[..2].flat_map(it => progress.marks_for(it, next.languages))
+  neighbors = Neighbors(next)
+  known = Memory(neighbors, finished)
+  expect next.languages.map(it => known.closest("Check the belt.", it)?.source else "")
+    == ["Check the bolt.", "Check the bell."]
+}
+
+test "a sentence keeps one neighbor from each origin, however many are close" {
+  rows = List.filled_by(40, at => "\nM{at % 2},{at},Tighten bolt {at} now.").join("")
+  next = loading.read_release("Manual,Id,Source{rows}", "Manual,Id,Source,German")
+  expect Neighbors(next).by_text.all((_, close) => close.size == 2)
 }

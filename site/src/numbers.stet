@@ -146,6 +146,36 @@ pub fn differ(a: Str, b: Str) -> Bool {
   a != b and read_numbers(a.chars.list()) != read_numbers(b.chars.list())
 }
 
+// Reading a sentence's numbers is slow, so this reads each once. Two sentences are of one kind just
+// when they have the same numbers.
+pub type Readings { kinds: Map<Text, Int> }
+  claim every a, kind in @kinds {
+    every b, other in @kinds { (kind == other) == are_same(a, b) }
+  }
+
+pub fn Readings.new(sentences: [Text]) -> Readings {
+  claim every it in sentences { result.kinds.has(it) }
+
+  chars = sentences.map(it => it.chars.list())
+  found = List.filled_by(chars.size, at => read_numbers(chars[at]))
+  var firsts = Map<List<Number>, Int>(), kinds = Map<Text, Int>()
+  for at, sentence in sentences { kinds[sentence] = firsts.get_or_insert(found[at], at) }
+
+  Readings { kinds }
+}
+
+pub fn Readings.kind_of(self, sentence: Str) -> Int? { @kinds.get(sentence) }
+
+pub fn Readings.differ(self, a: Str, b: Str) -> Bool {
+  claim result == not are_same(a, b)
+
+  if @kinds.get(a) is some(kind) and @kinds.get(b) is some(other) {
+    kind != other
+  } else {
+    differ(a, b)
+  }
+}
+
 spec fn is_number(chars: [Char]) -> Bool {
   chars.last() is some(last)
     and is_numeral(last)

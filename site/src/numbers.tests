@@ -231,3 +231,13 @@ test "the proof about other words covers ordinary edits, even right beside a num
   claim has_only_words_between(sentence, before.chars.list(), after.chars.list())
   expect not differ("{before}{words}{after}", "{before}（注）{after}")
 }
+
+test "sentences that were read ahead differ just as they do when they're read afresh" {
+  sentences: List<Text> = [
+    "5 mm", "Use 5mm", "5 cm", "five mm", "Five mm", "<5 mm", "None", "止", "5 mm",
+  ]
+  readings = Readings(sentences[..each(0, 4, 9)])
+  for a in sentences {
+    for b in sentences { expect readings.differ(a, b) == differ(a, b) }
+  }
+}
