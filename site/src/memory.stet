@@ -103,24 +103,61 @@ pub type Neighbors {
   claim every sentence in @next.sentences { @by_text.has(sentence.text) }
   claim every text, close in @by_text { are_neighbors(close, text, @next) }
 
-data Candidate { source: Text, chars: List<Char>, numbers: Int? }
+// Some of a release's sentences and their neighbors, so that several cores can share the work.
+pub type Share { next: Release, by_text: Map<Text, List<Match>> }
+  claim every text, close in @by_text { are_neighbors(close, text, @next) }
 
-pub fn Neighbors.new(next: Release) -> Neighbors {
+// Deals the sentences into `hands`, and matches one hand.
+pub fn Share.new(next: Release, hand: Size, hands: Size) -> Share {
+  require hand < hands
+
+  texts = Set.of(next.sentences.map(it => it.text)).keys()
+  dealt = texts.chunks(hands).filter_map(round => round.get(hand))
+  Share { next, by_text: neighbors_of(dealt, next, readings_of(next)) }
+}
+
+// Whatever the `shares` leave out is matched here.
+pub fn Neighbors.new(next: Release, shares: [Share] = []) -> Neighbors {
   claim result.next == next
 
+  var by_text = Map<Text, List<Match>>()
+  for share in shares {
+    if share.next != next { continue }
+    for text, close in share.by_text { by_text[text] = close }
+  }
+
+  readings = readings_of(next)
+  left_out = next.sentences.map(it => it.text).filter(it => not by_text.has(it))
+  for text, close in neighbors_of(left_out, next, readings) { by_text[text] = close }
+  Neighbors { next, readings, by_text }
+}
+
+fn readings_of(next: Release) -> Readings {
+  texts = next.past.map(it => it.source)
+    + next.sentences.map(it => it.text)
+    + next.sentences.filter_map(it => it.previous)
+  Readings(Set.of(texts).keys())
+}
+
+data Candidate { source: Text, chars: List<Char>, numbers: Int? }
+
+fn neighbors_of(texts: [Text], next: Release, readings: Readings) -> Map<Text, List<Match>> {
+  claim every text in texts { result.has(text) }
+  claim every text, close in result { are_neighbors(close, text, next) }
+
+  var by_text = Map<Text, List<Match>>()
+  if texts.is_empty() { return by_text }
   held = next.past.map(it => (Origin.past(it.language), it.source))
     + next.sentences.map(it => (Origin.manual(it.manual), it.text))
   sources = Set.of(held.map(it => it.1)).keys()
-  readings = Readings(sources + next.sentences.filter_map(it => it.previous))
   candidates = sources.map(it => candidate_for(it, readings))
   groups = places_by_origin(held, sources)
-  var by_text = Map<Text, List<Match>>()
-  for sentence in next.sentences {
-    if by_text.has(sentence.text) { continue }
-    by_text[sentence.text] = close_to(candidate_for(sentence.text, readings), candidates, groups)
+  for text in texts {
+    if by_text.has(text) { continue }
+    by_text[text] = close_to(candidate_for(text, readings), candidates, groups)
   }
 
-  Neighbors { next, readings, by_text }
+  by_text
 }
 
 fn candidate_for(source: Text, readings: Readings) -> Candidate {

@@ -1,6 +1,7 @@
 import ./demo
 import ./loading
 import ./named
+import ./sample { Scene }
 import ./release { Sentence, Translation }
 
 fn closest_in(language: Language, text: Text, in_german: List<Text>) -> Match? {
@@ -58,4 +59,14 @@ test "a sentence keeps one neighbor from each origin, however many are close" {
   rows = List.filled_by(40, at => "\nM{at % 2},{at},Tighten bolt {at} now.").join("")
   next = loading.read_release("Manual,Id,Source{rows}", "Manual,Id,Source,German")
   expect Neighbors(next).by_text.all((_, close) => close.size == 2)
+}
+
+test "shares give the same neighbors, even if some are missing or from another release" (
+  scene: Scene,
+) {
+  next = scene.release()
+  other = Release(next.manuals, next.languages, next.sentences, [])
+  shares = [Share(next, 0, 3), Share(next, 2, 3), Share(other, 1, 3)]
+  expect Neighbors(next, shares: shares).by_text == Neighbors(next).by_text
+  expect [0, 1, 2].sum(hand => Share(next, hand, 3).by_text.size) == Neighbors(next).by_text.size
 }

@@ -6,7 +6,7 @@ import page
 import storage
 import worker
 import ./loading
-import ./memory { Neighbors }
+import ./memory { Neighbors, Share }
 import ./progress { Mark }
 import ./release { Release }
 import ./shelf { Loaded, Shelf }
@@ -62,9 +62,13 @@ fn read_back(wanted: Str) -> Release? {
   loading.read_release(texts.next, texts.last) catch _ { return none }
 }
 
+const workers = 4
+
 // This can take many seconds, so it's done off the page's thread if it can be.
 fn matched(next: Release) -> Neighbors {
-  await worker.run(() => Neighbors(next)) else Neighbors(next)
+  hands = List.filled_by(workers, hand => hand)
+  shares = await all_of(hands, hand => await worker.run(() => Share(next, hand, workers)))
+  Neighbors(next, shares: shares.filter_map(it => it))
 }
 
 // Matches and stores the release, and only then puts it in the place of `seen`, in one step.
