@@ -46,3 +46,14 @@ html, body { background: var(--paper); }
 .panel > header { display: flex; flex-wrap: wrap; align-items: baseline; justify-content: space-between; gap: 0.5rem 1rem; }
 .hint { color: var(--muted-foreground); font-size: 0.8rem; }
 .for-review { color: var(--review); }
+
+/* A question may have a long name in it. */
+dialog.confirm { overflow-wrap: anywhere; }
+
+/* So may a table's heading or a tab. With many manuals, the buttons stay in view as the rest scrolls. */
+#planner th, .inspector [role="tab"] { height: auto; max-width: 100%; overflow-wrap: anywhere; white-space: normal; }
+.inspector [role="tablist"] { flex-wrap: wrap; }
+
+@media (width >= 40rem) {
+  #planner tr > :last-child { position: sticky; inset-inline-end: 0; background: var(--card); }
+}

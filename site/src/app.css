@@ -8,7 +8,7 @@
 }
 
 .masthead { display: flex; flex-wrap: wrap; align-items: center; gap: 0.75rem; }
-.masthead hgroup { flex: 1 1 16rem; }
+.masthead hgroup { flex: 1 1 16rem; overflow-wrap: anywhere; }
 .masthead h1 { font-size: clamp(1.25rem, 4vw, 1.75rem); line-height: 1.1; }
 .masthead p { margin: 0.15rem 0 0; }
 .tools { --gap: 0.5rem; }
@@ -33,6 +33,8 @@
   align-items: center;
   gap: 0.35rem;
   min-height: 2.75rem;
+  max-height: 30vh;
+  overflow-y: auto;
   margin: -0.75rem 0;
   padding: 0.4rem 0.25rem;
   background: var(--paper);
@@ -40,4 +42,5 @@
 }
 .selection .muted { flex: 1; }
 .pick { border-radius: 1rem; background: var(--primary); color: var(--primary-foreground); }
+.pick span { max-width: 13rem; overflow: hidden; text-overflow: ellipsis; white-space: nowrap; }
 .running { margin-inline-start: auto; font-variant-numeric: tabular-nums; }

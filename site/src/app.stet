@@ -141,7 +141,7 @@ view SelectionBar() {
           aria-label="Remove {facet.label()}"
           on.click={dashboard.toggle(facet)}
         >
-          {facet.label()}<Icon name={icons.x}/>
+          <span title={facet.label()}>{facet.label()}</span><Icon name={icons.x}/>
         </button>
       }
       <button class="small ghost" on.click={dashboard.select_everything()}>

@@ -10,12 +10,15 @@ section { display: flex; flex-direction: column; gap: 0.5rem; }
   padding: 0.2rem 0.5rem 0.35rem;
   border-radius: 0.4rem;
   text-align: start;
+  white-space: normal;
+  overflow-wrap: anywhere;
 }
 button.bar:hover { background: var(--muted); }
 button.bar[aria-pressed="true"] { background: var(--selected); font-weight: 600; }
 
 .finished { min-height: 2.55rem; color: var(--muted-foreground); }
 .name { display: flex; align-items: center; gap: 0.25rem; }
+.figure, .success { white-space: nowrap; }
 .figure { color: var(--muted-foreground); font-weight: 400; font-variant-numeric: tabular-nums; }
 .figure b { color: var(--foreground); }
 

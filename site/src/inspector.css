@@ -1,8 +1,10 @@
 /* It hangs from the top, so that its tabs stay put when its height changes. */
 .inspector { width: min(56rem, 100vw - 1.5rem); max-width: none; margin: 8vh auto auto; max-height: 88vh; }
+header, .findings { overflow-wrap: anywhere; }
 header { display: flex; align-items: center; justify-content: space-between; gap: 1rem; }
 h2, p, figure { margin: 0; }
 
+.translation, .previous { white-space: pre-wrap; }
 .findings { display: grid; gap: 1.1rem; }
 .findings p { font-size: 1rem; }
 figcaption { margin-bottom: 0.3rem; color: var(--muted-foreground); font-size: 0.8rem; }

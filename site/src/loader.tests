@@ -145,3 +145,33 @@ test "files can be dropped, and both are needed" {
   wait(1s)
   expect_left(tab, "237", 4)
 }
+
+test "long names fit a phone and a tablet, wherever they're shown" {
+  set_time_limit(120s)
+  (manual, language, id) = ("M".repeat(80), "L".repeat(80), "1".repeat(80))
+  rows = List.filled_by(12, at => "\n{manual}{at},{id},{"W".repeat(200)}").join("")
+  languages = List.filled_by(8, at => ",{language}{at}").join("")
+  (next, last, name) = ("Manual,Id,Source{rows}", "Manual,Id,Source{languages}", "{manual}.csv")
+  tab = open_tab("/")
+  width = each(360, 768)
+  tab.resize(width, 800)
+  load(tab, next, last, name: name)
+  press(tab, ["{manual}1", "{manual}2", "{language}1", "Mark {manual}0 translated"])
+  for part in ["html", ".selection", "#manuals", "#languages", "#sentences", "#planner"] {
+    expect not tab.overflows_horizontally(css(part))
+  }
+
+  for part in [".tile", ".id", ".marked", ".work", ".first", "#planner button", ".marks"] {
+    expect tab.bounding_boxes(css(part)).all(box => box.x + box.width <= F64(width))
+  }
+
+  tab.click("Clear selection")
+  for label in ["{manual}1 {id} {language}2", "Back to the demo"] {
+    tab.click(label)
+    expect not tab.overflows_horizontally(css("dialog"))
+    tab.press("escape")
+  }
+
+  load(tab, next + rows, last, name: name)
+  expect tab.has_text(css(".alert"), name) and not tab.overflows_horizontally(css("dialog"))
+}

@@ -14,7 +14,7 @@ pub view Sentences() {
   live gathered = rows.by_sentence(dashboard.lines)
   live listed = rows.rows_for(@gathered)
   live columns = [
-    data_table.column("name", "Sentence", width: 96),
+    data_table.column("name", "Sentence", width: if dashboard.is_demo { 96 } else { 160 }),
     data_table.column("text", "Source text", cell_class: "wrap", also_shows: ["earlier"]),
     data_table.column("tiles", "In each language", has_data: false),
     data_table.column("work", "Work", width: 72, cell_class: "card-top", searchable: false),
@@ -85,7 +85,7 @@ view MarkedText(row: Row, ...button) {
 // A language that's finished, or whose line isn't in the selected band, leaves a gap, so that the
 // tiles stay in columns.
 view Tiles(lines: List<Line>, languages: List<Language>, on.open: Language) {
-  <span class="tiles">
+  <span class="tiles" class.named={not dashboard.is_demo}>
     for language in languages {
       if lines.first_where(it => it.segment.language == language) is some(line) {
         <Tile line={line} on.click={on.open(language)}/>

@@ -1,5 +1,6 @@
 .summary { display: grid; grid-template-columns: minmax(15rem, 1fr) 2.15fr; gap: 1.5rem 3rem; }
 
+.headline a { overflow-wrap: anywhere; }
 .headline { display: flex; flex-direction: column; align-items: start; gap: 0.45rem; }
 .total, .context { color: var(--muted-foreground); }
 .total strong {
