@@ -81,7 +81,11 @@ pub live prices = @saved.value.prices
 pub var chosen = Selection {}
 
 // Until a loaded release is ready, there's nothing to size.
-live neighbors = if @is_demo { Neighbors(@invented) } else { ours.neighbors else Neighbors(Release([], [], [], [])) }
+live neighbors = if @is_demo {
+  Neighbors(@invented)
+} else {
+  ours.neighbors else Neighbors(Release([], [], [], []))
+}
 
 pub live release = @neighbors.next
 pub live targets = if @is_demo { demo.targets } else { @release.languages }

@@ -44,27 +44,6 @@ fn advance(edit row: List<Int>, a: [Char], b: [Char], i: Int) {
   }
 }
 
-// Reading one more character of each sentence never lowers the distance.
-proof fn diagonals_rise(a: [Char], b: [Char], i: Int, j: Int) {
-  require 0 <= i < a.size and 0 <= j < b.size
-  claim fewest_edits(a, b, i, j) <= fewest_edits(a, b, i + 1, j + 1)
-  decreases i + j
-
-  if i > 0 { diagonals_rise(a, b, i - 1, j) }
-  if j > 0 { diagonals_rise(a, b, i, j - 1) }
-}
-
-proof fn rises_from(a: [Char], b: [Char], i: Int, j: Int, more: Int) {
-  require 0 <= i and 0 <= j and 0 <= more <= min(a.size - i, b.size - j)
-  claim fewest_edits(a, b, i, j) <= fewest_edits(a, b, i + more, j + more)
-  decreases more
-
-  if more > 0 {
-    rises_from(a, b, i, j, more - 1)
-    diagonals_rise(a, b, i + more - 1, j + more - 1)
-  }
-}
-
 proof fn only_equals_need_no_edits(a: [Char], b: [Char], size: Int) {
   require 0 <= size <= min(a.size, b.size)
   claim (fewest_edits(a, b, size, size) == 0) == every i in 0..size { a[i] == b[i] }
@@ -114,12 +93,33 @@ fn within(a: [Char], b: [Char], limit: Size) -> Int? {
   middle = limit + 1
   var reaches = List.filled(2 * middle + 1, -1)
   for edits in 0..=limit {
+    invariant fewest >= edits and reaches.size == 2 * middle + 1
+    invariant every at, reach in reaches {
+      reach == -1 or reach >= 0 and (at - middle).abs() < edits
+    }
+
+    invariant every at, reach in reaches {
+      if (at - middle - goal).abs() <= limit - edits + 1 {
+        is_reach(a, b, edits - 1, at - middle, reach)
+      }
+    }
+
     // From any other diagonal, there aren't enough edits left to get to the goal's.
     spare = limit - edits
     first = max(-min(edits, a.size), goal - spare)
     last = min(min(edits, b.size), goal + spare)
+    spec before = reaches
     var left = reaches[middle + first - 1]
     for shift in first..=last {
+      invariant reaches.size == before.size and left == before[middle + shift - 1]
+      invariant every at, reach in reaches {
+        if first <= at - middle < shift {
+          reach >= 0 and is_reach(a, b, edits, at - middle, reach)
+        } else {
+          reach == before[at]
+        }
+      }
+
       own = reaches[middle + shift]
       reaches[middle + shift] =
         next_reach(a, b, edits, shift, left, own, reaches[middle + shift + 1])

@@ -41,12 +41,19 @@ fn release_of(next: Sheet, last: Sheet) -> Release {
   }
 
   claim if succeeds {
+    every it in result.past { is_in_a_cell(it, last) }
+  }
+
+  claim if succeeds { has_each_language(result.languages, last) }
+
+  claim if succeeds {
     1 <= result.manuals.size <= 12 and 1 <= result.languages.size <= 8
   }
 
   manuals = manuals_in(next) catch problem { fail Refusal { side: :next, problem } }
   columns = language_columns(last) catch problem { fail Refusal { side: :last, problem } }
-  in_order = manuals.flat_map(manual => next.entries.filter(it => it.manual == manual))
+  in_order =
+    next.entries.sorted_by(it => manuals.find(it.manual) else panic("each manual is listed"))
   past = last.entries.flat_map(
     entry => columns.filter(it => entry.cells[it.at] != "").map(it => Translation {
       language: it.language,
@@ -56,6 +63,21 @@ fn release_of(next: Sheet, last: Sheet) -> Release {
   )
 
   Release(manuals, columns.map(it => it.language), in_order.map(it => sentence_for(it, last)), past)
+}
+
+spec fn has_each_language(languages: [Language], last: Sheet) -> Bool {
+  every at in last.other_columns {
+    last.headings.cells.get(at) is some(name) and (name == "" or languages.has(Language(name)))
+  }
+}
+
+// Nothing counts as translated unless its row has something in that language's column.
+spec fn is_in_a_cell(past: Translation, last: Sheet) -> Bool {
+  past.target != "" and any entry in last.entries {
+    entry.source == past.source and any at in last.other_columns {
+      last.headings.cells.get(at) == Text(past.language) and entry.cells.get(at) == past.target
+    }
+  }
 }
 
 // It has the wording of the old row with its Manual and Id, and none just when there's no such row.
@@ -99,7 +121,12 @@ data Column { at: Int, language: Language }
 
 fn language_columns(last: Sheet) -> List<Column> {
   claim if succeeds {
-    1 <= result.size <= 8 and has_none_twice(result.map(it => it.language))
+    1 <= result.size <= 8
+      and has_none_twice(result.map(it => it.language))
+      and has_each_language(result.map(it => it.language), last)
+      and every it in result {
+        last.other_columns.has(it.at) and last.headings.cells.get(it.at) == Text(it.language)
+      }
   }
 
   row = last.headings.number

@@ -4,6 +4,8 @@ import ./numbers { Readings }
 import ./progress { Mark, agree_in }
 import ./release { Language, Manual, Release, Sentence }
 
+part proofs/memory
+
 // Under this, it's quicker to translate afresh than to mend an old translation.
 pub const least_score = 75
 
@@ -113,7 +115,9 @@ pub fn Share.new(next: Release, hand: Size, hands: Size) -> Share {
 
   texts = Set.of(next.sentences.map(it => it.text)).keys()
   dealt = texts.chunks(hands).filter_map(round => round.get(hand))
-  Share { next, by_text: neighbors_of(dealt, next, readings_of(next)) }
+  var by_text = Map<Text, List<Match>>()
+  add_neighbors(edit by_text, dealt, next, readings_of(next))
+  Share { next, by_text }
 }
 
 // Whatever the `shares` leave out is matched here.
@@ -127,12 +131,18 @@ pub fn Neighbors.new(next: Release, shares: [Share] = []) -> Neighbors {
   }
 
   readings = readings_of(next)
-  left_out = next.sentences.map(it => it.text).filter(it => not by_text.has(it))
-  for text, close in neighbors_of(left_out, next, readings) { by_text[text] = close }
+  add_neighbors(edit by_text, next.sentences.map(it => it.text), next, readings)
   Neighbors { next, readings, by_text }
 }
 
+spec fn are_read(next: Release, readings: Readings) -> Bool {
+  (every it in next.past { readings.kind_of(it.source) is not none })
+    and every it in next.sentences { readings.kind_of(it.text) is not none }
+}
+
 fn readings_of(next: Release) -> Readings {
+  claim are_read(next, result)
+
   texts = next.past.map(it => it.source)
     + next.sentences.map(it => it.text)
     + next.sentences.filter_map(it => it.previous)
@@ -141,53 +151,113 @@ fn readings_of(next: Release) -> Readings {
 
 data Candidate { source: Text, chars: List<Char>, numbers: Int? }
 
-fn neighbors_of(texts: [Text], next: Release, readings: Readings) -> Map<Text, List<Match>> {
-  claim every text in texts { result.has(text) }
-  claim every text, close in result { are_neighbors(close, text, next) }
+fn add_neighbors(
+  edit by_text: Map<Text, List<Match>>,
+  texts: [Text],
+  next: Release,
+  readings: Readings,
+) {
+  proved require are_read(next, readings)
+  proved require every text in texts { next.sentences.any(it => it.text == text) }
+  proved require every text, close in by_text { are_neighbors(close, text, next) }
+  claim every text in texts { by_text.has(text) }
+  claim every text, close in by_text { are_neighbors(close, text, next) }
 
-  var by_text = Map<Text, List<Match>>()
-  if texts.is_empty() { return by_text }
-  held = next.past.map(it => (Origin.past(it.language), it.source))
-    + next.sentences.map(it => (Origin.manual(it.manual), it.text))
+  if texts.all(text => by_text.has(text)) { return }
+  held = holdings(next)
   sources = Set.of(held.map(it => it.1)).keys()
   candidates = sources.map(it => candidate_for(it, readings))
-  groups = places_by_origin(held, sources)
+  groups = groups_of(held, sources)
   for text in texts {
     if by_text.has(text) { continue }
-    by_text[text] = close_to(candidate_for(text, readings), candidates, groups)
+    own = candidate_for(text, readings)
+    ranks = candidates.map(it => rank_of(it, own))
+    best = best_of_each(groups, ranks)
+    close = best.map(at => Match { source: sources[at], score: ranks[at] / 2 })
+    proof best_are_neighbors(close, text, next, held, groups, sources, ranks, best)
+    by_text[text] = close
+  }
+}
+
+fn holdings(next: Release) -> List<(Origin, Text)> {
+  claim every origin: Origin {
+    every source: Text {
+      result.has((origin, source)) == comes_from(origin, next, source)
+    }
   }
 
-  by_text
+  next.past.map(it => (Origin.past(it.language), it.source))
+    + next.sentences.map(it => (Origin.manual(it.manual), it.text))
+}
+
+// Where one origin's sentences are among the sources.
+data Group { origin: Origin, places: List<Int> }
+
+spec fn are_groups(groups: [Group], held: [(Origin, Text)], sources: [Text]) -> Bool {
+  (every it in held { groups.any(group => group.origin == it.0) }) and every group in groups {
+    (every at in group.places { 0 <= at < sources.size })
+      and every at, source in sources { group.places.has(at) == held.has((group.origin, source)) }
+  }
+}
+
+fn groups_of(held: [(Origin, Text)], sources: [Text]) -> List<Group> {
+  claim are_groups(result, held, sources)
+
+  pairs = Set.of(held)
+  places = List.filled_by(sources.size, at => at)
+  Set.of(held.map(it => it.0))
+    .keys()
+    .map(origin => Group { origin, places: places.filter(at => pairs.has((origin, sources[at]))) })
 }
 
 fn candidate_for(source: Text, readings: Readings) -> Candidate {
   Candidate { source, chars: source.chars.list(), numbers: readings.kind_of(source) }
 }
 
-// For each origin, where its sentences are among the `sources`.
-fn places_by_origin(held: [(Origin, Text)], sources: [Text]) -> List<List<Int>> {
-  pairs = Set.of(held)
-  places = List.filled_by(sources.size, at => at)
-  Set.of(held.map(it => it.0))
-    .keys()
-    .map(origin => places.filter(at => pairs.has((origin, sources[at]))))
-}
-
 // Twice the score, or 0 for no match. Of two equally close sentences, one with the same numbers is
 // the safer to start from, so that has one more.
+spec fn rank(source: Str, text: Str) -> Int {
+  if likeness(source, text) < 75 { return 0 }
+  2 * likeness(source, text) + Int(numbers.are_same(source, text))
+}
+
 fn rank_of(candidate: Candidate, own: Candidate) -> Int {
+  proved require candidate.chars == candidate.source.chars.list()
+    and own.chars == own.source.chars.list()
+  proved require (candidate.numbers == own.numbers)
+    == numbers.are_same(candidate.source, own.source)
+  claim result == rank(candidate.source, own.source) and 0 <= result <= 201
+
   score = distance.score(candidate.chars, own.chars, least_score) else return 0
   2 * score + Int(candidate.numbers == own.numbers)
 }
 
-// Any tie goes to the earlier candidate.
-fn close_to(own: Candidate, candidates: [Candidate], groups: [List<Int>]) -> List<Match> {
-  ranks = candidates.map(it => rank_of(it, own))
+// The place of each group's best match, best first. Any tie goes to the earlier place.
+fn best_of_each(groups: [Group], ranks: [Int]) -> List<Int> {
+  proved require every group in groups {
+    every at in group.places { 0 <= at < ranks.size }
+  }
+
+  claim are_best(result, groups, ranks)
+
   groups
-    .filter_map(group => group.max_by(at => ranks[at]))
+    .filter_map(group => group.places.max_by(at => ranks[at]))
     .filter(at => ranks[at] > 0)
     .sorted_by(at => (-ranks[at], at))
-    .map(at => Match { source: candidates[at].source, score: ranks[at] / 2 })
+}
+
+spec fn are_best(best: [Int], groups: [Group], ranks: [Int]) -> Bool {
+  (every at in best { 0 <= at < ranks.size and ranks[at] > 0 })
+    and (every later in 0..best.size {
+      every earlier in 0..later { ranks[best[earlier]] >= ranks[best[later]] }
+    })
+    and every group in groups {
+      every at in group.places {
+        if 0 <= at < ranks.size and ranks[at] > 0 {
+          best.any(it => group.places.has(it) and ranks[it] >= ranks[at])
+        }
+      }
+    }
 }
 
 // This settles any tie that `is_closest` leaves open.
@@ -269,5 +339,6 @@ pub fn Memory.closest(self, text: Text, language: Language) -> Match? {
   claim result == @neighbors.first_translated(text, language, @finished)
 
   close = try @neighbors.by_text.get(text)
+  proof first_is_closest(close, text, language, @neighbors.next, @finished)
   close.first_where(it => @translated.has((language, it.source)))
 }

@@ -159,7 +159,12 @@ pub fn Readings.new(sentences: [Text]) -> Readings {
   chars = sentences.map(it => it.chars.list())
   found = List.filled_by(chars.size, at => read_numbers(chars[at]))
   var firsts = Map<List<Number>, Int>(), kinds = Map<Text, Int>()
-  for at, sentence in sentences { kinds[sentence] = firsts.get_or_insert(found[at], at) }
+  for at, sentence in sentences {
+    invariant every numbers, first in firsts { 0 <= first < at and found[first] == numbers }
+    invariant every text, kind in kinds { firsts.get(numbers_from(text.chars.list(), 0)) == kind }
+
+    kinds[sentence] = firsts.get_or_insert(found[at], at)
+  }
 
   Readings { kinds }
 }

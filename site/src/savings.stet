@@ -112,6 +112,9 @@ fn HeadStart.saving(self, chosen: Selection, prices: Rates) -> Saving {
   proof manuals_add_up(@before.manuals, before)
   proof manuals_add_up(@before.manuals, after)
   by_manual = @before.manuals.map(manual => work_in(before, manual) - work_in(after, manual))
+  prove by_manual.sum()
+    == @before.manuals.sum(it => share_of(before, it))
+      - @before.manuals.sum(it => share_of(after, it))
   Saving { first: @first, before: before.sum(line => line.work), saved: by_manual.sum(), by_manual }
 }
 

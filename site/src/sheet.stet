@@ -36,8 +36,22 @@ pub fn Sheet.new(bytes: [u8]) -> Sheet {
   sheet_of(filled_rows(text))
 }
 
+spec fn is_under(entry: Entry, cell: Text, headings: Cells, name: Str) -> Bool {
+  any at, heading in headings.cells {
+    heading.equals_no_case_ascii(name) and entry.cells.get(at) == cell
+  }
+}
+
 fn sheet_of(rows: [Cells]) -> Sheet {
-  // No row under the headings is dropped.
+  // No row under the headings is dropped, and each cell is read as its heading says.
+  claim if succeeds {
+    every it in result.entries {
+      is_under(it, Text(it.manual), rows[0], "Manual")
+        and is_under(it, it.id, rows[0], "Id")
+        and is_under(it, it.source, rows[0], "Source")
+    }
+  }
+
   claim if succeeds {
     result.entries.map(it => it.cells) == rows[1..].map(it => it.cells)
   }
@@ -101,6 +115,14 @@ fn check_entries(entries: [Entry]) {
 
   var first_rows = Map<(Manual, Text), Int>(), characters = 0
   for at, entry in entries {
+    invariant characters == entries[..at].sum(it => it.source.char_count())
+      and characters <= 150_000
+    invariant every place, _ in first_rows {
+      any earlier in 0..at {
+        entries[earlier].manual == place.0 and entries[earlier].id == place.1
+      }
+    }
+
     row = entry.row
     if at == most_sentences { fail Problem { fault: :too_many_sentences, row } }
     if Text(entry.manual) == "" { fail Problem { fault: :empty_cell("Manual"), row } }
@@ -113,6 +135,8 @@ fn check_entries(entries: [Entry]) {
 
     first_rows[(entry.manual, entry.id)] = row
     characters += entry.source.char_count()
+    prove entries.sum(it => it.source.char_count())
+      == characters + entries[at + 1..].sum(it => it.source.char_count())
     if characters > most_characters { fail Problem { fault: :too_many_characters, row } }
   }
 }
