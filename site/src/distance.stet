@@ -98,6 +98,7 @@ fn within(a: [Char], b: [Char], limit: Size) -> Int? {
       reach == -1 or reach >= 0 and (at - middle).abs() < edits
     }
 
+    // With one edit fewer, each diagonal that could still lead to the goal has its true reach.
     invariant every at, reach in reaches {
       if (at - middle - goal).abs() <= limit - edits + 1 {
         is_reach(a, b, edits - 1, at - middle, reach)
@@ -111,7 +112,6 @@ fn within(a: [Char], b: [Char], limit: Size) -> Int? {
     spec before = reaches
     var left = reaches[middle + first - 1]
     for shift in first..=last {
-      invariant reaches.size == before.size and left == before[middle + shift - 1]
       invariant every at, reach in reaches {
         if first <= at - middle < shift {
           reach >= 0 and is_reach(a, b, edits, at - middle, reach)

@@ -135,8 +135,6 @@ fn check_entries(entries: [Entry]) {
 
     first_rows[(entry.manual, entry.id)] = row
     characters += entry.source.char_count()
-    prove entries.sum(it => it.source.char_count())
-      == characters + entries[at + 1..].sum(it => it.source.char_count())
     if characters > most_characters { fail Problem { fault: :too_many_characters, row } }
   }
 }
