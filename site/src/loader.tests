@@ -175,3 +175,35 @@ test "long names fit a phone and a tablet, wherever they're shown" {
   load(tab, next + rows, last, name: name)
   expect tab.has_text(css(".alert"), name) and not tab.overflows_horizontally(css("dialog"))
 }
+
+test "a refused file can be mended and chosen again" {
+  tab = open_tab("/")
+  load(tab, next_csv + "\nArm,4", last_csv)
+  expect tab.has_text(css(".alert"), "row 8: It has too few cells: 2, where the headings have 3.")
+  tab.add_file("next.csv", "text/csv", next_csv)
+  tab.type(css("#file-next input"), "next.csv")
+  tab.click("Load")
+  wait(1s)
+  expect_left(tab, "237", 4)
+}
+
+test "no one press loses a loaded release's mark, but for the button that puts it back" {
+  set_time_limit(120s)
+  tab = loaded_tab()
+  tab.click("Mark Arm translated")
+  tab.focus("Back to the demo")
+  for _ in 0..100 {
+    if tab.is_focused("Put Arm back") { return }
+    for key in ["space", "escape", "tab"] { tab.press(key) }
+    expect tab.is_visible("Put Arm back")
+  }
+
+  panic("Tab never came to the page's last button")
+}
+
+test "no run of clicks, keys and reloads breaks a loaded release" {
+  set_time_limit(120s)
+  tab = loaded_tab()
+  tab.click("Mark Arm translated")
+  tab.run_random_steps(80)
+}

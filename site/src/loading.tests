@@ -39,9 +39,7 @@ test "the manuals are in the order of their first rows, and Ids don't order the 
 }
 
 test "a Japanese file from a spreadsheet is counted in characters" {
-  next = "\u{feff}source,Notes,ID,manual\r\n 𠮷田製の治具を使う。 ,check,A-1,本体\r\n,,,\r\n"
-    + "\"電源を切る。\r\n扉を開ける。\",,A-2,本体\r\n"
-  expect lines_for(next, "Manual,Id,Source,Korean")
+  expect lines_for(cases.japanese_csv, "Manual,Id,Source,Korean")
       .map(it => (it.segment.name(), it.class, Int(it.work)))
     == [("本体 A-1 Korean", :new, 10), ("本体 A-2 Korean", :new, 13)]
 }

@@ -30,6 +30,14 @@ test "a loaded release and its marks outlast a reload" {
   expect tab.has_text(css(".verdict"), "87% match") and tab.texts(css(".charge b")) == ["13"]
 }
 
+test "a Japanese file from a spreadsheet reads back as it was loaded" {
+  tab = open_tab("/")
+  load(tab, cases.japanese_csv, "Manual,Id,Source,Korean", name: "次の版.csv")
+  reload(tab)
+  expect tab.texts(css("hgroup p, #manuals .name, #languages .name, td .id, td .work"))
+    == ["Our manuals · 次の版.csv", "本体", "Korean", "本体 A-1", "10", "本体 A-2", "13"]
+}
+
 test "a refused load changes nothing that's kept" {
   tab = loaded_tab()
   press(tab, ["German", "Mark Arm translated"])
