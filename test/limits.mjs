@@ -132,9 +132,11 @@ try {
     await timed(() => click("Discard"), ".segmented");
   }
 } finally {
-  clearTimeout(deadline);
-  browser.kill();
-  server.close();
+  sessionId = undefined;
+  send("Browser.close");
   await exited;
-  fs.rmSync(folder, { recursive: true, force: true, maxRetries: 5 });
+  clearTimeout(deadline);
+  server.close();
+  // Chromium's helpers may still be writing there, which is no fault of the page's.
+  await fs.promises.rm(folder, { recursive: true, maxRetries: 10 }).catch(console.warn);
 }
