@@ -24,5 +24,6 @@ pub fn copies(count: Size, source: Str) -> Text {
   "Manual,Id,Source\n" + List.filled_by(count, at => "Arm,{at + 1},{source}\n").join("")
 }
 
-pub const japanese_csv = "\u{feff}source,Notes,ID,manual\r\n 𠮷田製の治具を使う。 ,check,A-1,本体\r\n,,,\r\n"
-  + "\"電源を切る。\r\n扉を開ける。\",,A-2,本体\r\n"
+pub const japanese_csv =
+  "\u{feff}source,Notes,ID,manual\r\n 𠮷田製の治具を使う。 ,check,A-1,本体\r\n,,,\r\n"
+    + "\"電源を切る。\r\n扉を開ける。\",,A-2,本体\r\n"
