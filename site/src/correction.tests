@@ -1,5 +1,6 @@
 import ./cases { last_csv, next_csv }
 import ./loading { read_release }
+import ./model
 import ./release { Language, Manual }
 
 fn mark_of(manual: Str, language: Str) -> Mark {
@@ -13,7 +14,7 @@ const three_marks: List<Mark> = [arm_german, arm_polish, gripper_polish]
 
 // What becomes of marks on the owner's two files.
 fn corrected_to(next: Str, last: Str, finished: [Mark] = three_marks) -> Carried {
-  carry_over(finished, read_release(next, last))
+  carry_over(finished, read_release(next_csv, last_csv), Neighbors(read_release(next, last)))
 }
 
 test "marks are kept whatever the order of rows and columns, and new names get none" {
@@ -36,4 +37,138 @@ test "a mark is lost with its manual or its language, whose names are compared e
 test "a manual that only the last release names has gone" {
   next = next_csv.lines().filter(it => not it.starts_with("Arm")).join("\n")
   expect corrected_to(next, last_csv).kept == [gripper_polish]
+}
+
+fn losses_in(carried: Carried) -> List<Text> {
+  carried.lost.map(it => {
+    :changed_numbers(name) = it.reason else panic("only numbers have changed")
+    "{name} {it.mark.language}"
+  })
+}
+
+test "a changed number, unit or bound costs its manual's marks, and no other's" {
+  now = each("35 Nm", "25 Nm", "30 N", "at least 30 Nm", "thirty Nm", "the usual torque")
+  carried = corrected_to(next_csv.replace("30 Nm", now), last_csv)
+  expect losses_in(carried) == ["Arm 1 German", "Arm 1 Polish"] and carried.kept == [gripper_polish]
+}
+
+test "so does a number that's put into a sentence that the last release doesn't have" {
+  next = next_csv.replace("a soft cloth", "2 soft cloths")
+  expect losses_in(corrected_to(next, last_csv)) == ["Gripper 3 Polish"]
+}
+
+test "other words, and sentences that bring no review, cost no mark" {
+  next = each(
+    next_csv.replace("the bolts to 30 Nm", "each bolt to 30 N·m"),
+    next_csv.replace("Arm,1,Tighten the bolts to 30 Nm.\n", ""),
+    next_csv.replace("Arm,1,", "Arm,9,"),
+    next_csv + "\nArm,4,Close the door.",
+    next_csv + "\nArm,4,Wait 10 seconds.",
+    next_csv + "\nCart,1,Tighten the bolts to 40 Nm.",
+  )
+  expect corrected_to(next, last_csv) == Carried { kept: three_marks, lost: [] }
+}
+
+test "a corrected last release costs a mark only if it brings a review that wasn't there" {
+  expect corrected_to(next_csv, last_csv.replace("25 Nm", "20 Nm")).kept == three_marks
+  expect losses_in(corrected_to(next_csv, last_csv.replace("the door", "door 2")))
+    == ["Arm 3 German", "Arm 3 Polish"]
+}
+
+test "an added sentence is compared with its last wording" {
+  expect losses_in(corrected_to(next_csv + "\nArm,4,Wait 9 s.", last_csv + "\nArm,4,Pause 3 s.,,"))
+    == ["Arm 4 German", "Arm 4 Polish"]
+}
+
+test "an added sentence costs a mark in just the languages where its match has other numbers" {
+  next = next_csv + "\nArm,4,Keep a gap of 9 mm."
+  expect losses_in(corrected_to(next, last_csv, finished: [arm_german, arm_polish]))
+    == ["Arm 4 German"]
+
+  // In Polish, only the finished Gripper has a match for it.
+  expect losses_in(corrected_to(next, last_csv)) == ["Arm 4 German", "Arm 4 Polish"]
+}
+
+test "a sentence that's added to two marked manuals isn't its own translation" {
+  next = next_csv + "\nArm,4,Keep a gap of 9 mm.\nGripper,4,Keep a gap of 9 mm."
+  expect corrected_to(next, last_csv, finished: [arm_german, mark_of("Gripper", "German")]).kept
+    == []
+}
+
+test "a sentence that's copied from a manual that's finished in that language needs no review" {
+  (next, gripper_german) =
+    (next_csv + "\nGripper,4,Tighten the bolts to 30 Nm.", mark_of("Gripper", "German"))
+  expect corrected_to(next, last_csv, finished: [arm_german, gripper_german]).lost == []
+  expect corrected_to(next, last_csv, finished: [arm_polish, gripper_german]).kept == [arm_polish]
+}
+
+test "no mark is kept if there's nothing to compare its numbers with" {
+  expect carry_over([arm_german], none, Neighbors(read_release(next_csv, last_csv)))
+    == Carried { kept: [], lost: [Loss { mark: arm_german, reason: :unreadable }] }
+}
+
+// With so few, two generated releases share most of their names, Ids and wordings.
+type Few = Int where 0 <= it <= 2
+data Row { manual: Few, id: Few, wording: Few, number: Few }
+
+fn file_of(headings: Str, rows: [Row], end: Str) -> Text {
+  wordings = ["Fit # bolts to the base.", "Fit # bolts to the case.", "Wait # s."]
+  by_place = Map.of(rows, it => ((it.manual, it.id), it))
+  headings
+    + by_place.values()
+      .map(it => "\nM{it.manual},{it.id},{wordings[it.wording].replace("#", "{it.number}")}{end}")
+      .join("")
+}
+
+fn release_of(next: [Row], last: [Row]) -> Release {
+  read_release(
+    file_of("Manual,Id,Source", next, "") + "\nOther,1,Go.",
+    file_of("Manual,Id,Source,A,B", last, ",,b"),
+  )
+}
+
+fn has_changed(from: Text?, to: Str) -> Bool {
+  model.numbers_in(from else to) != model.numbers_in(to)
+}
+
+// It tries every choice of the other marks, with the slow model's matching.
+fn would_hide_a_change(mark: Mark, finished: [Mark], loaded: Release, corrected: Release) -> Bool {
+  var choices: List<List<Mark>> = [[]]
+  for other in finished.filter(it => it.language == mark.language and it != mark) {
+    choices = choices + choices.map(it => it + [other])
+  }
+
+  entries = choices.flat_map(marks => model.matched(corrected, finished: marks))
+  entries
+    .filter(it => it.sentence.manual == mark.manual and it.language == mark.language)
+    .any(entry => {
+      now = entry.sentence
+      if loaded.sentences.first_where(it => it.name() == now.name()) is some(was) {
+        return has_changed(was.text, now.text)
+          or has_changed(now.previous, now.text) and not has_changed(was.previous, was.text)
+      }
+
+      was_translated = loaded.sentences.any(
+        it => it.text == now.text and finished.has(Mark { ..mark, manual: it.manual })
+      )
+      has_changed(now.previous, now.text) or entry.needs_review and not was_translated
+    })
+}
+
+test "the marks that are kept are those that the slow model keeps" (
+  next: List<Row>,
+  last: List<Row>,
+  edits: (Row, Row?, Row?),
+  marks: List<(Few, Bool)>,
+) {
+  loaded = release_of(next, last)
+  corrected = release_of(
+    next + [edits.0] + [edits.1].filter_map(it => it),
+    last + [edits.2].filter_map(it => it),
+  )
+  finished = Set.of(marks.map(it => mark_of("M{it.0}", if it.1 { "A" } else { "B" })))
+    .keys()
+    .filter(it => loaded.manuals.has(it.manual))
+  expect carry_over(finished, loaded, Neighbors(corrected)).kept
+    == finished.filter(it => not would_hide_a_change(it, finished, loaded, corrected))
 }
