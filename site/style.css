@@ -47,8 +47,9 @@ html, body { background: var(--paper); }
 .hint { color: var(--muted-foreground); font-size: 0.8rem; }
 .for-review { color: var(--review); }
 
-/* A question may have a long name in it. */
+/* A question may have a long name in it, or a line for each manual. */
 dialog.confirm { overflow-wrap: anywhere; }
+dialog.confirm p { max-height: 50dvh; overflow-y: auto; white-space: pre-line; }
 
 /* So may a table's heading or a tab. With many manuals, the buttons stay in view as the rest scrolls. */
 #planner th, .inspector [role="tab"] { height: auto; max-width: 100%; overflow-wrap: anywhere; white-space: normal; }

@@ -2,12 +2,33 @@
 import ./memory { Memory, Neighbors }
 import ./numbers { Readings }
 import ./progress { Mark }
-import ./release { Release, Sentence }
+import ./release { Language, Manual, Release, Sentence, names_of }
 
 // `changed_numbers` has the name of the first sentence that the mark would keep from review.
 pub type Reason = no_manual | no_language | unreadable | changed_numbers(Text)
 
+fn Reason.message(self) -> Text {
+  match self {
+    :no_manual => "these files have no such manual to translate"
+    :no_language => "these files have no such language"
+    :unreadable => "this browser can't read the loaded release back, to compare its numbers"
+    :changed_numbers(sentence) => "the numbers in {sentence} have changed"
+  }
+}
+
 pub data Loss { mark: Mark, reason: Reason }
+
+// A line for each manual and reason, such as "Arm in German and Polish: …".
+pub fn listed(lost: [Loss]) -> Text {
+  var groups = Map<(Manual, Reason), List<Language>>()
+  for it in lost.sorted_by(it => Text(it.mark.manual)) {
+    groups.get_or_insert((it.mark.manual, it.reason), []).push(it.mark.language)
+  }
+
+  groups
+    .map((group, languages) => "{group.0} in {names_of(languages)}: {group.1.message()}.")
+    .join("\n\n")
+}
 
 pub data Carried { kept: List<Mark>, lost: List<Loss> }
 

@@ -1,7 +1,6 @@
 import ./cases { last_csv, next_csv }
 import ./loading { read_release }
 import ./model
-import ./release { Language, Manual }
 
 fn mark_of(manual: Str, language: Str) -> Mark {
   Mark { manual: Manual(manual), language: Language(language) }
@@ -171,4 +170,18 @@ test "the marks that are kept are those that the slow model keeps" (
     .filter(it => loaded.manuals.has(it.manual))
   expect carry_over(finished, loaded, Neighbors(corrected)).kept
     == finished.filter(it => not would_hide_a_change(it, finished, loaded, corrected))
+}
+
+test "the question lists each lost mark under its manual and reason" {
+  lost: List<Loss> = [
+    Loss { mark: arm_german, reason: :changed_numbers("Arm 1") },
+    Loss { mark: gripper_polish, reason: :no_manual },
+    Loss { mark: arm_polish, reason: :no_language },
+    Loss { mark: mark_of("Arm", "French"), reason: :changed_numbers("Arm 1") },
+  ]
+  expect listed(lost).split_text("\n\n").list() == [
+    "Arm in German and French: the numbers in Arm 1 have changed.",
+    "Arm in Polish: these files have no such language.",
+    "Gripper in Polish: these files have no such manual to translate.",
+  ]
 }

@@ -3,9 +3,11 @@ import browser
 import icons { Icon }
 import uploads
 import widgets/dialog
+import ./correction { Loss }
 import ./dashboard
 import ./loading { Side }
 import ./ours { Texts }
+import ./progress { Mark }
 import ./shelf { Loaded }
 import ./worksheet
 
@@ -16,6 +18,16 @@ fn may_discard(loaded: Loaded?) -> Bool {
     or await dialog.confirm(
       "Discard {it.name}?",
       detail: "You've marked some of it as translated, and those marks will be lost.",
+      accept: "Discard",
+      is_destructive: true,
+    )
+}
+
+fn may_drop(lost: [Loss]) -> Bool {
+  lost.is_empty()
+    or await dialog.confirm(
+      "Discard {lost.size.with_noun("mark", "marks")} that can't be kept?",
+      detail: correction.listed(lost),
       accept: "Discard",
       is_destructive: true,
     )
@@ -39,6 +51,9 @@ pub view Loader(on.close) {
   var last: File? = none
   var problem: Text? = none
   var is_matching = false
+
+  // The load that "Keep our marks" was ticked for, since another tab may put another in its place.
+  var ticked_for: Text? = none
 
   fn read(file: File) -> List<u8>? {
     bytes = await Files.read_bytes(file)
@@ -64,14 +79,24 @@ pub view Loader(on.close) {
     }
 
     seen = ours.loaded
-    if not await may_discard(seen) { return }
+    is_correction = seen is some(it) and @ticked_for == it.id
+    if not is_correction and not await may_discard(seen) { return }
     @is_matching = true
+    found = await ours.matched(release)
+    var kept = List<Mark>()
+    if is_correction and seen is some(loaded) {
+      carried = correction.carry_over(loaded.finished, await ours.release_of(loaded), found)
+      @is_matching = carried.lost.is_empty()
+      if not await may_drop(carried.lost) { return }
+      kept = carried.kept
+    }
+
     texts = Texts { next: next_bytes.utf8_lossy(), last: last_bytes.utf8_lossy() }
-    if await ours.switch_to(seen, Files.name(next_file), release, texts) {
+    if await ours.switch_to(seen, Files.name(next_file), found, texts, kept) {
       await on.close()
     } else {
-      @problem =
-        "Another tab has just changed the release or its marks. Press Load to replace them."
+      advice = if is_correction { "try again" } else { "replace them" }
+      @problem = "Another tab has just changed the release or its marks. Press Load to {advice}."
     }
   }
 
@@ -92,6 +117,22 @@ pub view Loader(on.close) {
     <Chooser side={:last} file={edit @last} is_disabled={load.running}>
       "A row for each old sentence, if any, and a column of past translations for each language."
     </Chooser>
+    if ours.loaded is some(loaded) and not loaded.finished.is_empty() {
+      <label>
+        <input
+          type="checkbox"
+          aria-describedby="keeping"
+          checked={@ticked_for == loaded.id}
+          disabled={load.running}
+          on.change={@ticked_for = if checked { loaded.id } else { none }}
+        />
+        "Keep our marks"
+      </label>
+      <small class="muted" id="keeping">
+        "For files that correct {loaded.name}. A marked manual stays finished, with any sentences "
+        "that were reworded or added, unless its numbers changed. You're asked before a mark is dropped."
+      </small>
+    }
     if @problem is some(message) {
       <p class="alert danger" role="alert">"Nothing was loaded. {message}"</p>
     }

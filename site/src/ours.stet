@@ -62,20 +62,31 @@ fn read_back(wanted: Str) -> Release? {
   loading.read_release(texts.next, texts.last) catch _ { return none }
 }
 
+// It's none if the files can't be read back. This doesn't wait for them to be matched.
+pub fn release_of(wanted: Loaded) -> Release? {
+  if @id == wanted.id and @neighbors is some(found) { return found.next }
+  await read_back(wanted.id)
+}
+
 const workers = 4
 
 // This can take many seconds, so it's done off the page's thread if it can be.
-fn matched(next: Release) -> Neighbors {
+pub fn matched(next: Release) -> Neighbors {
   hands = List.filled_by(workers, hand => hand)
   shares = await all_of(hands, hand => await worker.run(() => Share(next, hand, workers)))
   Neighbors(next, shares: shares.filter_map(it => it))
 }
 
-// Matches and stores the release, and only then puts it in the place of `seen`, in one step.
+// Stores the release, and only then puts it and its marks in the place of `seen`, in one step.
 // Returns false if another tab has changed that meanwhile.
-pub fn switch_to(seen: Loaded?, name: Text, next: Release, texts: Texts) -> Bool {
-  found = await matched(next)
-  fresh = Loaded { id: page.uuid(), name }
+pub fn switch_to(
+  seen: Loaded?,
+  name: Text,
+  found: Neighbors,
+  texts: Texts,
+  finished: List<Mark>,
+) -> Bool {
+  fresh = Loaded { id: page.uuid(), name, finished }
   is_stored = await Storage.set_file(folder + fresh.id, File([json.encode(texts)], "manuals.json"))
   is_loaded = @saved.change(it => it.replace(seen, fresh))
   if is_loaded {

@@ -3,7 +3,7 @@ import icons { Icon }
 import extra/data_table { Column }
 import ./dashboard
 import ./progress
-import ./release { Language, Manual }
+import ./release { Manual, names_of }
 import ./savings { Saving }
 import ./totals { percent }
 
@@ -22,12 +22,6 @@ fn columns_for(manuals: [Manual], ranking: [Saving]) -> List<Column> {
   }
 
   columns + [data_table.actions_column("Progress", width: 140)]
-}
-
-fn names_of(languages: [Language]) -> Text {
-  names = languages.map(it => "{it}")
-  if names.size < 2 { return names.join("") }
-  "{names[..names.size - 1].join(", ")} and {names[names.size - 1]}"
 }
 
 live covered = dashboard.chosen.among(dashboard.targets)

@@ -4,6 +4,12 @@
 pub type Manual = distinct Text
 pub type Language = distinct Text
 
+pub fn names_of(languages: [Language]) -> Text {
+  names = languages.map(it => "{it}")
+  if names.size < 2 { return names.join("") }
+  "{names[..names.size - 1].join(", ")} and {names[names.size - 1]}"
+}
+
 // What tells a sentence from the others in its manual. An invented one has its manual's code and a
 // number.
 pub type Id = invented(code: Text, number: Int) | loaded(Text)

@@ -21,6 +21,12 @@ pub fn load(tab: BrowserTab, next: [u8], last: [u8], name: Str = "next.csv") {
   wait(1s)
 }
 
+pub fn load_correction(tab: BrowserTab, next: [u8], last: [u8], name: Str = "next.csv") {
+  choose_files(tab, next, last, name: name)
+  press(tab, ["Keep our marks", "Load"])
+  wait(1s)
+}
+
 pub fn expect_left(tab: BrowserTab, work: Str, reviews: Int) {
   expect tab.texts(css(".total strong, .reviews"))
     == [work, "{reviews} to review for changed numbers"]

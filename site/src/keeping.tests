@@ -1,0 +1,158 @@
+// Loading corrected files on the page. The first seven tests are the owner's cases.
+import test_tabs { BrowserTab, css, open_tab, wait }
+import ./cases { last_csv, next_csv }
+import ./fake_fonts { FakeFonts }
+import ./fonts { Fonts }
+import ./steps { choose_files, expect_left, load, load_correction, loaded_tab, press }
+
+with test_tabs, Fonts = FakeFonts {}
+
+fn with_arm_in_german() -> BrowserTab {
+  tab = loaded_tab()
+  press(tab, ["German", "Mark Arm translated", "Clear selection"])
+  expect_left(tab, "169", 3)
+  tab
+}
+
+fn with_arm_everywhere() -> BrowserTab {
+  tab = loaded_tab()
+  tab.click("Mark Arm translated")
+  expect_left(tab, "55", 2)
+  tab
+}
+
+fn rows_of(manual: Str) -> Text {
+  next_csv.lines().filter(it => it.starts_with(manual)).map(it => "\n{it}").join("")
+}
+
+// No question is open, and these are the picks and then the marks.
+fn expect_settled(tab: BrowserTab, shown: List<Text>) {
+  expect tab.count(css("dialog")) == 0 and tab.texts(css(".pick, .marks")) == shown
+}
+
+fn question(tab: BrowserTab) -> List<Text> { tab.texts(css("dialog.confirm :is(h2, p)")) }
+
+fn discard(tab: BrowserTab) {
+  tab.click("Discard")
+  wait(1s)
+}
+
+test "the same files keep their marks if the box is ticked, and it starts unticked" {
+  tab = with_arm_in_german()
+  load_correction(tab, next_csv, last_csv)
+  for _ in 0..2 {
+    expect_settled(tab, ["Arm: German"])
+    expect_left(tab, "169", 3)
+    tab.reload()
+    wait(1s)
+  }
+
+  press(tab, ["Load our manuals", "Keep our marks", "Cancel"])
+  choose_files(tab, next_csv, last_csv)
+  expect not tab.is_checked("Keep our marks")
+  tab.click("Load")
+  expect tab.is_visible("Discard next.csv?")
+  discard(tab)
+  expect_settled(tab, [])
+  expect_left(tab, "237", 4)
+}
+
+test "corrected sentences are matched against a kept manual, which can be put back" {
+  set_time_limit(120s)
+  tab = with_arm_in_german()
+  tab.click("Polish")
+  fixed = next_csv.replace("soft", "dry") + "\nGripper,4,Close the door."
+  load_correction(tab, fixed, last_csv, name: "fixed.csv")
+  expect_settled(tab, ["Arm: German"])
+  expect tab.texts(css("hgroup p")) == ["Our manuals · fixed.csv"]
+  expect_left(tab, "158", 3)
+  expect tab.texts(css("#languages .figure b")) == ["25", "133"]
+  expect tab.has_text("Gripper 3 German", "100%")
+  tab.click("Gripper 3 German")
+  expect tab.texts(css(".charge b")) == ["0"]
+  tab.press("escape")
+  tab.click("Put Arm back")
+  expect_settled(tab, [])
+}
+
+test "a refused correction changes nothing" {
+  tab = with_arm_in_german()
+  tab.click("Polish")
+  load_correction(tab, next_csv + "\nArm,2,Close the door.", last_csv)
+  expect tab.has_text(css(".loader .alert"), "next.csv, row 8: ")
+  expect tab.is_checked("Keep our marks")
+  tab.click("Cancel")
+  expect_settled(tab, ["Polish", "Arm: German"])
+  expect_left(tab, "146", 2)
+}
+
+test "a manual that has gone takes its mark with it, but only if we agree" {
+  tab = with_arm_in_german()
+  tab.click("Polish")
+  load_correction(tab, "Manual,Id,Source" + rows_of("Gripper"), last_csv)
+  expect question(tab) == [
+    "Discard 1 mark that can't be kept?",
+    "Arm in German: these files have no such manual to translate.",
+  ]
+  tab.click(css("dialog.confirm button", text: "Cancel"))
+  expect tab.texts(css(".pick, .marks")) == ["Polish", "Arm: German"]
+  expect_left(tab, "146", 2)
+  tab.click("Load")
+  wait(1s)
+  discard(tab)
+  expect_settled(tab, [])
+  expect_left(tab, "155", 2)
+}
+
+test "a new language starts unmarked, and the order of the rows doesn't matter" {
+  tab = with_arm_everywhere()
+  with_french = last_csv.lines().map(it => "{it},").join("\n").replace("Polish,", "Polish,French")
+  load_correction(tab, "Manual,Id,Source" + rows_of("Gripper") + rows_of("Arm"), with_french)
+  expect_settled(tab, ["Arm: German and Polish"])
+  expect_left(tab, "201", 4)
+  expect tab.texts(css("#languages .name, #languages .figure b"))
+    == ["German", "23", "Polish", "32", "French", "146"]
+  expect tab.texts(css("#manuals .name, #manuals .figure b")) == ["Gripper", "137", "Arm", "64"]
+}
+
+test "a language that has gone takes just its own mark, which doesn't come back with it" {
+  tab = with_arm_everywhere()
+  load_correction(tab, next_csv, last_csv.lines().map(it => it.cut_last(',').0).join("\n"))
+  expect question(tab)
+    == ["Discard 1 mark that can't be kept?", "Arm in Polish: these files have no such language."]
+  discard(tab)
+  expect_left(tab, "23", 1)
+  load_correction(tab, next_csv, last_csv)
+  expect_settled(tab, ["Arm: German"])
+  expect_left(tab, "169", 3)
+}
+
+test "the box is there only once a loaded release has a mark" {
+  tab = open_tab("/")
+  press(tab, ["From English", "German", "Mark Safety translated", "Load our manuals"])
+  expect not tab.is_visible("Keep our marks")
+  press(tab, ["Sample files", "Cancel"])
+  load(tab, tab.downloads()[0].body, tab.downloads()[1].body)
+  expect_settled(tab, [])
+  expect_left(tab, "15,841", 77)
+  tab.click("Load our manuals")
+  expect not tab.is_visible("Keep our marks")
+  press(tab, ["Cancel", "Mark Operation translated", "Load our manuals"])
+  expect tab.is_visible("Keep our marks")
+}
+
+test "a number that's corrected in a marked manual goes to review" {
+  set_time_limit(120s)
+  tab = with_arm_everywhere()
+  tab.click("Mark Gripper translated")
+  load_correction(tab, next_csv.replace("30 Nm", "35 Nm"), last_csv)
+  expect question(tab) == [
+    "Discard 2 marks that can't be kept?",
+    "Arm in German and Polish: the numbers in Arm 1 have changed.",
+  ]
+  discard(tab)
+  expect_settled(tab, ["Gripper: German and Polish"])
+  expect_left(tab, "74", 2)
+  tab.click("Arm 1 German")
+  expect tab.texts(css(".review b")) == ["Its numbers changed: 25 N·m → 35 N·m."]
+}
