@@ -156,3 +156,134 @@ test "a number that's corrected in a marked manual goes to review" {
   tab.click("Arm 1 German")
   expect tab.texts(css(".review b")) == ["Its numbers changed: 25 N·m → 35 N·m."]
 }
+
+test "a correction that's canceled while it's matching, or declined, changes nothing that's kept" {
+  tab = with_arm_in_german()
+  tab.click("Polish")
+  (screen, stored) = (tab.screen(), tab.stored(:local, "our-manuals"))
+  choose_files(tab, next_csv.replace("30 Nm", "35 Nm"), last_csv)
+  press(tab, ["Keep our marks", "Load"])
+  expect tab.has_text(css(".loader"), "Matching the sentences")
+    and tab.is_disabled("Keep our marks")
+  if each(false, true) {
+    wait(1s)
+    expect tab.is_visible("Discard") and not tab.has_text(css(".loader"), "Matching the sentences")
+    tab.press("escape")
+  }
+
+  tab.click("Cancel")
+  wait(1s)
+  expect tab.screen() == screen and tab.stored(:local, "our-manuals") == stored
+}
+
+test "a box that's ticked and then unticked keeps nothing" {
+  tab = with_arm_in_german()
+  choose_files(tab, next_csv, last_csv)
+  press(tab, ["Keep our marks", "Keep our marks", "Load"])
+  expect tab.is_visible("Discard next.csv?")
+}
+
+test "a correction can be loaded while the page is still matching after a reload" {
+  tab = with_arm_in_german()
+  tab.reload()
+  choose_files(tab, next_csv, last_csv, name: "fixed.csv")
+  tab.click("Keep our marks")
+  expect tab.count(css(".total")) == 0
+  tab.click("Load")
+  wait(1s)
+  expect_settled(tab, ["Arm: German"])
+  expect tab.has_text(css("hgroup"), "fixed.csv")
+}
+
+test "a release that the browser couldn't keep can be corrected until a reload, and then asks" {
+  tab = open_tab("/")
+  tab.set_storage_full(true)
+  load(tab, next_csv, last_csv)
+  press(tab, ["German", "Mark Arm translated"])
+  load_correction(tab, next_csv, last_csv)
+  expect_settled(tab, ["Arm: German"])
+  expect tab.has_text(css(".alert"), "couldn't keep this release or its marks")
+
+  // Now its marks are saved, but its files still aren't.
+  tab.set_storage_full(false)
+  tab.click("Mark Gripper translated")
+  tab.reload()
+  wait(1s)
+  load_correction(tab, next_csv, last_csv)
+  expect question(tab)[0] == "Discard 3 marks that can't be kept?"
+  expect tab.has_text(css("dialog.confirm"), "Arm in German: this browser can't read the loaded")
+  discard(tab)
+  expect_left(tab, "237", 4)
+}
+
+test "a mark that another tab makes or puts back during a correction stays that way" {
+  (label, marks) = each(
+    ("Mark Gripper translated", "Arm: German, Gripper: German and Polish"),
+    ("Put Arm back", ""),
+  )
+  (tab, other) = (with_arm_in_german(), open_tab("/"))
+  wait(1s)
+  choose_files(tab, next_csv, last_csv, name: "fixed.csv")
+  press(tab, ["Keep our marks", "Load"])
+  other.click(label)
+  wait(1s)
+  expect tab.has_text(css(".loader .alert"), "Press Load to try again.")
+  tab.click("Load")
+  wait(1s)
+  for it in [tab, other] {
+    expect it.has_text(css("hgroup"), "fixed.csv") and it.texts(css(".marks")).join(", ") == marks
+  }
+}
+
+test "agreeing to drop some marks doesn't drop one that another tab has made since" {
+  (tab, other) = (with_arm_in_german(), open_tab("/"))
+  wait(1s)
+  load_correction(tab, "Manual,Id,Source" + rows_of("Gripper"), last_csv)
+  other.click("Mark Arm translated")
+  discard(tab)
+  expect tab.texts(css(".marks")) == ["Arm: German and Polish"]
+  tab.click("Load")
+  wait(1s)
+  expect question(tab)[1]
+    == "Arm in German and Polish: these files have no such manual to translate."
+}
+
+test "a box that was ticked for one release doesn't keep the marks of another" {
+  (tab, other) = (with_arm_in_german(), open_tab("/"))
+  wait(1s)
+  choose_files(tab, next_csv, last_csv)
+  tab.click("Keep our marks")
+  load(other, cases.copies(1, "Go."), last_csv, name: "other.csv")
+  discard(other)
+  other.click("Mark Arm translated")
+  expect not tab.is_checked("Keep our marks")
+  tab.click("Load")
+  expect tab.is_visible("Discard other.csv?")
+}
+
+test "a phone has room for the question about 96 marks with long names" {
+  set_time_limit(120s)
+  (manuals, languages) = (
+    List.filled_by(12, at => "{"M".repeat(80)}{at}"),
+    List.filled_by(8, at => "{"L".repeat(80)}{at}"),
+  )
+  tab = open_tab("/")
+  tab.resize(360, 640)
+  next = "Manual,Id,Source" + manuals.map(it => "\n{it},1,Go.").join("")
+  load(tab, next, "Manual,Id,Source,{languages.join(",")}", name: "{manuals[0]}.csv")
+  for manual in manuals {
+    tab.click("Mark {manual} translated")
+    wait(1s)
+  }
+
+  load_correction(tab, next_csv, last_csv)
+  expect question(tab)[0] == "Discard 96 marks that can't be kept?"
+  covered = "{languages[..7].join(", ")} and {languages[7]}"
+  expect manuals.all(it => question(tab)[1].contains("{it} in {covered}: "))
+  for part in [".loader", "dialog.confirm", "dialog.confirm p"] {
+    expect not tab.overflows_horizontally(css(part))
+  }
+
+  expect tab.bounding_boxes(css("dialog.confirm :is(h2, button)"))
+    .all(box => box.y >= 0.0 and box.y + box.height <= 640.0)
+}
