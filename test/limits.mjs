@@ -1,6 +1,6 @@
 #!/usr/bin/env node
 // Loads a release that's at every limit into the built page, in Chromium, and times a load, a pick,
-// a mark and a reload. To time other shapes of release, name them:
+// a mark, a reload and a correction. To time other shapes of release, name them:
 //
 //     stet build && SITE=site/tmp/site test/limits.mjs ordinary long borderline
 import assert from "node:assert/strict";
@@ -102,6 +102,15 @@ async function timed(step, selector) {
   return Math.round((performance.now() - start) / 100) / 10;
 }
 
+async function chooseFiles() {
+  await timed(() => click("Load our manuals"), ".loader");
+  for (const side of ["next", "last"]) {
+    const { objectId } = await evaluate(`document.querySelector("#file-${side} input")`);
+    await send("DOM.setFileInputFiles", { objectId, files: [path.join(folder, `${side}.csv`)] });
+  }
+  await timed(() => {}, ".loader .primary:enabled");
+}
+
 try {
   const url = `http://127.0.0.1:${server.address().port}/`;
   const { targetId } = await send("Target.createTarget", { url });
@@ -109,12 +118,7 @@ try {
   for (const shape of process.argv.length > 2 ? process.argv.slice(2) : ["alike"]) {
     write(shape, folder);
     await timed(() => {}, ".total");
-    await timed(() => click("Load our manuals"), ".loader");
-    for (const side of ["next", "last"]) {
-      const { objectId } = await evaluate(`document.querySelector("#file-${side} input")`);
-      await send("DOM.setFileInputFiles", { objectId, files: [path.join(folder, `${side}.csv`)] });
-    }
-    await timed(() => {}, ".loader .primary:enabled");
+    await chooseFiles();
     const load = await timed(() => click("Load"), `[aria-label="Manual 11"], .loader .alert`);
     assert.equal(await textOf(".alert"), undefined);
     assert.match(await textOf(".context"), / of the 1,200,000 /);
@@ -126,8 +130,17 @@ try {
     await evaluate(`document.querySelector(".marks").remove()`);
     const reload = await timed(() => send("Page.reload"), ".marks");
     assert.equal(await textOf(".total strong"), left);
-    console.log(shape, JSON.stringify({ left, load, pick, mark, reload }));
-    assert(load < 30, `${shape}: the load took ${load} s`);
+
+    // Every sentence that ends in a full stop is reworded, so its numbers have to be read again.
+    const next = path.join(folder, "next.csv");
+    fs.writeFileSync(next, fs.readFileSync(next, "utf8").replace(/\."$/gm, '!"'));
+    await chooseFiles();
+    await evaluate(`document.querySelector(".loader [type=checkbox]").click()`);
+    const correction = await timed(() => click("Load"), "body:not(:has(.loader)), dialog.confirm, .alert");
+    assert.equal(await textOf("dialog"), undefined);
+    assert.match(await textOf(".context"), / of the 1,100,000 /);
+    console.log(shape, JSON.stringify({ left, load, pick, mark, reload, correction }));
+    assert(Math.max(load, correction) < 30, `${shape}: a load took 30 s or more`);
     await timed(() => click("Back to the demo"), "dialog.confirm");
     await timed(() => click("Discard"), ".segmented");
   }
