@@ -15,6 +15,15 @@ import ./worksheet
 
 with Fonts = DeviceFonts {}
 
+// No load finishes anything that wasn't finished, or loses a mark without asking.
+claim before ours.switch_to(seen, _, _, _, kept) {
+  every mark in kept { seen is some(loaded) and loaded.finished.has(mark) }
+}
+
+claim before ours.switch_to(seen, _, _, _, kept) {
+  (every mark in seen?.finished else [] { kept.has(mark) }) or dialog.confirm returned true
+}
+
 view Page() {
   <main class="dashboard">
     <Masthead/>
