@@ -127,9 +127,6 @@ pub proof fn no_changed_number_stays_finished(
   claim every mark in carry_over(finished, loaded, corrected).kept { mark.manual != now.manual }
 
   prove loaded.sentences.first_where(it => is_same_row(it, now)) == was
-  prove every mark: Mark {
-    if mark.manual == now.manual { hides(mark, now, finished, loaded, corrected) }
-  }
 }
 
 // Put a kept mark back, with any of the others, and each review that appears is of a sentence that
