@@ -63,3 +63,66 @@ README.md allows each of these, but each could hurt.
 - At the limits, with 96 marks and every Id changed, a correction took 13 to 19 s on four cores. Loads took 14 to 22 s, and 30 s for sentences made of 500 dots and dashes, where a mark took about 6 s.
 
 Not tried: other browsers, two cores, and a real Japanese font.
+
+## 2027-01-08, of e51b3e7 (a second look, at the same code)
+
+This looked where the review above didn't: presses while the page is busy, the rates, the export, the list, an opened sentence, and where the page is served from. Bugs 1 to 4 weren't tried again, and the numbers go on from them. Everything was seen in the built page, in Chromium.
+
+"The large release" is at the limits: 3,000 sentences of 50 characters in each file, in manuals M0 to M11 and 8 languages, like `ordinary` in `test/limits.mjs`. A pick or a mark froze its page for up to 3 s here. Bugs 5 to 7 were seen with mouse and key events that were sent during such a freeze, through DevTools' `Input`, without waiting for the page.
+
+### Bugs, worst first
+
+**5. A mark made in a busy tab undoes what another tab has just saved, and can lose the release and every mark.**
+
+Each input starts with the large release open in windows A and B, with M0 and M1 marked. Where A loads a correction, it's the same files, with next.csv named fixed.csv.
+
+- Input: in A, load the correction. From 6 s later, click M5's bar in B once a second, 11 times, and then press Mark M5 translated.
+  - Seen, in both of two tries: A says "This browser couldn't read back the release that you loaded", under the name next.csv, with no figures or marks. Reloading doesn't help. Three picks and a mark are enough if they begin as A's matching ends (three of three tries). B looks fine until it's reloaded, and then says the same.
+- Input: in A, load the correction. As its matching ends, pick M5 in B, and press Mark M5 translated a second later.
+  - Seen, in three of three tries: A closes the dialog and shows fixed.csv. Then it goes back to next.csv by itself, with no message. The correction is gone, after a reload too.
+- Input: pick M5 in B. Half a second later, mark M2 in A, and 0.7 s after that, mark M5 in B.
+  - Seen: A shows M0, M1 and M2 finished, and then M0, M1 and M5. M2's eight marks are gone from both windows, with no message.
+- Right: the correction stands or is refused with a message, the release can still be read, and both windows' marks are kept. A load is all or nothing (rule 5), README.md says that a load is refused if another tab changes the marks meanwhile, and the ticket says that no mark is lost without the page asking. Nothing crashed, and storage had room.
+
+**6. A press while the page is busy marks, or puts back, a manual that wasn't the one under the pointer.**
+
+- Input: in the large release, in one tab, press Mark translated on M0's row. A second later, while the page still shows the same rows, press it on M3's.
+- Right: M0 and M3 are finished, or M0 alone if the second press is ignored.
+- Seen: M0 and **M4** are finished. M4's work and reviews leave the figures in every language, and only "Translated so far" and the bars show it. Pressing M1 and M5 then finished M1 and M6.
+- Also: nothing says that a press was heard, so it's natural to press again. Mark M7, pressed again after 0.7 s, finished M7 and M8. Put M3 back, pressed again after 1.2 s, **also removed M2's marks,** with no question. A quick double click did no harm.
+
+**7. Setting a rate with the arrow keys freezes a large release for about a minute.**
+
+- Input: in the large release with M0 marked, open Rates, and press → 30 times in 5 s, to take the review rate from 50% to 80%. There's no box to type a rate in.
+- Right: the figures follow a second or two after the last press, as they do after a drag.
+- Seen: the page took **54 s** to catch up. Holding ← for 2 s took **77 s**. The 30 presses took 26 s with three manuals marked, and 9 s with only 1,200 sentences.
+
+**8. A past translation in Arabic is shown with its parts in the wrong order.**
+
+- Input: give last.csv a column Arabic, with the translation `اربط البراغي بعزم 25 Nm ثم أغلق الباب.` ("Tighten the bolts to 25 Nm, then close the door"). Open a sentence that matches it.
+- Right: it reads from the right, as it was written. Any column can be a language.
+- Seen: it's laid out from the left. From the right, it reads as the full stop, "then close the door", "Nm", and "tighten the bolts to 25". So the steps are swapped, and the number is parted from its unit.
+
+**9. A full-width space beside a quoted cell gets the file refused.**
+
+- Input: the row `Arm,1,"Stop, now."`, with a full-width space (U+3000) just before or after the quoted cell.
+- Right: it loads, as it does with a plain space. README.md says that spaces round a cell are ignored, "full-width ones too".
+- Seen: "row 2: Its quotes are broken." Nothing is lost.
+
+### For the owner to decide
+
+- **Should more ways of writing a number be noticed?** README.md's definition leaves these out, and none brings a review: `Class II laser` to `Class III laser` (a 95% match, charged 5 of 22), "two thirds of a turn" to "two fifths", "three quarters" to "three eighths", "a minute" to "an hour", and `5 °C` to `—5 °C` with an em dash.
+- **Should the export change a sentence's text?** It guards against formulas by adding apostrophes, even inside a sentence, and README.md doesn't say so. `Enter MOVE P1,-10,+5 to jog.` is exported as `Enter MOVE P1,'-10,'+5 to jog.`, and each line of a list that starts with `- ` gains one. A translator who works from the export could copy them.
+- **Should the export protect its Ids?** `1.10`, `007`, `3-4` and `1E5` are written bare, and `stet doc csv` says that a spreadsheet changes such cells. Then 1.10 would look like 1.1. There was no spreadsheet here to try.
+- **Should the page open from a file?** SPEC.md says "with no server", and the built index.html says "This page doesn't run from a file. Put it on a web server." Any static host will do.
+- **Is 32 s on two cores a limit?** The ticket says that it stands. The slowest kind of release took 31 s and 40 s to load on two cores, and 35 s and 40 s to correct. The times varied too much to call that a bug.
+
+### What held
+
+- On 25 random releases, in 75 states with random rates and picks of manuals and bands, the headline and the export's classes, scores, reviews and charges agreed with a separate model. So did 220 rows of the list, and the edits, translation and charge of 62 opened sentences.
+- The sample files of releases 1 to 10, from both sources, load to the invented release's bars, reviews and savings.
+- The page works in a subfolder and over plain HTTP. With storage blocked, it works and warns. A tab that was frozen, or left and returned to with Back, catches up with another's correction.
+- Holding Enter on Mark translated marks one manual, and on Load it doesn't agree to discard anything.
+- Files with a million empty rows or 16,000 empty columns load in about 4 s. 100 MB of junk, and two million sentences, are refused in 4 s or less. At the limits, Japanese text loads in 13 s, and translations of 1,000 characters in 16 s.
+
+Not tried: other browsers, a real Japanese font, and a screen reader.
