@@ -3,16 +3,9 @@ import test_tabs { BrowserTab, css, open_tab, wait }
 import ./cases { last_csv, next_csv }
 import ./fake_fonts { FakeFonts }
 import ./fonts { Fonts }
-import ./steps { choose_files, expect_left, load, load_correction, loaded_tab, press }
+import ./steps { choose_files, discard, expect_left, load, load_correction, loaded_tab, press, question, with_arm_in_german }
 
 with test_tabs, Fonts = FakeFonts {}
-
-fn with_arm_in_german() -> BrowserTab {
-  tab = loaded_tab()
-  press(tab, ["German", "Mark Arm translated", "Clear selection"])
-  expect_left(tab, "169", 3)
-  tab
-}
 
 fn with_arm_everywhere() -> BrowserTab {
   tab = loaded_tab()
@@ -28,13 +21,6 @@ fn rows_of(manual: Str) -> Text {
 // No question is open, and these are the picks and then the marks.
 fn expect_settled(tab: BrowserTab, shown: List<Text>) {
   expect tab.count(css("dialog")) == 0 and tab.texts(css(".pick, .marks")) == shown
-}
-
-fn question(tab: BrowserTab) -> List<Text> { tab.texts(css("dialog.confirm :is(h2, p)")) }
-
-fn discard(tab: BrowserTab) {
-  tab.click("Discard")
-  wait(1s)
 }
 
 test "the same files keep their marks if the box is ticked, and it starts unticked" {

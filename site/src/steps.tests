@@ -37,3 +37,17 @@ pub fn loaded_tab() -> BrowserTab {
   load(tab, cases.next_csv, cases.last_csv)
   tab
 }
+
+pub fn with_arm_in_german() -> BrowserTab {
+  tab = loaded_tab()
+  press(tab, ["German", "Mark Arm translated", "Clear selection"])
+  expect_left(tab, "169", 3)
+  tab
+}
+
+pub fn question(tab: BrowserTab) -> List<Text> { tab.texts(css("dialog.confirm :is(h2, p)")) }
+
+pub fn discard(tab: BrowserTab) {
+  tab.click("Discard")
+  wait(1s)
+}

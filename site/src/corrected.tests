@@ -1,0 +1,80 @@
+// What a correction does to sentences that were already translated. The first tests are the owner's
+// cases.
+import test_tabs { BrowserTab, css, open_tab, wait }
+import ./cases { last_csv, next_csv }
+import ./fake_fonts { FakeFonts }
+import ./fonts { Fonts }
+import ./steps { discard, expect_left, load, load_correction, press, question, with_arm_in_german }
+
+with test_tabs, Fonts = FakeFonts {}
+
+const at_25_nm = next_csv.replace("30 Nm", "25 Nm")
+
+fn with_torque_corrected() -> BrowserTab {
+  tab = with_arm_in_german()
+  load_correction(tab, at_25_nm, last_csv)
+  expect question(tab)
+    == ["Discard 1 mark that can't be kept?", "Arm in German: the numbers in Arm 1 have changed."]
+  discard(tab)
+  tab
+}
+
+// Its tile, its review if it has one, and its charge.
+fn findings(tab: BrowserTab, segment: Str) -> List<Text> {
+  tile = tab.texts(segment)
+  tab.click(segment)
+  inside = tab.texts(css(".review b, .charge b"))
+  tab.press("escape")
+  tile + inside
+}
+
+fn corrected(translated: Str, now: Str) -> Text {
+  "Its numbers were corrected: {translated} as translated, and {now} now."
+}
+
+test "a number that's corrected to the last release's goes to review, until it's marked again" {
+  set_time_limit(120s)
+  tab = with_torque_corrected()
+  for _ in 0..2 {
+    expect tab.count(css(".marks")) == 0
+    expect_left(tab, "237", 3)
+    expect findings(tab, "Arm 1 German") == ["German 100% #", corrected("30 N·m", "25 N·m"), "14"]
+    expect findings(tab, "Arm 1 Polish") == ["Polish New", "27"]
+    tab.reload()
+    wait(1s)
+  }
+
+  press(tab, ["German", "Mark Arm translated", "Clear selection"])
+  expect_left(tab, "169", 2)
+  tab.click("Put Arm back")
+  expect_left(tab, "237", 3)
+}
+
+test "that review outlasts a later correction, and other files ask before they discard it" {
+  set_time_limit(120s)
+  tab = with_torque_corrected()
+  load_correction(tab, at_25_nm.replace("soft", "dry"), last_csv)
+  expect tab.count(css("dialog")) == 0 and tab.texts("Arm 1 German") == ["German 100% #"]
+  expect_left(tab, "181", 3)
+  load(tab, at_25_nm.replace("soft", "dry"), last_csv)
+  expect question(tab)[0] == "Discard next.csv?"
+  discard(tab)
+  expect_left(tab, "167", 2)
+}
+
+test "each corrected number goes to review in the marked language, even in a new sentence" {
+  set_time_limit(120s)
+  next = next_csv + "\nArm,4,Set the pressure to 0.8 MPa.\nArm,5,The payload is 5 kg."
+  last = last_csv + "\nArm,4,Set the pressure to 0.5 MPa.,Den Druck auf 0.5 MPa einstellen.,"
+  tab = open_tab("/")
+  load(tab, next, last)
+  press(tab, ["German", "Mark Arm translated", "Clear selection"])
+  expect_left(tab, "217", 4)
+  load_correction(tab, next.replace("0.8", "0.5").replace("5 kg", "3 kg"), last)
+  discard(tab)
+  expect tab.count(css(".marks")) == 0
+  expect_left(tab, "319", 6)
+  expect findings(tab, "Arm 4 German") == ["German 100% #", corrected("0.8 MPa", "0.5 MPa"), "14"]
+  expect findings(tab, "Arm 5 German") == ["German New #", corrected("5 kg", "3 kg"), "20"]
+  expect tab.texts("Arm 4 Polish") + tab.texts("Arm 5 Polish") == ["Polish New", "Polish New"]
+}
