@@ -129,6 +129,22 @@ pub proof fn no_changed_number_stays_finished(
   prove loaded.sentences.first_where(it => is_same_row(it, now)) == was
 }
 
+// And there it goes to review, whatever it matches, for as long as it's left to do.
+pub proof fn a_corrected_number_goes_to_review(
+  finished: List<Mark>,
+  loaded: Release,
+  corrected: Neighbors,
+  was: Sentence,
+  later_marks: List<Mark>,
+  segment: Segment,
+) {
+  require loaded.sentences.has(was) and is_same_row(was, segment.sentence)
+  require finished.has(Mark { manual: was.manual, language: segment.language })
+  require numbers.differ(was.text, segment.sentence.text)
+  require Backlog(corrected, later_marks).segments.has(segment)
+  claim segment.needs_review
+}
+
 // Put a kept mark back, with any of the others, and each review that appears is of a sentence that
 // was there when it was marked: under its Id, or translated in the very same words.
 pub proof fn no_added_review_is_hidden(

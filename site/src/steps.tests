@@ -51,3 +51,9 @@ pub fn discard(tab: BrowserTab) {
   tab.click("Discard")
   wait(1s)
 }
+
+// Says yes to the question, whatever its button is called.
+pub fn agree(tab: BrowserTab) {
+  tab.click(tab.texts(css("dialog.confirm button")).filter(it => it != "Cancel")[0])
+  wait(1s)
+}
