@@ -43,10 +43,11 @@ pub type Segment {
   // Workload is counted in the source's characters, and not in its bytes.
   claim @characters == @sentence.text.char_count()
   // The score plays no part in this. Even a perfect match from elsewhere in the manuals can't hide
-  // that this sentence gave another number in the last release.
+  // that this sentence gave another number in the last release, or when it was translated.
   claim @needs_review
     == (@sentence.previous is some(previous) and numbers.differ(previous, @sentence.text)
-      or @closest is some(found) and numbers.differ(found.source, @sentence.text))
+      or @closest is some(found) and numbers.differ(found.source, @sentence.text)
+      or @sentence.corrected_from(@language) is not none)
 
 // `readings` only saves time.
 pub fn Segment.new(
@@ -59,6 +60,7 @@ pub fn Segment.new(
 
   needs_review = sentence.previous is some(previous) and readings.differ(previous, sentence.text)
     or closest is some(found) and readings.differ(found.source, sentence.text)
+    or sentence.corrected_from(language) is not none
   Segment { sentence, language, closest, characters: sentence.text.char_count(), needs_review }
 }
 
@@ -76,13 +78,22 @@ pub fn Segment.match_change(self) -> Text? {
   if change == @own_change() { none } else { change }
 }
 
-// Both of those, as in "25 → 30; match: 20 → 30".
+// The numbers that it was translated with, and today's, if a correction has changed them.
+pub fn Segment.corrected_numbers(self) -> (Text, Text)? {
+  translated = try @sentence.corrected_from(@language)
+  (numbers_or_none(translated), numbers_or_none(@sentence.text))
+}
+
+// All of those, as in "25 → 30; match: 20 → 30; translated: 35 → 30".
 pub fn Segment.number_change(self) -> Text? {
   // The list and the export show a review by this.
   claim (result is not none) == @needs_review
 
-  from_match = @match_change() else return @own_change()
-  if @own_change() is some(own) { "{own}; match: {from_match}" } else { "match: {from_match}" }
+  var changes = List<Text>()
+  if @own_change() is some(own) { changes.push(own) }
+  if @match_change() is some(change) { changes.push("match: {change}") }
+  if @corrected_numbers() is some((was, now)) { changes.push("translated: {was} → {now}") }
+  if changes.is_empty() { none } else { changes.join("; ") }
 }
 
 // Says how the numbers differ, as in "25 → 30", if they do.

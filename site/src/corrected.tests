@@ -78,3 +78,35 @@ test "each corrected number goes to review in the marked language, even in a new
   expect findings(tab, "Arm 5 German") == ["German New #", corrected("5 kg", "3 kg"), "20"]
   expect tab.texts("Arm 4 Polish") + tab.texts("Arm 5 Polish") == ["Polish New", "Polish New"]
 }
+
+test "the list and the export give the numbers that were translated, in the marked language" {
+  tab = steps.loaded_tab()
+  press(tab, ["Polish", "Mark Arm translated"])
+  load_correction(tab, at_25_nm, last_csv)
+  discard(tab)
+  tab.type("Find a sentence", "bolts")
+  expect tab.texts(css(".numbers, .tile"))
+    == ["translated: 30 N·m → 25 N·m", "German 100%", "Polish New #"]
+  press(tab, ["3 to review for changed numbers", "Arm", "Export"])
+  expect tab.downloads()[0].text().replace("\"", "").lines()[1..]
+    == ["1,Polish,Tighten the bolts to 25 Nm.,New,,,translated: 30 N·m → 25 N·m,27,27,Arm"]
+}
+
+test "going back to the demo asks first while there's such a review, even as the page reopens" {
+  tab = with_torque_corrected()
+  tab.reload()
+  tab.click("Back to the demo")
+  expect question(tab) == [
+    "Discard next.csv?",
+    "Some numbers were corrected after they were translated, and their reviews will be lost.",
+  ]
+}
+
+test "a number that's corrected back to the one that was translated has nothing to review" {
+  tab = with_torque_corrected()
+  load_correction(tab, next_csv, last_csv)
+  expect findings(tab, "Arm 1 German")
+    == ["German 92% #", "Its numbers changed: 25 N·m → 30 N·m.", "14"]
+  tab.click("Back to the demo")
+  expect tab.is_visible("Invent another")
+}

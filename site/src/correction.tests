@@ -101,6 +101,14 @@ test "a sentence that's copied from a manual that's finished in that language ne
   expect corrected_to(next, last_csv, finished: [arm_polish, gripper_german]).kept == [arm_polish]
 }
 
+test "a row that goes, and comes back with other numbers, costs the marks that covered it" {
+  with_payload = read_release(next_csv + "\nArm,4,Lift 5 kg.", last_csv)
+  without = following([arm_german], with_payload, read_release(next_csv, last_csv))
+  (load, lost) = each(("3 kg", List<Text>.filled(1, "Arm 4 German")), ("5 kg", List<Text>()))
+  back = following(three_marks, without, read_release(next_csv + "\nArm,4,Lift {load}.", last_csv))
+  expect losses_in(carry_over(three_marks, without, Neighbors(back))) == lost
+}
+
 test "no mark is kept if there's nothing to compare its numbers with" {
   expect carry_over([arm_german], none, Neighbors(read_release(next_csv, last_csv)))
     == Carried { kept: [], lost: [Loss { mark: arm_german, reason: :unreadable }] }
@@ -154,22 +162,39 @@ fn would_hide_a_change(mark: Mark, finished: [Mark], loaded: Release, corrected:
     })
 }
 
-test "the marks that are kept are those that the slow model keeps" (
-  next: List<Row>,
-  last: List<Row>,
-  edits: (Row, Row?, Row?),
-  marks: List<(Few, Bool)>,
-) {
-  loaded = release_of(next, last)
+data Drawn { next: List<Row>, last: List<Row>, edits: (Row, Row?, Row?), marks: List<(Few, Bool)> }
+
+// The marks, the release that they were made on, and the corrected files' release.
+fn Drawn.parts(self) -> (List<Mark>, Release, Release) {
+  loaded = release_of(@next, @last)
   corrected = release_of(
-    next + [edits.0] + [edits.1].filter_map(it => it),
-    last + [edits.2].filter_map(it => it),
+    @next + [@edits.0] + [@edits.1].filter_map(it => it),
+    @last + [@edits.2].filter_map(it => it),
   )
-  finished = Set.of(marks.map(it => mark_of("M{it.0}", if it.1 { "A" } else { "B" })))
+  finished = Set.of(@marks.map(it => mark_of("M{it.0}", if it.1 { "A" } else { "B" })))
     .keys()
     .filter(it => loaded.manuals.has(it.manual))
-  expect carry_over(finished, loaded, Neighbors(corrected)).kept
+  (finished, loaded, corrected)
+}
+
+test "the marks that are kept are those that the slow model keeps" (drawn: Drawn) {
+  (finished, loaded, corrected) = drawn.parts()
+  expect carry_over(finished, loaded, Neighbors(following(finished, loaded, corrected))).kept
     == finished.filter(it => not would_hide_a_change(it, finished, loaded, corrected))
+}
+
+test "a correction adds a review for each marked number that it changes, and no other" (
+  drawn: Drawn,
+) {
+  (finished, loaded, corrected) = drawn.parts()
+  remaining = Backlog(Neighbors(following(finished, loaded, corrected)), [])
+  expect remaining.segments.map(it => it.needs_review) == model.matched(corrected).map(entry => {
+    now = entry.sentence
+    was = loaded.sentences.first_where(it => it.name() == now.name())
+    entry.needs_review
+      or finished.has(Mark { manual: now.manual, language: entry.language })
+        and has_changed(was?.text, now.text)
+  })
 }
 
 test "the question lists each lost mark under its manual and reason" {

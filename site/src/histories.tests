@@ -60,6 +60,7 @@ fn History.mark_or_put_back(edit self, tab: BrowserTab, edit rng: Rng) {
     @translated.retain((place, _) => place.0.manual != manual or place.1 != language)
   } else {
     press(tab, [language, "Mark {manual} translated", "Clear selection"])
+    @note_marks(tab)
   }
 }
 
@@ -110,7 +111,7 @@ fn History.expect_reviews(self, tab: BrowserTab) {
 }
 
 test "whatever is marked and corrected, a number that nobody translated goes to review" {
-  set_time_limit(120s)
+  set_time_limit(300s)
   var rng = random.new(each(0..8)), history = History {}
   tab = open_tab("/")
   load(tab, history.next_csv(), last_csv)

@@ -110,6 +110,9 @@ view Review(segment: Segment) {
     if segment.match_change() is some(change) {
       <b>"Its match has other numbers: {change}."</b> " "
     }
+    if segment.corrected_numbers() is some((was, now)) {
+      <b>"Its numbers were corrected: {was} as translated, and {now} now."</b> " "
+    }
     "It goes to review, however close the match."
   </p>
 }

@@ -3,7 +3,10 @@ import test_tabs { BrowserTab, css, open_tab, wait }
 import ./cases { last_csv, next_csv }
 import ./fake_fonts { FakeFonts }
 import ./fonts { Fonts }
-import ./steps { choose_files, discard, expect_left, load, load_correction, loaded_tab, press, question, with_arm_in_german }
+import ./steps {
+  choose_files, discard, expect_left, load, load_correction, loaded_tab, press, question,
+  with_arm_in_german,
+}
 
 with test_tabs, Fonts = FakeFonts {}
 
@@ -140,7 +143,10 @@ test "a number that's corrected in a marked manual goes to review" {
   expect_settled(tab, ["Gripper: German and Polish"])
   expect_left(tab, "74", 2)
   tab.click("Arm 1 German")
-  expect tab.texts(css(".review b")) == ["Its numbers changed: 25 N·m → 35 N·m."]
+  expect tab.texts(css(".review b")) == [
+    "Its numbers changed: 25 N·m → 35 N·m.",
+    "Its numbers were corrected: 30 N·m as translated, and 35 N·m now.",
+  ]
 }
 
 test "a correction that's canceled while it's matching, or declined, changes nothing that's kept" {

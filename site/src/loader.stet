@@ -11,13 +11,25 @@ import ./progress { Mark }
 import ./shelf { Loaded }
 import ./worksheet
 
-// There's no way back to a loaded release's marks, so this asks first if it has any.
+// There's no way back to a loaded release's marks or corrected numbers, so this asks first if it
+// has any.
 fn may_discard(loaded: Loaded?) -> Bool {
   it = loaded else return true
-  it.finished.is_empty()
+  var losses = List<Text>()
+  if not it.finished.is_empty() {
+    losses.push("You've marked some of it as translated, and those marks will be lost.")
+  }
+
+  if it.has_corrected_numbers {
+    losses.push(
+      "Some numbers were corrected after they were translated, and their reviews will be lost."
+    )
+  }
+
+  losses.is_empty()
     or await dialog.confirm(
       "Discard {it.name}?",
-      detail: "You've marked some of it as translated, and those marks will be lost.",
+      detail: losses.join(" "),
       accept: "Discard",
       is_destructive: true,
     )
@@ -80,18 +92,30 @@ pub view Loader(on.close) {
 
     seen = ours.loaded
     is_correction = seen is some(it) and @ticked_for == it.id
-    if not is_correction and not await may_discard(seen) { return }
+    finished = seen?.finished else []
+    earlier = if is_correction and seen is some(it) { await ours.release_of(it) } else { none }
+
+    // A release that can't be read back takes its reviews with it.
+    is_discarding = not is_correction or earlier is none and seen?.has_corrected_numbers == true
+    if is_discarding and not await may_discard(seen) { return }
     @is_matching = true
-    found = await ours.matched(release)
+    found = await ours.matched(
+      earlier.map(it => correction.following(finished, it, release)) else release
+    )
     var kept = List<Mark>()
-    if is_correction and seen is some(loaded) {
-      carried = correction.carry_over(loaded.finished, await ours.release_of(loaded), found)
+    if not is_discarding {
+      carried = correction.carry_over(finished, earlier, found)
       @is_matching = carried.lost.is_empty()
       if not await may_drop(carried.lost) { return }
       kept = carried.kept
     }
 
-    texts = Texts { next: next_bytes.utf8_lossy(), last: last_bytes.utf8_lossy() }
+    texts = Texts {
+      next: next_bytes.utf8_lossy(),
+      last: last_bytes.utf8_lossy(),
+      translated: found.next.translated,
+    }
+
     if await ours.switch_to(seen, Files.name(next_file), found, texts, kept) {
       await on.close()
     } else {
@@ -117,7 +141,7 @@ pub view Loader(on.close) {
     <Chooser side={:last} file={edit @last} is_disabled={load.running}>
       "A row for each old sentence, if any, and a column of past translations for each language."
     </Chooser>
-    if ours.loaded is some(loaded) and not loaded.finished.is_empty() {
+    if ours.loaded is some(loaded) and loaded.has_progress() {
       <label>
         <input
           type="checkbox"
@@ -130,7 +154,8 @@ pub view Loader(on.close) {
       </label>
       <small class="muted" id="keeping">
         "For files that correct {loaded.name}. A marked manual stays finished, with any sentences "
-        "that were reworded or added, unless its numbers changed. You're asked before a mark is dropped."
+        "that were reworded or added, unless its numbers changed. You're asked before a mark is dropped. "
+        "Corrected numbers keep their reviews."
       </small>
     }
     if @problem is some(message) {

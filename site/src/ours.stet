@@ -8,12 +8,13 @@ import worker
 import ./loading
 import ./memory { Neighbors, Share }
 import ./progress { Mark }
-import ./release { Release }
+import ./release { Release, Translated }
 import ./shelf { Loaded, Shelf }
 
-// The two files' text. It can be too large for a slot, so it's stored as a file, under its load's
-// id. It's read and matched again each time that the page opens.
-pub data Texts { next: Text, last: Text }
+// The two files' text, and what was translated before each correction. It can be too large for a
+// slot, so it's stored as a file, under its load's id. It's read and matched again each time that
+// the page opens.
+pub data Texts { next: Text, last: Text, translated: List<Translated> = [] }
 
 Texts is Json { is_saved = true }
 
@@ -59,7 +60,8 @@ task reopen {
 fn read_back(wanted: Str) -> Release? {
   :found(file) = await Storage.get_file(folder + wanted) else return none
   texts = json.decode_saved<Texts>(try await Files.read_bytes(file)) catch _ { return none }
-  loading.read_release(texts.next, texts.last) catch _ { return none }
+  next = loading.read_release(texts.next, texts.last) catch _ { return none }
+  next.remembering(texts.translated)
 }
 
 // It's none if the files can't be read back. This doesn't wait for them to be matched.
@@ -86,7 +88,13 @@ pub fn switch_to(
   texts: Texts,
   finished: List<Mark>,
 ) -> Bool {
-  fresh = Loaded { id: page.uuid(), name, finished }
+  fresh = Loaded {
+    id: page.uuid(),
+    name,
+    finished,
+    has_corrected_numbers: found.next.has_corrected_numbers(),
+  }
+
   is_stored = await Storage.set_file(folder + fresh.id, File([json.encode(texts)], "manuals.json"))
   is_loaded = @saved.change(it => it.replace(seen, fresh))
   if is_loaded {

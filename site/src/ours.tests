@@ -175,3 +175,13 @@ test "the samples share the invented release's names, and none of its marks" {
   press(tab, ["Back to the demo", "Discard"])
   expect tab.texts(css(".marks")) == ["Safety: German"]
 }
+
+test "a correction of a release that can't be read back asks before it loses a review" {
+  tab = steps.with_arm_in_german()
+  steps.load_correction(tab, next_csv.replace("30 Nm", "25 Nm"), last_csv)
+  steps.discard(tab)
+  tab.store_file(file_key(tab), none)
+  reload(tab)
+  steps.load_correction(tab, next_csv, last_csv)
+  expect steps.question(tab)[1].ends_with("their reviews will be lost.")
+}

@@ -1,4 +1,6 @@
 // What the dashboard is given: the next release's sentences, and what has been translated before.
+import json { Json }
+import ./numbers
 
 // A manual or a language is known by its name.
 pub type Manual = distinct Text
@@ -14,6 +16,8 @@ pub fn names_of(languages: [Language]) -> Text {
 // number.
 pub type Id = invented(code: Text, number: Int) | loaded(Text)
 
+pub Id is Json
+
 pub fn Id.text(self) -> Text {
   match self {
     :invented(code, number) => "{code}-{number.zero_pad(2)}"
@@ -21,8 +25,24 @@ pub fn Id.text(self) -> Text {
   }
 }
 
-// `previous` is how this sentence read in the last release, if it was there.
-pub data Sentence { manual: Manual, id: Id, text: Text, previous: Text? = none }
+// How a sentence read before a correction, while its manual was marked in these languages.
+pub data Translated { manual: Manual, id: Id, text: Text, languages: List<Language> }
+
+pub Translated is Json
+
+// `previous` is how this sentence read in the last release, if it was there. `outdated` has the
+// wordings that it was translated from and that had other numbers, latest first.
+pub data Sentence {
+  manual: Manual,
+  id: Id,
+  text: Text,
+  previous: Text? = none,
+  outdated: List<Translated> = [],
+}
+
+pub fn Sentence.corrected_from(self, language: Language) -> Text? {
+  @outdated.first_where(it => it.languages.has(language))?.text
+}
 
 // What the page calls it, such as "SAF-07" or "Arm 3".
 pub fn Sentence.name(self) -> Text {
@@ -31,12 +51,14 @@ pub fn Sentence.name(self) -> Text {
 
 pub data Translation { language: Language, source: Text, target: Text }
 
-// The sentences are in reading order, which decides where a repeated one is first met.
+// The sentences are in reading order, which decides where a repeated one is first met. `translated`
+// has what the marks covered at each correction so far, latest first.
 pub type Release {
   pub readonly manuals: List<Manual>,
   pub readonly languages: List<Language>,
   pub readonly sentences: List<Sentence>,
   pub readonly past: List<Translation>,
+  pub readonly translated: List<Translated> = [],
 }
   claim has_none_twice(@manuals) and has_none_twice(@languages) and has_no_id_twice(@sentences)
   claim every it in @sentences { @manuals.has(it.manual) }
@@ -67,4 +89,35 @@ pub fn Release.new(
   proved require has_no_id_twice(sentences) and every it in sentences { manuals.has(it.manual) }
 
   Release { manuals, languages, sentences, past }
+}
+
+pub fn is_outdated(was: Translated, now: Sentence) -> Bool {
+  was.manual == now.manual and was.id == now.id and numbers.differ(was.text, now.text)
+}
+
+pub spec fn Release.knows_what_is_outdated(self) -> Bool {
+  every now in @sentences {
+    now.outdated == @translated.filter(was => is_outdated(was, now))
+  }
+}
+
+pub fn Release.remembering(self, translated: List<Translated>) -> Release {
+  claim result.manuals == @manuals and result.languages == @languages and result.past == @past
+  claim result.translated == translated and result.sentences.size == @sentences.size
+  claim every at, now in @sentences {
+    result.sentences[at] == Sentence { ..now, outdated: result.sentences[at].outdated }
+  }
+
+  claim result.knows_what_is_outdated()
+
+  sentences = @sentences.map(now => Sentence {
+    ..now,
+    outdated: translated.filter(was => is_outdated(was, now)),
+  })
+
+  Release { ..self, sentences, translated }
+}
+
+pub fn Release.has_corrected_numbers(self) -> Bool {
+  @sentences.any(it => @languages.any(language => it.corrected_from(language) is not none))
 }

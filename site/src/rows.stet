@@ -41,8 +41,13 @@ pub fn rows_for(gathered: Map<Text, List<Line>>) -> List<Row> {
 
 fn has_close_match(line: Line) -> Bool { line.segment.band() is :high | :medium | :low }
 
+fn was_corrected(line: Line) -> Bool {
+  line.segment.sentence.corrected_from(line.segment.language) is not none
+}
+
 fn row_for(lines: [Line]) -> Row {
-  shown = lines[lines.find_where(has_close_match) else 0].segment
+  shown =
+    lines[lines.find_where(was_corrected) else lines.find_where(has_close_match) else 0].segment
   Row {
     id: row_id(shown.sentence),
     name: shown.sentence.name(),

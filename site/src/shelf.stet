@@ -4,7 +4,16 @@ import json { Json }
 import ./progress { Mark }
 
 // Each load has its own `id`, even of the same files. `name` is that of the next release's file.
-pub data Loaded { id: Text, name: Text, finished: List<Mark> = [] }
+// `has_corrected_numbers` is known here so that the page can ask before it has read the files back.
+pub data Loaded {
+  id: Text,
+  name: Text,
+  finished: List<Mark> = [],
+  has_corrected_numbers: Bool = false,
+}
+
+// Whether it has anything that its files alone wouldn't bring back.
+pub fn Loaded.has_progress(self) -> Bool { not @finished.is_empty() or @has_corrected_numbers }
 
 pub Loaded is Json
 
