@@ -110,3 +110,44 @@ test "a number that's corrected back to the one that was translated has nothing 
   tab.click("Back to the demo")
   expect tab.is_visible("Invent another")
 }
+
+test "new wording in a manual that keeps its mark counts as translated only if we agree" {
+  tab = with_arm_in_german()
+  next = next_csv.replace(`"Stop the arm, then open the door."`, "Never open the door.")
+    + "\nArm,4,Never reach into the cell.\nGripper,4,Close the door."
+  load_correction(tab, next, last_csv)
+  expect question(tab) == [
+    "Count 2 added or reworded sentences as translated?",
+    "Their manuals stay marked, so this wording won't be left to translate: "
+      + "Arm 3 in German: Never open the door. Arm 4 in German: Never reach into the cell.",
+  ]
+  tab.click(css("dialog.confirm button", text: "Cancel"))
+  expect_left(tab, "169", 3)
+  tab.click("Load")
+  wait(1s)
+  expect not tab.has_text(css("dialog.confirm"), "iscard")
+  steps.agree(tab)
+  expect tab.texts(css(".marks")) == ["Arm: German"]
+  expect_left(tab, "212", 3)
+}
+
+test "lost marks go in the same question, which gives only the languages that stay marked" {
+  tab = steps.loaded_tab()
+  tab.click("Mark Arm translated")
+  load_correction(tab, next_csv + "\nArm,4,Stand clear.", last_csv.replace("Polish", "French"))
+  expect question(tab) == [
+    "Discard 1 mark that can't be kept, and count 1 added or reworded sentence as translated?",
+    "Arm in Polish: these files have no such language. "
+      + "Their manuals stay marked, so this wording won't be left to translate: "
+      + "Arm 4 in German: Stand clear.",
+  ]
+  discard(tab)
+  expect tab.count(css("dialog")) == 0 and tab.texts(css(".marks")) == ["Arm: German"]
+}
+
+test "a removed sentence, or a change to a manual with no mark, brings no question" {
+  tab = with_arm_in_german()
+  next = next_csv.replace("Arm,2,Wipe the lens with a dry cloth.\n", "").replace("soft", "damp")
+  load_correction(tab, next + "\nCart,1,Push the cart.", last_csv)
+  expect tab.count(css("dialog")) == 0 and tab.texts(css(".marks")) == ["Arm: German"]
+}
