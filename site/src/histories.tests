@@ -21,9 +21,11 @@ table Row | manual: Str | words: Str {
 const languages: List<Text> = ["German", "Polish"]
 const last_csv = "Manual,Id,Source,German,Polish"
 
-data Wording { number: Int }
+data Wording { number: Int, is_urgent: Bool = false }
 
-fn source(row: Row, wording: Wording) -> Text { "{row.words} {wording.number} mm." }
+fn source(row: Row, wording: Wording) -> Text {
+  "{row.words} {wording.number} mm{if wording.is_urgent { " now" } else { "" }}."
+}
 
 data History {
   rows: Map<Row, Wording> = Map.of(Row.all, it => (it, Wording { number: 0 })),
@@ -66,11 +68,13 @@ fn History.mark_or_put_back(edit self, tab: BrowserTab, edit rng: Rng) {
 
 fn History.correct(edit self, tab: BrowserTab, edit rng: Rng) {
   has_progress = tab.count(css(".marks, .flag")) > 0
+  before = copy @rows
   for row in rng.sample(Row.all, rng.below(3)) {
-    if rng.chance(0.25) {
-      _ = @rows.swap_remove(row)
-    } else {
-      @rows[row] = Wording { number: rng.below(3) }
+    was = @rows.get(row) else Wording { number: 0 }
+    match rng.below(5) {
+      0 => _ = @rows.swap_remove(row)
+      1 | 2 => @rows[row] = Wording { ..was, is_urgent: not was.is_urgent }
+      else => @rows[row] = Wording { ..was, number: rng.below(3) }
     }
   }
 
@@ -79,7 +83,19 @@ fn History.correct(edit self, tab: BrowserTab, edit rng: Rng) {
   if has_progress { tab.click("Keep our marks") } else { self = History { rows: @rows } }
   tab.click("Load")
   wait(1s)
-  if tab.count(css("dialog.confirm")) > 0 { steps.agree(tab) }
+  asked = steps.question(tab).join(" ")
+  if asked != "" { steps.agree(tab) }
+
+  // Just the wording that's new, and now counts as translated, was asked about.
+  for row, now in @rows {
+    finished = languages.filter(it => is_marked(tab, row.manual, it)).join(" and ")
+    name = "{row.manual} {row.name} in "
+    if finished != "" and before.get(row) != now {
+      expect asked.contains("{name}{finished}: {source(row, now)}")
+    } else {
+      expect not asked.contains(name)
+    }
+  }
 }
 
 data Exported { id: Text, language: Text, numbers: Text }
@@ -110,7 +126,7 @@ fn History.expect_reviews(self, tab: BrowserTab) {
   }
 }
 
-test "whatever is marked and corrected, a number that nobody translated goes to review" {
+test "whatever is marked and corrected, a number that nobody translated goes to review, and wording is asked about" {
   set_time_limit(300s)
   var rng = random.new(each(0..8)), history = History {}
   tab = open_tab("/")
