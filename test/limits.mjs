@@ -136,7 +136,13 @@ try {
     fs.writeFileSync(next, fs.readFileSync(next, "utf8").replace(/\."$/gm, '!"'));
     await chooseFiles();
     await evaluate(`document.querySelector(".loader [type=checkbox]").click()`);
-    const correction = await timed(() => click("Load"), "body:not(:has(.loader)), dialog.confirm, .alert");
+    const done = "body:not(:has(.loader)), .alert";
+    let correction = await timed(() => click("Load"), `${done}, dialog.confirm`);
+    const reworded = fs.readFileSync(next, "utf8").match(/^Manual 0,.*!"$/gm);
+    if (reworded) {
+      assert.equal(await textOf("dialog.confirm h2"), `Count ${reworded.length} added or reworded sentences as translated?`);
+      correction += await timed(() => click("Count as translated"), done);
+    }
     assert.equal(await textOf("dialog"), undefined);
     assert.match(await textOf(".context"), / of the 1,100,000 /);
     console.log(shape, JSON.stringify({ left, load, pick, mark, reload, correction }));

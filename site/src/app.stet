@@ -16,12 +16,17 @@ import ./worksheet
 with Fonts = DeviceFonts {}
 
 // No load finishes anything that wasn't finished, or loses a mark without asking.
-claim before ours.switch_to(seen, _, _, _, kept) {
-  every mark in kept { seen is some(loaded) and loaded.finished.has(mark) }
+claim before ours.switch_to(seen, _, _, _, carried) {
+  every mark in carried.kept { seen is some(loaded) and loaded.finished.has(mark) }
 }
 
-claim before ours.switch_to(seen, _, _, _, kept) {
-  (every mark in seen?.finished else [] { kept.has(mark) }) or dialog.confirm returned true
+claim before ours.switch_to(seen, _, _, _, carried) {
+  (every mark in seen?.finished else [] { carried.kept.has(mark) }) or dialog.confirm returned true
+}
+
+// Nor does one keep a mark over new wording without asking.
+claim before ours.switch_to(_, _, _, _, carried) {
+  carried.new_wording.is_empty() or dialog.confirm returned true
 }
 
 view Page() {

@@ -52,7 +52,7 @@ fn Reason.message(self) -> Text {
 pub data Loss { mark: Mark, reason: Reason }
 
 // A line for each manual and reason, such as "Arm in German and Polish: …".
-pub fn listed(lost: [Loss]) -> Text {
+fn listed(lost: [Loss]) -> Text {
   var groups = Map<(Manual, Reason), List<Language>>()
   for it in lost.sorted_by(it => Text(it.mark.manual)) {
     groups.get_or_insert((it.mark.manual, it.reason), []).push(it.mark.language)
@@ -63,7 +63,39 @@ pub fn listed(lost: [Loss]) -> Text {
     .join("\n\n")
 }
 
-pub data Carried { kept: List<Mark>, lost: List<Loss> }
+// A sentence that was added or reworded, and the languages that it will count as translated in.
+pub data NewWording { sentence: Sentence, languages: List<Language> }
+
+pub data Carried {
+  kept: List<Mark> = [],
+  lost: List<Loss> = [],
+  new_wording: List<NewWording> = [],
+}
+
+pub fn Carried.needs_asking(self) -> Bool { not @lost.is_empty() or not @new_wording.is_empty() }
+
+pub fn Carried.question(self) -> Text {
+  marks = "{@lost.size.with_noun("mark", "marks")} that can't be kept"
+  sentences =
+    @new_wording.size.with_noun("added or reworded sentence", "added or reworded sentences")
+  if @new_wording.is_empty() { return "Discard {marks}?" }
+  if @lost.is_empty() { return "Count {sentences} as translated?" }
+  "Discard {marks}, and count {sentences} as translated?"
+}
+
+pub fn Carried.details(self) -> Text {
+  var parts = List<Text>()
+  if not @lost.is_empty() { parts.push(listed(@lost)) }
+  if not @new_wording.is_empty() {
+    parts.push("Their manuals stay marked, so this wording won't be left to translate:")
+  }
+
+  for it in @new_wording {
+    parts.push("{it.sentence.name()} in {names_of(it.languages)}: {it.sentence.text}")
+  }
+
+  parts.join("\n\n")
+}
 
 // `loaded` is the release that the marks were made on, or none if it couldn't be read back.
 pub fn carry_over(finished: [Mark], loaded: Release?, corrected: Neighbors) -> Carried {
@@ -82,9 +114,63 @@ pub fn carry_over(finished: [Mark], loaded: Release?, corrected: Neighbors) -> C
         })
   }
 
+  // A kept mark covers no wording that it didn't cover before, unless that's named.
+  claim if loaded is some(earlier) {
+    is_all_new_wording(result.new_wording, result.kept, earlier, corrected.next)
+  }
+
   reviews = loaded.map(it => new_reviews(finished, it, corrected))
   lost = finished.filter_map(mark => loss_of(mark, corrected.next, reviews))
-  Carried { kept: finished.filter(mark => not lost.any(it => it.mark == mark)), lost }
+  kept = finished.filter(mark => not lost.any(it => it.mark == mark))
+  Carried {
+    kept,
+    lost,
+    new_wording: loaded.map(it => new_wording_in(corrected.next, it, kept)) else [],
+  }
+}
+
+spec fn is_new(now: Sentence, loaded: Release) -> Bool {
+  every was in loaded.sentences { not is_same_row(was, now) or was.text != now.text }
+}
+
+spec fn is_all_new_wording(
+  named: [NewWording],
+  kept: [Mark],
+  loaded: Release,
+  next: Release,
+) -> Bool {
+  (every it in named {
+    next.sentences.has(it.sentence)
+      and is_new(it.sentence, loaded)
+      and it.languages.size > 0
+      and it.languages == marked_in(it.sentence, kept, next)
+  })
+    and every now in next.sentences {
+      if is_new(now, loaded) and marked_in(now, kept, next).size > 0 {
+        named.any(it => it.sentence == now)
+      }
+    }
+}
+
+spec fn marked_in(now: Sentence, kept: [Mark], next: Release) -> [Language] {
+  next.languages.filter(language => kept.has(Mark { manual: now.manual, language }))
+}
+
+fn new_wording_in(next: Release, loaded: Release, kept: [Mark]) -> List<NewWording> {
+  claim is_all_new_wording(result, kept, loaded, next)
+
+  earlier = Set.of(loaded.sentences.map(it => (it.manual, it.id, it.text)))
+  prove every now in next.sentences {
+    earlier.has((now.manual, now.id, now.text)) != is_new(now, loaded)
+  }
+
+  next.sentences
+    .filter(it => not earlier.has((it.manual, it.id, it.text)))
+    .map(sentence => NewWording {
+      sentence,
+      languages: progress.finished_languages(kept, sentence.manual, next.languages),
+    })
+    .filter(it => not it.languages.is_empty())
 }
 
 spec fn is_named_in(next: Release, mark: Mark) -> Bool {

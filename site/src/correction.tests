@@ -18,8 +18,10 @@ fn corrected_to(next: Str, last: Str, finished: [Mark] = three_marks) -> Carried
 
 test "marks are kept whatever the order of rows and columns, and new names get none" {
   next = "Source,Id,Manual\nGo.,1,Cart\nKeep a gap of 5 mm.,2,Gripper\nWipe the lens.,2,Arm"
-  expect corrected_to(next, "Polish,French,Source,Id,Manual,German")
-    == Carried { kept: three_marks, lost: [] }
+  carried = corrected_to(next, "Polish,French,Source,Id,Manual,German")
+  expect carried.kept == three_marks and carried.lost == []
+  expect carried.new_wording.map(it => "{it.sentence.name()} {names_of(it.languages)}")
+    == ["Arm 2 Polish and German"]
 }
 
 test "a mark is lost with its manual or its language, whose names are compared exactly" {
@@ -57,15 +59,17 @@ test "so does a number that's put into a sentence that the last release doesn't 
 }
 
 test "other words, and sentences that bring no review, cost no mark" {
-  next = each(
-    next_csv.replace("the bolts to 30 Nm", "each bolt to 30 N·m"),
-    next_csv.replace("Arm,1,Tighten the bolts to 30 Nm.\n", ""),
-    next_csv.replace("Arm,1,", "Arm,9,"),
-    next_csv + "\nArm,4,Close the door.",
-    next_csv + "\nArm,4,Wait 10 seconds.",
-    next_csv + "\nCart,1,Tighten the bolts to 40 Nm.",
+  (next, asked) = each(
+    (next_csv.replace("the bolts to 30 Nm", "each bolt to 30 N·m"), "Arm 1"),
+    (next_csv.replace("Arm,1,Tighten the bolts to 30 Nm.\n", ""), ""),
+    (next_csv.replace("Arm,1,", "Arm,9,"), "Arm 9"),
+    (next_csv + "\nArm,4,Close the door.", "Arm 4"),
+    (next_csv + "\nArm,4,Wait 10 seconds.", "Arm 4"),
+    (next_csv + "\nCart,1,Tighten the bolts to 40 Nm.", ""),
   )
-  expect corrected_to(next, last_csv) == Carried { kept: three_marks, lost: [] }
+  carried = corrected_to(next, last_csv)
+  expect carried.kept == three_marks and carried.lost == []
+  expect carried.new_wording.map(it => it.sentence.name()).join(", ") == asked
 }
 
 test "a corrected last release costs a mark only if it brings a review that wasn't there" {

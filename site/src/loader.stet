@@ -3,11 +3,10 @@ import browser
 import icons { Icon }
 import uploads
 import widgets/dialog
-import ./correction { Loss }
+import ./correction { Carried }
 import ./dashboard
 import ./loading { Side }
 import ./ours { Texts }
-import ./progress { Mark }
 import ./shelf { Loaded }
 import ./worksheet
 
@@ -35,12 +34,12 @@ fn may_discard(loaded: Loaded?) -> Bool {
     )
 }
 
-fn may_drop(lost: [Loss]) -> Bool {
-  lost.is_empty()
+fn may_correct(carried: Carried) -> Bool {
+  not carried.needs_asking()
     or await dialog.confirm(
-      "Discard {lost.size.with_noun("mark", "marks")} that can't be kept?",
-      detail: correction.listed(lost),
-      accept: "Discard",
+      carried.question(),
+      detail: carried.details(),
+      accept: if carried.lost.is_empty() { "Count as translated" } else { "Discard" },
       is_destructive: true,
     )
 }
@@ -102,21 +101,21 @@ pub view Loader(on.close) {
     found = await ours.matched(
       earlier.map(it => correction.following(finished, it, release)) else release
     )
-    var kept = List<Mark>()
-    if not is_discarding {
-      carried = correction.carry_over(finished, earlier, found)
-      @is_matching = carried.lost.is_empty()
-      if not await may_drop(carried.lost) { return }
-      kept = carried.kept
+    carried = if is_discarding {
+      Carried {}
+    } else {
+      correction.carry_over(finished, earlier, found)
     }
 
+    @is_matching = not carried.needs_asking()
+    if not await may_correct(carried) { return }
     texts = Texts {
       next: next_bytes.utf8_lossy(),
       last: last_bytes.utf8_lossy(),
       translated: found.next.translated,
     }
 
-    if await ours.switch_to(seen, Files.name(next_file), found, texts, kept) {
+    if await ours.switch_to(seen, Files.name(next_file), found, texts, carried) {
       await on.close()
     } else {
       advice = if is_correction { "try again" } else { "replace them" }
@@ -153,9 +152,9 @@ pub view Loader(on.close) {
         "Keep our marks"
       </label>
       <small class="muted" id="keeping">
-        "For files that correct {loaded.name}. A marked manual stays finished, with any sentences "
-        "that were reworded or added, unless its numbers changed. You're asked before a mark is dropped. "
-        "Corrected numbers keep their reviews."
+        "For files that correct {loaded.name}. A marked manual stays finished unless its numbers "
+        "changed, and corrected numbers go to review. You're asked before a mark is dropped, or new "
+        "wording counts as translated."
       </small>
     }
     if @problem is some(message) {

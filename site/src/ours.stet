@@ -5,6 +5,7 @@ import json { Json }
 import page
 import storage
 import worker
+import ./correction { Carried }
 import ./loading
 import ./memory { Neighbors, Share }
 import ./progress { Mark }
@@ -86,12 +87,12 @@ pub fn switch_to(
   name: Text,
   found: Neighbors,
   texts: Texts,
-  finished: List<Mark>,
+  carried: Carried,
 ) -> Bool {
   fresh = Loaded {
     id: page.uuid(),
     name,
-    finished,
+    finished: carried.kept,
     has_corrected_numbers: found.next.has_corrected_numbers(),
   }
 
