@@ -1,0 +1,136 @@
+// Serves the built page, and drives it in Chromium.
+import assert from "node:assert/strict";
+import { spawn } from "node:child_process";
+import fs from "node:fs";
+import http from "node:http";
+import os from "node:os";
+import path from "node:path";
+import { setTimeout as sleep } from "node:timers/promises";
+
+const chromium = process.env.CHROME_PATH ?? process.env.PATH.split(path.delimiter)
+  .map((folder) => path.join(folder, "chromium")).find(fs.existsSync);
+if (!chromium) {
+  fs.writeFileSync(process.env.SKIP_FILE, "It needs Chromium.");
+  process.exit();
+}
+
+// Gives `script` a browser with a new profile, and tidies up afterwards.
+export async function withBrowser(script) {
+  const browser = new Browser();
+  const deadline = setTimeout(() => { browser.kill(); assert.fail("it took over ten minutes"); }, 600000);
+  await new Promise((done) => browser.server.listen(0, "127.0.0.1", done));
+  browser.start();
+  try {
+    await script(browser);
+  } finally {
+    await browser.kill();
+    clearTimeout(deadline);
+    browser.server.closeAllConnections();
+    browser.server.close();
+    // Chromium's helpers may still be writing there, which is no fault of the page's.
+    await fs.promises.rm(browser.folder, { recursive: true, maxRetries: 10 }).catch(console.warn);
+  }
+}
+
+const types = { ".html": "text/html", ".js": "text/javascript", ".css": "text/css" };
+
+class Browser {
+  folder = fs.mkdtempSync(path.join(os.tmpdir(), "translation-"));
+  server = http.createServer((request, response) => {
+    const file = path.join(process.env.SITE, request.url === "/" ? "index.html" : request.url);
+    if (!fs.existsSync(file)) return response.writeHead(404).end();
+    response.writeHead(200, { "content-type": types[path.extname(file)] ?? "" }).end(fs.readFileSync(file));
+  });
+
+  get origin() { return `http://127.0.0.1:${this.server.address().port}`; }
+
+  start() {
+    const flags = ["--headless", "--remote-debugging-pipe", `--user-data-dir=${this.folder}/profile`];
+    // Chromium's own sandbox doesn't start for root.
+    if (process.getuid() === 0) flags.push("--no-sandbox");
+    this.child = spawn(chromium, flags, { detached: true, stdio: ["ignore", "ignore", "ignore", "pipe", "pipe"] });
+    this.exited = new Promise((done) => this.child.on("exit", done));
+    const waiting = new Map(), [, , , requests, replies] = this.child.stdio;
+    let unread = "", sent = 0;
+    for (const pipe of [requests, replies]) pipe.on("error", () => {});
+    replies.setEncoding("utf8").on("data", (chunk) => {
+      const messages = (unread + chunk).split("\0");
+      unread = messages.pop();
+      for (const message of messages.map((it) => JSON.parse(it))) waiting.get(message.id)?.(message.result);
+    });
+    this.send = (method, params = {}, sessionId) => new Promise((done) => {
+      waiting.set(++sent, done);
+      requests.write(JSON.stringify({ id: sent, method, params, sessionId }) + "\0");
+    });
+  }
+
+  // Ends this browser and its helpers at once, as a crash would.
+  async kill() {
+    process.kill(-this.child.pid, "SIGKILL");
+    await this.exited;
+  }
+
+  async openWindow() {
+    const { targetId } = await this.send("Target.createTarget", { url: this.origin, newWindow: true });
+    const { sessionId } = await this.send("Target.attachToTarget", { targetId, flatten: true });
+    const page = new Page(this, sessionId);
+    await page.waitFor(".total, .alert");
+    return page;
+  }
+}
+
+// Code that finds a button by its label.
+export const button = (label) => `[...document.querySelectorAll("button")]
+  .find((it) => (it.ariaLabel ?? it.textContent) === ${JSON.stringify(label)})`;
+
+class Page {
+  constructor(browser, sessionId) {
+    this.browser = browser;
+    this.send = (method, params) => browser.send(method, params, sessionId);
+  }
+
+  async evaluate(expression) {
+    const reply = await this.send("Runtime.evaluate", { expression, awaitPromise: true, returnByValue: true });
+    assert.equal(reply?.exceptionDetails?.exception.description, undefined, expression);
+    return reply?.result.value;
+  }
+
+  async texts(selector) {
+    return await this.evaluate(`[...document.querySelectorAll(${JSON.stringify(selector)})].map((it) => it.textContent)`) ?? [];
+  }
+
+  async text(selector) { return (await this.texts(selector))[0]; }
+
+  click(label) { return this.evaluate(`${button(label)}.click()`); }
+
+  // Waits until the page has drawn something that matches.
+  async waitFor(selector) {
+    for (const end = Date.now() + 120000; (await this.text(selector)) === undefined; await sleep(10)) {
+      if (Date.now() > end) assert.fail(`nothing matches ${selector}: ${await this.text("body")}`);
+    }
+    await this.evaluate("new Promise((done) => requestAnimationFrame(() => setTimeout(done)))");
+  }
+
+  async reload() {
+    await this.evaluate(`document.body.classList.add("leaving")`);
+    await this.send("Page.reload");
+    await this.waitFor("body:not(.leaving) :is(.total, .alert)");
+  }
+
+  // Opens the dialog, and gives it both files.
+  async chooseFiles({ next, last, name = "next.csv" }, { isCorrection = false } = {}) {
+    await this.click("Load our manuals");
+    await this.waitFor(".loader");
+    const folder = fs.mkdtempSync(path.join(this.browser.folder, "files-"));
+    for (const [side, file, text] of [["next", name, next], ["last", "last.csv", last]]) {
+      fs.writeFileSync(path.join(folder, file), text);
+      const { result } = await this.send("Runtime.evaluate", { expression: `document.querySelector("#file-${side} input")` });
+      await this.send("DOM.setFileInputFiles", { objectId: result.objectId, files: [path.join(folder, file)] });
+    }
+    if (isCorrection) await this.evaluate(`document.querySelector(".loader [type=checkbox]").click()`);
+    await this.waitFor(".loader .primary:enabled");
+  }
+
+  // Waits until a load has ended, been refused or asked something.
+  waitForLoad() { return this.waitFor("body:not(:has(.loader)) .total, .loader .alert, dialog.confirm"); }
+}
