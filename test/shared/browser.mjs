@@ -37,6 +37,7 @@ const types = { ".html": "text/html", ".js": "text/javascript", ".css": "text/cs
 class Browser {
   folder = fs.mkdtempSync(path.join(os.tmpdir(), "translation-"));
   server = http.createServer((request, response) => {
+    if (request.url === "/freeze") return this.onFreeze(() => response.end());
     const file = path.join(process.env.SITE, request.url === "/" ? "index.html" : request.url);
     if (!fs.existsSync(file)) return response.writeHead(404).end();
     response.writeHead(200, { "content-type": types[path.extname(file)] ?? "" }).end(fs.readFileSync(file));
@@ -70,6 +71,9 @@ class Browser {
     await this.exited;
   }
 
+  // Resolves when a page next runs `freeze`, with a function that lets it go on.
+  nextFreeze() { return new Promise((done) => (this.onFreeze = done)); }
+
   async openWindow() {
     const { targetId } = await this.send("Target.createTarget", { url: this.origin, newWindow: true });
     const { sessionId } = await this.send("Target.attachToTarget", { targetId, flatten: true });
@@ -78,6 +82,9 @@ class Browser {
     return page;
   }
 }
+
+// Code that keeps its page as busy as a large release would, for just as long as the script wants.
+export const freeze = `{ const it = new XMLHttpRequest(); it.open("GET", "/freeze", false); it.send(); }`;
 
 // Code that finds a button by its label.
 export const button = (label) => `[...document.querySelectorAll("button")]
@@ -133,4 +140,34 @@ class Page {
 
   // Waits until a load has ended, been refused or asked something.
   waitForLoad() { return this.waitFor("body:not(:has(.loader)) .total, .loader .alert, dialog.confirm"); }
+
+  // Loads the files, and says yes to any question.
+  async load(files, options) {
+    await this.chooseFiles(files, options);
+    await this.click("Load");
+    await this.waitForLoad();
+    if (await this.text("dialog.confirm")) await this.click("Discard");
+    await this.waitFor("body:not(:has(.loader)) .total, .loader .alert");
+  }
+
+  // Waits until the page has had nothing in hand, and nothing new to show, for a while.
+  async settle(quiet = 300) {
+    for (let before, since; !(Date.now() - since > quiet); await sleep(30)) {
+      await this.waitFor("body:not(:has(.spinner))");
+      const now = await this.text("body");
+      if (now !== before) [before, since] = [now, Date.now()];
+    }
+  }
+
+  async mark(...manuals) {
+    for (const manual of manuals) {
+      await this.click(`Mark ${manual} translated`);
+      await this.settle(50);
+    }
+  }
+
+  // The release's name, and the manuals that have a mark.
+  async shown() {
+    return { name: (await this.text("hgroup p")).split(" · ")[1], finished: await this.texts(".marks b") };
+  }
 }

@@ -40,3 +40,9 @@ export function largeRelease(shape) {
   }
   return { next: next.join("\n"), last: last.join("\n") };
 }
+
+// One sentence in each of the manuals M0 to M11, which all save the same and so stay in order.
+export const smallRelease = {
+  next: "Manual,Id,Source" + run(12, (_, at) => `\nM${at},1,Close the door.`),
+  last: "Manual,Id,Source,German,Polish",
+};
