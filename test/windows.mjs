@@ -2,8 +2,9 @@
 // Two windows change one loaded release, while one of them is too busy to hear of the other. Only a
 // real browser shows this, since each of its windows has a copy of what's stored.
 import assert from "node:assert/strict";
+import { setTimeout as sleep } from "node:timers/promises";
 import { button, freeze, withBrowser } from "./shared/browser.mjs";
-import { smallRelease } from "./shared/releases.mjs";
+import { below, pick, smallRelease } from "./shared/releases.mjs";
 
 await withBrowser(async (browser) => {
   const [a, b] = [await browser.openWindow(), await browser.openWindow()];
@@ -16,14 +17,12 @@ await withBrowser(async (browser) => {
   }
 
   // Both windows show this, before a reload and after it.
-  async function expectEverywhere(expected) {
-    for (const page of [a, b]) {
-      await page.settle();
-      assert.deepEqual(await page.shown(), expected);
-      await page.reload();
-      assert.deepEqual(await page.shown(), expected);
-    }
-  }
+  const expectEverywhere = (expected) => Promise.all([a, b].map(async (page) => {
+    await page.settle();
+    assert.deepEqual(await page.shown(), expected);
+    await page.reload();
+    assert.deepEqual(await page.shown(), expected);
+  }));
 
   // The owner's case. A's change is saved while B is busy, and then B marks M5.
   for (const [inA, name, finished] of [
@@ -40,5 +39,41 @@ await withBrowser(async (browser) => {
     await b.settle();
     const isRefused = (await b.text("body")).includes("M5 wasn't marked");
     await expectEverywhere({ name, finished: isRefused ? finished : [...finished, "M5"] });
+  }
+
+  // Any two changes, with B busy from just before its own or from any moment within it. Each one
+  // takes effect unless its window says that it didn't, and nothing else changes.
+  await startAfresh();
+  const manuals = Array.from({ length: 12 }, (_, at) => `M${at}`);
+  let expected = await a.shown();
+  for (let round = 0; round < 12; round++) {
+    const changes = [];
+    for (const [page, own] of [[a, ["M1", "M2", "M3"]], [b, ["M4", "M5"]]]) {
+      const manual = pick(own), isMarked = expected.finished.includes(manual);
+      if (below(3)) {
+        const label = isMarked ? `Put ${manual} back` : `Mark ${manual} translated`;
+        const apply = () => (expected.finished = manuals.filter((it) => it === manual ? !isMarked : expected.finished.includes(it)));
+        changes.push({ page, label, apply });
+      } else {
+        const name = `fixed-${round}.csv`;
+        await page.chooseFiles({ ...smallRelease, name }, { isCorrection: true });
+        changes.push({ page, label: "Load", apply: () => (expected.name = name) });
+      }
+    }
+
+    const [inA, inB] = changes, delay = pick([undefined, below(20), below(80)]);
+    const frozen = browser.nextFreeze(), click = `${button(inB.label)}.click();`;
+    b.evaluate(delay === undefined ? freeze + click : `${click} void setTimeout(() => ${freeze}, ${delay})`);
+    const release = await frozen;
+    await a.click(inA.label);
+    // A may have to wait for B, if that's in the middle of saving.
+    await Promise.race([a.settle(), sleep(1000)]);
+    release();
+    await Promise.all([a.settle(), b.settle()]);
+    for (const { page, apply } of changes) {
+      if (!/Nothing was loaded|wasn't marked|wasn't put back/.test(await page.text("body"))) apply();
+    }
+    console.log(`${inA.label} in A, and ${inB.label} in B, busy after ${delay} ms`);
+    await expectEverywhere(expected);
   }
 });

@@ -71,6 +71,11 @@ class Browser {
     await this.exited;
   }
 
+  async quit() {
+    this.send("Browser.close");
+    await this.exited;
+  }
+
   // Resolves when a page next runs `freeze`, with a function that lets it go on.
   nextFreeze() { return new Promise((done) => (this.onFreeze = done)); }
 
