@@ -79,6 +79,12 @@ class Browser {
   // Resolves when a page next runs `freeze`, with a function that lets it go on.
   nextFreeze() { return new Promise((done) => (this.onFreeze = done)); }
 
+  // After `kill` or `quit`, starts again with the same profile.
+  reopen() {
+    this.start();
+    return this.openWindow();
+  }
+
   async openWindow() {
     const { targetId } = await this.send("Target.createTarget", { url: this.origin, newWindow: true });
     const { sessionId } = await this.send("Target.attachToTarget", { targetId, flatten: true });
@@ -170,6 +176,16 @@ class Page {
       await this.settle(50);
     }
   }
+
+  // Where the owner's cases start.
+  async markArmInGerman() {
+    await this.click("German");
+    await this.mark("Arm");
+    await this.click("Clear selection");
+  }
+
+  // The work that's left, each manual's marks, and any warning.
+  async summary() { return (await this.texts(".total strong, .marks, .alert")).join("; "); }
 
   // The release's name, and the manuals that have a mark.
   async shown() {

@@ -46,3 +46,27 @@ export const smallRelease = {
   next: "Manual,Id,Source" + run(12, (_, at) => `\nM${at},1,Close the door.`),
   last: "Manual,Id,Source,German,Polish",
 };
+
+// The two files of the owner's cases.
+export const ownersRelease = {
+  next: `Manual,Id,Source
+Arm,1,Tighten the bolts to 30 Nm.
+Gripper,1,Wipe the lens with a dry cloth.
+Arm,2,Wipe the lens with a dry cloth.
+Arm,3,"Stop the arm, then open the door."
+Gripper,2,Keep a gap of 5 mm.
+Gripper,3,Wipe the lens with a soft cloth.`,
+  last: `Manual,Id,Source,German,Polish
+Arm,1,Tighten the bolts to 25 Nm.,Die Schrauben mit 25 Nm anziehen.,
+Arm,3,"Stop the arm, then open the door.","Den Arm anhalten, dann die Tür öffnen.",
+Gripper,2,Keep a gap of 8 mm.,,
+Cart,7,Keep a gap of 5 mm.,5 mm Abstand halten.,`,
+};
+
+// The same, with a million random letters in one translation.
+export const bulkyRelease = () => ({
+  ...ownersRelease,
+  last: `${ownersRelease.last}\nCart,8,Push the cart.,${run(1e6, () => pick("abcdefghijklmnopqrstuvwxyz"))},`,
+});
+
+export const withDryCloth = (files) => ({ ...files, next: files.next.replace("soft", "dry") });
