@@ -25,3 +25,28 @@ await withRoomFor(1.5, async (page) => {
   await page.reload();
   assert.equal(await page.summary(), "169; Arm: German");
 });
+
+// However much room there is, a reload brings back one release whole. It's the later one unless the
+// page said otherwise.
+for (const releases of [0.5, 1.02, 1.9, 3]) {
+  await withRoomFor(releases, async (page) => {
+    let saved = "169; Arm: German";
+    for (const [isCorrection, later] of [[true, "128; Arm: German"], [false, "181"]]) {
+      await page.load(withDryCloth(files), { isCorrection });
+      const shown = await page.summary();
+      console.log(releases, shown);
+      if (await page.text(".alert")) assert(releases < 3 && shown.endsWith(isCorrection ? saved : later));
+      else assert.equal(shown, saved = later);
+      await page.reload();
+      assert.equal(await page.summary(), saved);
+    }
+
+    // Room can always be made.
+    await page.click("Back to the demo");
+    await page.waitFor("dialog.confirm, .segmented");
+    if (await page.text("dialog.confirm")) await page.click("Discard");
+    await page.waitFor(".segmented");
+    await page.reload();
+    assert.match(await page.text("hgroup p"), /invented release/);
+  });
+}
