@@ -1,6 +1,7 @@
 import browser
 import icons { Icon }
 import widgets/dialog
+import widgets/toasts
 import ./charts { Charts }
 import ./dashboard
 import ./fonts { DeviceFonts, Fonts }
@@ -11,9 +12,10 @@ import ./planner { Planner }
 import ./rate_card { RateCard }
 import ./sentences { Sentences }
 import ./summary { Summary }
+import ./vault { BrowserVault, Vault }
 import ./worksheet
 
-with Fonts = DeviceFonts {}
+with Fonts = DeviceFonts {}, Vault = BrowserVault {}
 
 // No load finishes anything that wasn't finished, or loses a mark without asking.
 claim before ours.switch_to(seen, _, _, _, carried) {
@@ -31,7 +33,7 @@ claim before ours.switch_to(_, _, _, _, carried) {
 
 view Page() {
   <main class="dashboard">
-    <Masthead/>
+    if ours.stage != :opening { <Masthead/> }
     if not ours.is_kept {
       <p class="alert warning" role="alert">
         if dashboard.is_demo {
@@ -42,6 +44,7 @@ view Page() {
       </p>
     }
     match ours.stage {
+      :opening => <p role="status">"Opening…"</p>
       :demo | :ready => <Estimate key={ours.id else ""}/>
       :matching => <section class="panel"><loader.Matching/></section>
       :unreadable => <p class="alert danger" role="alert">
@@ -50,6 +53,7 @@ view Page() {
     }
   </main>
   <dialog.ConfirmDialog/>
+  <toasts.ToastList/>
 }
 
 view Estimate() {

@@ -2,11 +2,12 @@ import csv
 import test_tabs { css, open_tab }
 import ./named
 import ./fake_fonts { FakeFonts }
+import ./fake_vault { FakeVault }
 import ./model
 import ./progress { Mark }
 import ./rates { Rates }
 
-with test_tabs, Fonts = FakeFonts {}
+with test_tabs, Fonts = FakeFonts {}, Vault = FakeVault {}
 
 test "another release and another source language are each sized afresh" {
   tab = open_tab("/")

@@ -2,11 +2,13 @@ import test_tabs { BrowserTab, css, open_tab }
 import ./demo
 import ./named
 import ./fake_fonts { FakeFonts }
+import ./fake_vault { FakeVault }
 import ./fonts { Fonts }
 import ./model { Entry, first_entries, first_release }
 import ./rates { Rates }
+import ./vault { Vault }
 
-with test_tabs, Fonts = FakeFonts {}
+with test_tabs, Fonts = FakeFonts {}, Vault = FakeVault {}
 
 fn figure(entries: [Entry]) -> Text {
   "{entries.sum(it => it.work).with_commas()} / {entries.sum(it => it.characters()).with_commas()}"

@@ -3,10 +3,12 @@
 import test_tabs { BrowserTab, css, open_tab, wait }
 import ./cases { last_csv, next_csv }
 import ./fake_fonts { FakeFonts }
+import ./fake_vault { FakeVault }
 import ./fonts { Fonts }
 import ./steps { discard, expect_left, load, load_correction, press, question, with_arm_in_german }
+import ./vault { Vault }
 
-with test_tabs, Fonts = FakeFonts {}
+with test_tabs, Fonts = FakeFonts {}, Vault = FakeVault {}
 
 const at_25_nm = next_csv.replace("30 Nm", "25 Nm")
 

@@ -1,6 +1,7 @@
 // What the person has chosen, and the estimate that follows from it.
 import json { Json }
 import storage
+import widgets/toasts
 import ./backlog { Backlog }
 import ./demo { DemoLanguage, DemoManual }
 import ./estimate
@@ -150,20 +151,34 @@ pub fn invent_another() {
   })
 }
 
-pub fn mark_translated(manual: Manual) {
+pub action mark_translated(manual: Manual) {
+  overlap if running
+
   (languages, picks) = (@targets, @chosen)
-  change_marks(marks => progress.marked(marks, manual, languages, picks))
+  if not await change_marks(marks => progress.marked(marks, manual, languages, picks)) {
+    refuse("{manual} wasn't marked")
+  }
 }
 
-pub fn put_back(manual: Manual) {
+pub action put_back(manual: Manual) {
+  overlap if running
+
   (languages, picks) = (@targets, @chosen)
-  change_marks(marks => progress.put_back(marks, manual, languages, picks))
+  if not await change_marks(marks => progress.put_back(marks, manual, languages, picks)) {
+    refuse("{manual} wasn't put back")
+  }
 }
 
-fn change_marks(change: pure fn(List<Mark>) -> List<Mark>) {
-  if not @is_demo { return ours.change_marks(change) }
+fn refuse(what: Str) {
+  toasts.show("{what}, because another tab has changed the release.", kind: :warning, duration: 0s)
+}
 
-  // Another tab may have moved on, and this one not have heard yet.
+// Returns false if another tab has moved on, and this one hadn't heard yet.
+fn change_marks(change: pure fn(List<Mark>) -> List<Mark>) -> Bool {
+  if ours.id is some(id) { return await ours.change_marks(id, change) }
   shown = @seed
-  @saved.change(it => if it.seed == shown { it.finished = change(it.finished) })
+  @saved.change(it => {
+    if it.seed == shown { it.finished = change(it.finished) }
+    it.seed == shown
+  })
 }

@@ -1,9 +1,11 @@
 import test_tabs { css, open_tab }
 import ./cases
 import ./fake_fonts { FakeFonts }
+import ./fake_vault { FakeVault }
 import ./steps { load }
+import ./vault { Vault }
 
-with test_tabs, Fonts = FakeFonts { has_japanese: false }
+with test_tabs, Fonts = FakeFonts { has_japanese: false }, Vault = FakeVault {}
 
 test "a device with no Japanese font starts from English, and is warned about Japanese" {
   tab = open_tab("/")

@@ -4,10 +4,12 @@ import csv
 import random { Rng }
 import test_tabs { BrowserTab, css, open_tab, wait }
 import ./fake_fonts { FakeFonts }
+import ./fake_vault { FakeVault }
 import ./fonts { Fonts }
 import ./steps { choose_files, load, press }
+import ./vault { Vault }
 
-with test_tabs, Fonts = FakeFonts {}
+with test_tabs, Fonts = FakeFonts {}, Vault = FakeVault {}
 
 // No row is like another, and there's no last release, so only a correction can bring a review.
 table Row | manual: Str | words: Str {

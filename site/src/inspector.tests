@@ -1,10 +1,12 @@
 import test_tabs { BrowserTab, css, open_tab, role }
 import ./named
 import ./fake_fonts { FakeFonts }
+import ./fake_vault { FakeVault }
 import ./fonts { Fonts }
 import ./model { first_entries }
+import ./vault { Vault }
 
-with test_tabs, Fonts = FakeFonts {}
+with test_tabs, Fonts = FakeFonts {}, Vault = FakeVault {}
 
 fn inspect(tab: BrowserTab, id: Str, language: Str) {
   tab.type("Find a sentence", id)

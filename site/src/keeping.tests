@@ -2,13 +2,15 @@
 import test_tabs { BrowserTab, css, open_tab, wait }
 import ./cases { last_csv, next_csv }
 import ./fake_fonts { FakeFonts }
+import ./fake_vault { FakeVault }
 import ./fonts { Fonts }
 import ./steps {
   choose_files, discard, expect_left, load, load_correction, loaded_tab, press, question,
   with_arm_in_german,
 }
+import ./vault { Vault }
 
-with test_tabs, Fonts = FakeFonts {}
+with test_tabs, Fonts = FakeFonts {}, Vault = FakeVault {}
 
 fn with_arm_everywhere() -> BrowserTab {
   tab = loaded_tab()
@@ -152,7 +154,7 @@ test "a number that's corrected in a marked manual goes to review" {
 test "a correction that's canceled while it's matching, or declined, changes nothing that's kept" {
   tab = with_arm_in_german()
   tab.click("Polish")
-  (screen, stored) = (tab.screen(), tab.stored(:local, "our-manuals"))
+  (screen, stored) = (tab.screen(), Vault.on_shelf)
   choose_files(tab, next_csv.replace("30 Nm", "35 Nm"), last_csv)
   press(tab, ["Keep our marks", "Load"])
   expect tab.has_text(css(".loader"), "Matching the sentences")
@@ -165,7 +167,7 @@ test "a correction that's canceled while it's matching, or declined, changes not
 
   tab.click("Cancel")
   wait(1s)
-  expect tab.screen() == screen and tab.stored(:local, "our-manuals") == stored
+  expect tab.screen() == screen and Vault.on_shelf == stored
 }
 
 test "a box that's ticked and then unticked keeps nothing" {
@@ -187,18 +189,10 @@ test "a correction can be loaded while the page is still matching after a reload
   expect tab.has_text(css("hgroup"), "fixed.csv")
 }
 
-test "a release that the browser couldn't keep can be corrected until a reload, and then asks" {
-  tab = open_tab("/")
-  tab.set_storage_full(true)
-  load(tab, next_csv, last_csv)
-  press(tab, ["German", "Mark Arm translated"])
-  load_correction(tab, next_csv, last_csv)
-  expect_settled(tab, ["Arm: German"])
-  expect tab.has_text(css(".alert"), "couldn't keep this release or its marks")
-
-  // Now its marks are saved, but its files still aren't.
-  tab.set_storage_full(false)
+test "a correction of a release that can't be read back asks before it drops every mark" {
+  tab = with_arm_in_german()
   tab.click("Mark Gripper translated")
+  Vault.files.clear()
   tab.reload()
   wait(1s)
   load_correction(tab, next_csv, last_csv)

@@ -48,7 +48,7 @@ pub action back_to_the_demo() {
   skip if running
 
   seen = ours.loaded
-  if await may_discard(seen) { ours.discard(seen) }
+  if await may_discard(seen) { await ours.discard(seen) }
 }
 
 fn download_samples() {
@@ -62,6 +62,7 @@ pub view Loader(on.close) {
   var last: File? = none
   var problem: Text? = none
   var is_matching = false
+  var is_saving = false
 
   // The load that "Keep our marks" was ticked for, since another tab may put another in its place.
   var ticked_for: Text? = none
@@ -115,7 +116,9 @@ pub view Loader(on.close) {
       translated: found.next.translated,
     }
 
-    if await ours.switch_to(seen, Files.name(next_file), found, texts, carried) {
+    @is_saving = true
+    on_exit(() => @is_saving = false)
+    if await ours.switch_to(seen, Files.name(next_file), found, texts, carried) is :done {
       await on.close()
     } else {
       advice = if is_correction { "try again" } else { "replace them" }
@@ -123,7 +126,9 @@ pub view Loader(on.close) {
     }
   }
 
+  // Once it's being saved, it can't be taken back.
   fn cancel() {
+    if @is_saving { return }
     load.stop()
     on.close()
   }
@@ -170,7 +175,7 @@ pub view Loader(on.close) {
         <Icon name={icons.download}/>"Sample files"
       </button>
       <span class="row end">
-        <button on.click={cancel()}>"Cancel"</button>
+        <button disabled={@is_saving} on.click={cancel()}>"Cancel"</button>
         <button class="primary" disabled={@next is none or @last is none} on.click={load()}>
           "Load"
         </button>

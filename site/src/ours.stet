@@ -5,38 +5,58 @@ import json { Json }
 import page
 import storage
 import worker
+import widgets/toasts
 import ./correction { Carried }
 import ./loading
 import ./memory { Neighbors, Share }
 import ./progress { Mark }
 import ./release { Release, Translated }
 import ./shelf { Loaded, Shelf }
+import ./vault { Contents, Vault }
 
-// The two files' text, and what was translated before each correction. It can be too large for a
-// slot, so it's stored as a file, under its load's id. It's read and matched again each time that
-// the page opens.
+// The two files' text, and what was translated before each correction. It's read and matched again
+// each time that the page opens.
 pub data Texts { next: Text, last: Text, translated: List<Translated> = [] }
 
 Texts is Json { is_saved = true }
 
-const slot_key = "our-manuals"
-const folder = "our-manuals/"
+// Earlier versions of the page kept the shelf in this slot, and the files in this folder. The slot
+// counts until the vault has a shelf, and both stay until their release is replaced.
+const old_slot_key = "our-manuals"
+const old_folder = "our-manuals/"
 
-live saved = storage.slot(slot_key, Shelf {}, shows_notice: false)
+live old_slot = storage.slot(old_slot_key, Shelf {}, shows_notice: false)
+
+// The vault's shelf as this tab last heard of it, once it has.
+var stored: Text? = none
+var has_heard = false
+
+// This tab's own shelf, while it has a change that couldn't be saved.
+var unsaved: Shelf? = none
+
+// It's none if it can't be read.
+live saved: Shelf? = match @stored {
+  some(text) => json.decode_saved<Shelf>(text) catch _ { none }
+  none => if @old_slot.is_unreadable { none } else { @old_slot.value }
+}
+
+live shown = @unsaved else @saved
 
 // What this tab made of one load. It has no `neighbors` if the files couldn't be read back.
-data Opened { id: Text, neighbors: Neighbors?, is_stored: Bool }
+data Opened { id: Text, neighbors: Neighbors? }
 
 var opened: Opened? = none
 
-pub type Stage = demo | matching | ready | unreadable
+pub type Stage = opening | demo | matching | ready | unreadable
 
-pub live loaded = @saved.value.loaded
+pub live loaded = if @has_heard { @shown?.loaded } else { none }
 pub live id = @loaded?.id
 pub live neighbors = if @opened is some(it) and it.id == @id { it.neighbors } else { none }
 
-pub live stage: Stage = if @loaded is none {
-  if @saved.is_unreadable { :unreadable } else { :demo }
+pub live stage: Stage = if not @has_heard {
+  :opening
+} else if @loaded is none {
+  if @shown is none { :unreadable } else { :demo }
 } else if @opened?.id != @id {
   :matching
 } else if @neighbors is none {
@@ -45,7 +65,34 @@ pub live stage: Stage = if @loaded is none {
   :ready
 }
 
-pub live is_kept = not @saved.has_failed and (@stage != :ready or @opened?.is_stored == true)
+pub live is_kept = @unsaved is none
+
+// The vault tells no other tab of a change, so each save also changes this key.
+const bell_key = "our-manuals-changed"
+
+live other_tabs = storage.watch(bell_key, on.outside_change: look_in_vault())
+
+task look_at_first { look_in_vault() }
+
+action look_in_vault() {
+  queue if running
+
+  if await Vault.shelf() is :found(text) { hear(text) }
+  @has_heard = true
+}
+
+fn hear(text: Text?) {
+  if text == @stored { return }
+  if @unsaved is not none {
+    toasts.show(
+      "Another tab has changed the release or its marks, in place of what this one couldn't save.",
+      kind: :warning,
+      duration: 0s,
+    )
+  }
+
+  (@stored, @unsaved) = (text, none)
+}
 
 // This follows a reload, and a load in another tab.
 task reopen {
@@ -55,14 +102,19 @@ task reopen {
   @opened = none
   wanted = @id else return
   found = if await read_back(wanted) is some(next) { some(await matched(next)) } else { none }
-  @opened = Opened { id: wanted, neighbors: found, is_stored: true }
+  @opened = Opened { id: wanted, neighbors: found }
 }
 
 fn read_back(wanted: Str) -> Release? {
-  :found(file) = await Storage.get_file(folder + wanted) else return none
-  texts = json.decode_saved<Texts>(try await Files.read_bytes(file)) catch _ { return none }
+  texts = json.decode_saved<Texts>(try await saved_texts(wanted)) catch _ { return none }
   next = loading.read_release(texts.next, texts.last) catch _ { return none }
   next.remembering(texts.translated)
+}
+
+fn saved_texts(wanted: Str) -> Text? {
+  if await Vault.texts(wanted) is :found(some(text)) { return text }
+  :found(file) = await Storage.get_file(old_folder + wanted) else return none
+  await Files.read_text(file)
 }
 
 // It's none if the files can't be read back. This doesn't wait for them to be matched.
@@ -80,15 +132,58 @@ pub fn matched(next: Release) -> Neighbors {
   Neighbors(next, shares: shares.filter_map(it => it))
 }
 
-// Stores the release, and only then puts it and its marks in the place of `seen`, in one step.
-// Returns false if another tab has changed that meanwhile.
+// It's :overtaken if another tab has changed what the change was meant for.
+pub type Outcome = done | overtaken
+
+// Makes a change to the latest shelf, which is the only way that it's ever written. A change that
+// can't be stored is still shown in this tab.
+fn save(contents: Contents, change: pure fn(edit Shelf) -> Bool) -> Outcome {
+  loop {
+    var next = copy (@shown else Shelf {})
+    if not change(edit next) { return :overtaken }
+    text = if next.loaded is none { none } else { some(json.encode(next)) }
+
+    // Marks without their files would take the place of a release that's whole.
+    if contents is :keep and not is_saved(next.loaded) { return show_unsaved(next) }
+    match await Vault.swap(@stored, text, contents) {
+      :saved => {
+        if contents is not :keep { erase_old_copies() }
+        _ = Storage.set(:local, bell_key, page.uuid())
+        (@stored, @unsaved) = (text, none)
+        return :done
+      }
+      :changed(latest) => hear(latest)
+      :failed(_) => return show_unsaved(next)
+      :malformed | :canceled | :timed_out => panic("the vault always answers")
+    }
+  }
+}
+
+fn is_saved(wanted: Loaded?) -> Bool { wanted is some(it) and @saved?.loaded?.id == it.id }
+
+fn show_unsaved(next: Shelf) -> Outcome {
+  @unsaved = if next == @saved { none } else { next }
+  :done
+}
+
+action erase_old_copies() {
+  queue if running
+
+  _ = Storage.set(:local, old_slot_key, none)
+  @old_slot.read_again()
+  for (key, _) in await Storage.files(old_folder) else return {
+    _ = await Storage.set_file(key, none)
+  }
+}
+
+// Puts the release and its marks in the place of `seen`, in one step.
 pub fn switch_to(
   seen: Loaded?,
   name: Text,
   found: Neighbors,
   texts: Texts,
   carried: Carried,
-) -> Bool {
+) -> Outcome {
   fresh = Loaded {
     id: page.uuid(),
     name,
@@ -96,35 +191,14 @@ pub fn switch_to(
     has_corrected_numbers: found.next.has_corrected_numbers(),
   }
 
-  is_stored = await Storage.set_file(folder + fresh.id, File([json.encode(texts)], "manuals.json"))
-  is_loaded = @saved.change(it => it.replace(seen, fresh))
-  if is_loaded {
-    @opened = Opened { id: fresh.id, neighbors: found, is_stored }
-  }
-
-  erase_other_files()
-  is_loaded
+  outcome = await save(:replace(fresh.id, json.encode(texts)), it => it.replace(seen, fresh))
+  if outcome is :done { @opened = Opened { id: fresh.id, neighbors: found } }
+  outcome
 }
 
-pub fn discard(seen: Loaded?) {
-  if not @saved.change(it => it.replace(seen, none)) { return }
+pub fn discard(seen: Loaded?) { _ = await save(:erase, it => it.replace(seen, none)) }
 
-  // A slot that can't be read seems empty already, so that change saved nothing.
-  if @saved.is_unreadable { _ = Storage.set(:local, slot_key, none) }
-  erase_other_files()
-}
-
-action erase_other_files() {
-  queue if running
-
-  for (key, _) in await Storage.files(folder) else return {
-    // If the slot couldn't be saved, a reload will ask for the earlier files.
-    if @saved.has_failed { return }
-    if key != folder + (@id else "") { _ = await Storage.set_file(key, none) }
-  }
-}
-
-pub fn change_marks(change: pure fn(List<Mark>) -> List<Mark>) {
-  shown = @id else return
-  @saved.change(it => it.change_marks(shown, change))
+// Returns false if the release with this id is no longer the one that's loaded.
+pub fn change_marks(meant: Text, change: pure fn(List<Mark>) -> List<Mark>) -> Bool {
+  await save(:keep, it => it.change_marks(meant, change)) is :done
 }

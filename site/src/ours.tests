@@ -1,6 +1,8 @@
+// Most of these use the browser's own storage. Those that look inside it, or damage it, use a fake.
 import test_tabs { BrowserTab, css, open_tab, role, wait }
 import ./cases { copies, last_csv, next_csv, nothing_in_german }
 import ./fake_fonts { FakeFonts }
+import ./fake_vault { FakeVault }
 import ./fonts { Fonts }
 import ./steps { choose_files, expect_left, load, loaded_tab, press }
 
@@ -11,9 +13,8 @@ fn reload(tab: BrowserTab) {
   wait(1s)
 }
 
-fn file_key(tab: BrowserTab) -> Text {
-  kept = json.decode_saved<Shelf>(tab.stored(:local, "our-manuals") else "")
-  folder + (kept.loaded?.id else panic("a release is loaded"))
+fn id_on(shelf: Text?) -> Text {
+  json.decode_saved<Shelf>(shelf else "").loaded?.id else panic("a release is loaded")
 }
 
 test "a loaded release and its marks outlast a reload" {
@@ -46,15 +47,15 @@ test "a refused load changes nothing that's kept" {
   expect_left(tab, "169", 3)
 }
 
-test "a discarded release is erased, and doesn't come back" {
+test "a discarded release is erased, and doesn't come back" with Vault = FakeVault {} {
   tab = loaded_tab()
-  first = file_key(tab)
+  first = id_on(Vault.on_shelf)
   load(tab, copies(1, "Go."), nothing_in_german)
-  second = file_key(tab)
-  expect tab.stored_file(first) is none and tab.stored_file(second) is not none
+  second = id_on(Vault.on_shelf)
+  expect first != second and Vault.files.keys() == [second]
   tab.click("Back to the demo")
   reload(tab)
-  expect tab.stored_file(second) is none and tab.is_visible("Invent another")
+  expect Vault.files.is_empty() and tab.is_visible("Invent another")
 }
 
 test "a release that can't be kept is sized with a warning, and the earlier one isn't damaged" {
@@ -76,6 +77,22 @@ test "the warning stays if the marks can be kept, but the files weren't" {
   expect tab.has_text(role(:alert), "couldn't keep this release or its marks")
 }
 
+test "a release that the browser couldn't keep can be corrected until a reload" {
+  tab = open_tab("/")
+  tab.set_storage_full(true)
+  load(tab, next_csv, last_csv)
+  press(tab, ["German", "Mark Arm translated"])
+  steps.load_correction(tab, next_csv, last_csv)
+  expect tab.count(css("dialog")) == 0 and tab.texts(css(".pick, .marks")) == ["Arm: German"]
+  expect tab.has_text(css(".alert"), "couldn't keep this release or its marks")
+
+  // Its marks aren't saved without its files.
+  tab.set_storage_full(false)
+  tab.click("Mark Gripper translated")
+  tab.reload()
+  expect tab.is_visible("Invent another") and tab.count(css(".alert")) == 0
+}
+
 test "a mark that can't be kept brings a warning, until one can" {
   tab = loaded_tab()
   tab.set_storage_full(true)
@@ -87,15 +104,16 @@ test "a mark that can't be kept brings a warning, until one can" {
   expect tab.count(css(".alert")) == 0
 }
 
-test "the page says so if it can't read a release back, and there's a way on" {
+test "the page says so if it can't read a release back, and there's a way on"
+    with Vault = FakeVault {} {
   set_time_limit(120s)
   tab = loaded_tab()
-  key = file_key(tab)
+  key = id_on(Vault.on_shelf)
   match each("missing", "cut short", "refused", "marks") {
-    "missing" => tab.store_file(key, none)
-    "cut short" => tab.store_file(key, `{"next":"Manual,Id,Source\nArm,1,Go."`.bytes)
-    "refused" => tab.store_file(key, `{"next":"Manual,Id,Source","last":""}`.bytes)
-    else => tab.store(:local, "our-manuals", `{"loaded":{"id":7}}`)
+    "missing" => Vault.files.clear()
+    "cut short" => Vault.files[key] = `{"next":"Manual,Id,Source\nArm,1,Go."`
+    "refused" => Vault.files[key] = `{"next":"Manual,Id,Source","last":""}`
+    else => Vault.on_shelf = `{"loaded":{"id":7}}`
   }
 
   reload(tab)
@@ -151,12 +169,14 @@ test "agreeing to discard one loaded release doesn't discard the next" {
   expect_left(tab, "3", 0)
 }
 
-test "a tab that hasn't heard of another load puts no mark on it" {
+test "a tab that hasn't heard of another load puts no mark on it, and says so"
+    with Vault = FakeVault {} {
   tab = loaded_tab()
   newer = Shelf { loaded: Loaded { id: "newer", name: "next.csv" } }
-  tab.store(:local, "our-manuals", json.encode(newer), is_heard: false)
+  Vault.on_shelf = json.encode(newer)
   tab.click("Mark Arm translated")
-  expect json.decode_saved<Shelf>(tab.stored(:local, "our-manuals") else "") == newer
+  expect json.decode_saved<Shelf>(Vault.on_shelf else "") == newer
+  expect tab.is_visible("Arm wasn't marked, because another tab has changed the release.")
 }
 
 test "nor does one that hasn't heard of another invented release" {
@@ -176,12 +196,54 @@ test "the samples share the invented release's names, and none of its marks" {
   expect tab.texts(css(".marks")) == ["Safety: German"]
 }
 
-test "a correction of a release that can't be read back asks before it loses a review" {
+test "a correction of a release that can't be read back asks before it loses a review"
+    with Vault = FakeVault {} {
   tab = steps.with_arm_in_german()
   steps.load_correction(tab, next_csv.replace("30 Nm", "25 Nm"), last_csv)
   steps.discard(tab)
-  tab.store_file(file_key(tab), none)
+  Vault.files.clear()
   reload(tab)
   steps.load_correction(tab, next_csv, last_csv)
   expect steps.question(tab)[1].ends_with("their reviews will be lost.")
+}
+
+test "what one tab couldn't save gives way to what another could, and the page says so" {
+  (tab, other) = (loaded_tab(), open_tab("/"))
+  wait(1s)
+  tab.set_storage_full(true)
+  tab.click("Mark Arm translated")
+  tab.set_storage_full(false)
+  other.click("Mark Gripper translated")
+  expect tab.texts(css(".marks b")) == ["Gripper"]
+  expect tab.has_text(css("body"), "in place of what this one couldn't save")
+}
+
+test "a release that an earlier version saved opens, takes marks, and is erased once it's replaced" {
+  set_time_limit(120s)
+  tab = open_tab("/")
+  marks = `[{"manual":"Arm","language":"German"}]`
+  tab.store_file(
+    "our-manuals/7",
+    "\{\"next\":{json.encode(Text(next_csv))},\"last\":{json.encode(Text(last_csv))}}",
+  )
+  tab.store(
+    :local,
+    "our-manuals",
+    "\{\"loaded\":\{\"id\":\"7\",\"name\":\"old.csv\",\"finished\":{marks}}}",
+  )
+  reload(tab)
+  expect_left(tab, "169", 3)
+  tab.click("Mark Arm translated")
+  reload(tab)
+  expect_left(tab, "55", 2)
+  is_corrected = each(true, false)
+  if is_corrected {
+    steps.load_correction(tab, next_csv, last_csv)
+  } else {
+    press(tab, ["Back to the demo", "Discard"])
+  }
+
+  reload(tab)
+  expect tab.texts(css(".total strong")) == [if is_corrected { "55" } else { "10,060" }]
+  expect tab.stored(:local, "our-manuals") is none and tab.stored_file("our-manuals/7") is none
 }

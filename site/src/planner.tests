@@ -3,10 +3,12 @@ import ./demo
 import ./named
 import ./steps { expect_left, press }
 import ./fake_fonts { FakeFonts }
+import ./fake_vault { FakeVault }
 import ./fonts { Fonts }
 import ./model { first_entries, first_release }
+import ./vault { Vault }
 
-with test_tabs, Fonts = FakeFonts {}
+with test_tabs, Fonts = FakeFonts {}, Vault = FakeVault {}
 
 fn place_of(manual: Manual) -> Int { demo.manuals.find(manual) else panic("it's invented") }
 

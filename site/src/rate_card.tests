@@ -1,9 +1,11 @@
 import test_tabs { css, open_tab }
 import ./fake_fonts { FakeFonts }
+import ./fake_vault { FakeVault }
 import ./fonts { Fonts }
 import ./model { Entry, first_entries }
+import ./vault { Vault }
 
-with test_tabs, Fonts = FakeFonts {}
+with test_tabs, Fonts = FakeFonts {}, Vault = FakeVault {}
 
 test "each slider sets its own rate, which lasts until the usual ones are chosen again" {
   tab = open_tab("/")

@@ -1,11 +1,13 @@
 import test_tabs { css, open_tab }
 import ./named
 import ./fake_fonts { FakeFonts }
+import ./fake_vault { FakeVault }
 import ./fonts { Fonts }
 import ./model { first_entries }
 import ./demo
+import ./vault { Vault }
 
-with test_tabs, Fonts = FakeFonts {}
+with test_tabs, Fonts = FakeFonts {}, Vault = FakeVault {}
 
 test "a row marks the changed characters, and has a tile for each language" {
   tab = open_tab("/")

@@ -31,7 +31,9 @@ pub fn Shelf.replace(edit self, seen: Loaded?, next: Loaded?) -> Bool {
   true
 }
 
-pub fn Shelf.change_marks(edit self, id: Text, change: pure fn(List<Mark>) -> List<Mark>) {
+// Returns false if some other release is loaded, or none.
+pub fn Shelf.change_marks(edit self, id: Text, change: pure fn(List<Mark>) -> List<Mark>) -> Bool {
+  claim result == (old @loaded?.id == id)
   claim if old @loaded is some(was) and was.id == id {
     @loaded == Loaded { ..was, finished: change(was.finished) }
   } else {
@@ -39,4 +41,5 @@ pub fn Shelf.change_marks(edit self, id: Text, change: pure fn(List<Mark>) -> Li
   }
 
   if edit @loaded is some(it) and it.id == id { it.finished = change(it.finished) }
+  @loaded?.id == id
 }

@@ -1,10 +1,12 @@
 import test_tabs { css, open_tab }
 import ./named
 import ./fake_fonts { FakeFonts }
+import ./fake_vault { FakeVault }
 import ./fonts { Fonts }
 import ./model { first_entries }
+import ./vault { Vault }
 
-with test_tabs, Fonts = FakeFonts {}
+with test_tabs, Fonts = FakeFonts {}, Vault = FakeVault {}
 
 test "the headline, the legend and the funnel agree with the plain model" {
   tab = open_tab("/")
