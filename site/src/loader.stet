@@ -118,11 +118,15 @@ pub view Loader(on.close) {
 
     @is_saving = true
     on_exit(() => @is_saving = false)
-    if await ours.switch_to(seen, Files.name(next_file), found, texts, carried) is :done {
-      await on.close()
-    } else {
-      advice = if is_correction { "try again" } else { "replace them" }
-      @problem = "Another tab has just changed the release or its marks. Press Load to {advice}."
+    match await ours.switch_to(seen, Files.name(next_file), found, texts, carried, is_correction) {
+      :done => await on.close()
+      :overtaken => {
+        advice = if is_correction { "try again" } else { "replace them" }
+        @problem = "Another tab has just changed the release or its marks. Press Load to {advice}."
+      }
+      :not_stored(:no_room) => @problem = "This browser has no room to store the correction. Free some space, and press Load to try again."
+      :not_stored(:refused) =>
+        @problem = "This browser wouldn't store the correction. Press Load to try again."
     }
   }
 

@@ -12,7 +12,7 @@ import ./memory { Neighbors, Share }
 import ./progress { Mark }
 import ./release { Release, Translated }
 import ./shelf { Loaded, Shelf }
-import ./vault { Contents, Vault }
+import ./vault { Contents, Trouble, Vault }
 
 // The two files' text, and what was translated before each correction. It's read and matched again
 // each time that the page opens.
@@ -133,11 +133,15 @@ pub fn matched(next: Release) -> Neighbors {
 }
 
 // It's :overtaken if another tab has changed what the change was meant for.
-pub type Outcome = done | overtaken
+pub type Outcome = done | overtaken | not_stored(Trouble)
 
 // Makes a change to the latest shelf, which is the only way that it's ever written. A change that
-// can't be stored is still shown in this tab.
-fn save(contents: Contents, change: pure fn(edit Shelf) -> Bool) -> Outcome {
+// can't be stored is still shown in this tab, unless it `must_be_stored`.
+fn save(
+  contents: Contents,
+  change: pure fn(edit Shelf) -> Bool,
+  must_be_stored: Bool = false,
+) -> Outcome {
   loop {
     var next = copy (@shown else Shelf {})
     if not change(edit next) { return :overtaken }
@@ -153,6 +157,7 @@ fn save(contents: Contents, change: pure fn(edit Shelf) -> Bool) -> Outcome {
         return :done
       }
       :changed(latest) => hear(latest)
+      :failed(trouble) if must_be_stored => return :not_stored(trouble)
       :failed(_) => return show_unsaved(next)
       :malformed | :canceled | :timed_out => panic("the vault always answers")
     }
@@ -176,13 +181,15 @@ action erase_old_copies() {
   }
 }
 
-// Puts the release and its marks in the place of `seen`, in one step.
+// Puts the release and its marks in the place of `seen`, in one step. A correction of a saved
+// release has to be stored, or marks would go on being made on files that a reload takes away.
 pub fn switch_to(
   seen: Loaded?,
   name: Text,
   found: Neighbors,
   texts: Texts,
   carried: Carried,
+  is_correction: Bool,
 ) -> Outcome {
   fresh = Loaded {
     id: page.uuid(),
@@ -191,7 +198,11 @@ pub fn switch_to(
     has_corrected_numbers: found.next.has_corrected_numbers(),
   }
 
-  outcome = await save(:replace(fresh.id, json.encode(texts)), it => it.replace(seen, fresh))
+  outcome = await save(
+    :replace(fresh.id, json.encode(texts)),
+    it => it.replace(seen, fresh),
+    must_be_stored: is_correction and is_saved(seen),
+  )
   if outcome is :done { @opened = Opened { id: fresh.id, neighbors: found } }
   outcome
 }

@@ -247,3 +247,18 @@ test "a release that an earlier version saved opens, takes marks, and is erased 
   expect tab.texts(css(".total strong")) == [if is_corrected { "55" } else { "10,060" }]
   expect tab.stored(:local, "our-manuals") is none and tab.stored_file("our-manuals/7") is none
 }
+
+test "a correction that can't be stored is refused, and can be loaded once there's room" {
+  tab = steps.with_arm_in_german()
+  tab.set_storage_full(true)
+  steps.load_correction(tab, next_csv.replace("soft", "dry"), last_csv)
+  expect tab.texts(css(".alert")) == [
+    "Nothing was loaded. This browser has no room to store the correction. Free some space, and press Load to try again.",
+  ]
+  expect_left(tab, "169", 3)
+  tab.set_storage_full(false)
+  tab.click("Load")
+  wait(1s)
+  reload(tab)
+  expect_left(tab, "128", 3)
+}
