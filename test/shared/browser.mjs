@@ -121,6 +121,25 @@ class Page {
 
   click(label) { return this.evaluate(`${button(label)}.click()`); }
 
+  // The middle of a button, in the window.
+  spotOf(label) {
+    return this.evaluate(`{ const it = ${button(label)}.getBoundingClientRect(); ({ x: it.x + it.width / 2, y: it.y + it.height / 2 }) }`);
+  }
+
+  // These are a real mouse's and keyboard's events, which wait their turn if the page is busy.
+  mouse(type, spot) { return this.send("Input.dispatchMouseEvent", { type, ...spot, button: "left", clickCount: 1 }); }
+
+  pressAt(spot) { return Promise.all([this.mouse("mousePressed", spot), this.mouse("mouseReleased", spot)]); }
+
+  pressKey(key, windowsVirtualKeyCode, text) {
+    return Promise.all(["keyDown", "keyUp"].map((type) => this.send("Input.dispatchKeyEvent", { type, key, windowsVirtualKeyCode, text })));
+  }
+
+  // Makes the window tall enough to show the whole page.
+  showAll() {
+    return this.send("Emulation.setDeviceMetricsOverride", { width: 1400, height: 3200, deviceScaleFactor: 1, mobile: false });
+  }
+
   // Waits until the page has drawn something that matches.
   async waitFor(selector) {
     for (const end = Date.now() + 120000; (await this.text(selector)) === undefined; await sleep(10)) {
