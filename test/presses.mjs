@@ -2,8 +2,8 @@
 // Presses the planner's buttons while the page is busy, and still shows its old rows.
 import assert from "node:assert/strict";
 import { setTimeout as sleep } from "node:timers/promises";
-import { freeze, withBrowser } from "./shared/browser.mjs";
-import { smallRelease } from "./shared/releases.mjs";
+import { button, freeze, withBrowser } from "./shared/browser.mjs";
+import { pick, smallRelease } from "./shared/releases.mjs";
 
 await withBrowser(async (browser) => {
   const page = await browser.openWindow();
@@ -54,4 +54,53 @@ await withBrowser(async (browser) => {
   await page.mark("M2", "M3");
   assert.match(await pressBoth("Put M3 back", "Put M3 back"), /Putting M3 back…/);
   assert.deepEqual(await finished(), ["M2"]);
+
+  // Whatever moves the rows, and however the next press is made, only the manuals that were aimed at
+  // change. The page says so if that press did nothing.
+  const other = await browser.openWindow();
+  const clickAt = async (label) => { const spot = await page.spotOf(label); return () => page.pressAt(spot); };
+  const causes = {
+    "a mark": (mark) => clickAt(mark),
+    "putting back": (_, putBack) => clickAt(putBack),
+    "another window's mark": (mark) => () => other.click(mark),
+    "a pick": () => () => page.click("M11"),
+    "a search": () => () => page.evaluate(`{
+      const field = document.querySelector("#sentences input");
+      field.value = "M1";
+      field.dispatchEvent(new Event("input", { bubbles: true }));
+    }`),
+  };
+  const ways = {
+    "a click": async (label) => [await clickAt(label)],
+    "a click that ends afterwards": async (label) => {
+      const spot = await page.spotOf(label);
+      return [() => page.mouse("mousePressed", spot), () => page.mouse("mouseReleased", spot)];
+    },
+  };
+  for (const [cause, prepare] of Object.entries(causes)) {
+    for (const [way, aim] of [...Object.entries(ways), ...Object.entries(ways)]) {
+      if ((await finished()).length < 2) await page.mark("M9", "M10");
+      await page.reload();
+      const was = await finished(), labels = await page.evaluate(`[...document.querySelectorAll("#planner button")].map((it) => it.ariaLabel ?? it.textContent)`);
+      const [mark, putBack] = ["Mark", "Put"].map((verb) => pick(labels.filter((it) => it.startsWith(verb) && !it.includes("M11"))));
+      const first = { "a mark": mark, "putting back": putBack, "another window's mark": mark }[cause];
+      const second = pick(labels.filter((it) => it !== first && !it.includes("M11")));
+      console.log(`${second}, by ${way}, after ${cause}`);
+      const [start, end] = await aim(second);
+      await whileBusy(await prepare(mark, putBack), start);
+      await end?.();
+      await page.settle(50);
+      const now = await finished(), isIgnored = (await page.text("body")).includes("Nothing was marked or put back");
+      const changed = [...was, ...now].filter((it) => was.includes(it) !== now.includes(it));
+      const aimedAt = [first, isIgnored ? undefined : second].filter(Boolean).map((it) => it.split(" ")[1]);
+      assert.deepEqual(changed.sort(), aimedAt.sort());
+    }
+  }
+
+  // A second Enter is meant for the button that still seems to have the focus.
+  await page.load(smallRelease);
+  await page.evaluate(`${button("Mark M4 translated")}.focus()`);
+  const enter = () => page.pressKey("Enter", 13, "\r");
+  await whileBusy(enter, enter);
+  assert.deepEqual(await finished(), ["M4"]);
 });
