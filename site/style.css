@@ -58,3 +58,7 @@ dialog.confirm p { max-height: 50dvh; overflow-y: auto; white-space: pre-line; }
 @media (width >= 40rem) {
   #planner tr > :last-child { position: sticky; inset-inline-end: 0; background: var(--card); }
 }
+
+/* In their usual corner, they'd cover the buttons that they're about. */
+.toasts { --toasts-inset: 3.5rem auto auto 1rem; }
+.toast { overflow-wrap: anywhere; }

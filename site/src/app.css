@@ -1,7 +1,9 @@
 .dashboard {
   display: grid;
   grid-template-columns: minmax(0, 1fr);
+  align-content: start;
   gap: 1rem;
+  min-height: 100dvh;
   max-width: 84rem;
   margin: 0 auto;
   padding: 1.25rem clamp(0.75rem, 2.5vw, 2rem) 3rem;
@@ -44,3 +46,5 @@
 .pick { border-radius: 1rem; background: var(--primary); color: var(--primary-foreground); }
 .pick span { max-width: 13rem; overflow: hidden; text-overflow: ellipsis; white-space: nowrap; }
 .running { margin-inline-start: auto; font-variant-numeric: tabular-nums; }
+.running:has(.doing) { display: flex; align-items: center; gap: 0.4rem; }
+.doing { max-width: 16rem; overflow: hidden; text-overflow: ellipsis; white-space: nowrap; }

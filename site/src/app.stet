@@ -9,6 +9,7 @@ import ./invent { Source }
 import ./loader { Loader }
 import ./ours
 import ./planner { Planner }
+import ./presses
 import ./rate_card { RateCard }
 import ./sentences { Sentences }
 import ./summary { Summary }
@@ -32,7 +33,11 @@ claim before ours.switch_to(_, _, _, _, carried, _) {
 }
 
 view Page() {
-  <main class="dashboard">
+  <main
+    class="dashboard"
+    on.pointerdown={presses.note_pointer_down(event)}
+    on.pointerup={presses.note_pointer_up()}
+  >
     if ours.stage != :opening { <Masthead/> }
     if not ours.is_kept {
       <p class="alert warning" role="alert">
@@ -166,6 +171,12 @@ view SelectionBar() {
         "Clear selection"
       </button>
     }
-    <span class="running" role="status"><b>{dashboard.sums.all.work.with_commas()}</b>" left"</span>
+    <span class="running" role="status">
+      if presses.under_way.last() is some(press) {
+        <span class="spinner"></span><b class="doing">{press.doing()}</b>
+      } else {
+        <b>{dashboard.sums.all.work.with_commas()}</b>" left"
+      }
+    </span>
   </div>
 }

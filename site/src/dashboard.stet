@@ -1,7 +1,6 @@
 // What the person has chosen, and the estimate that follows from it.
 import json { Json }
 import storage
-import widgets/toasts
 import ./backlog { Backlog }
 import ./demo { DemoLanguage, DemoManual }
 import ./estimate
@@ -151,34 +150,24 @@ pub fn invent_another() {
   })
 }
 
-pub action mark_translated(manual: Manual) {
-  overlap if running
+// The release that a press is meant for, and the picks that say which languages it covers.
+pub type Scope { loaded_id: Text?, seed: Int, targets: List<Language>, chosen: Selection }
 
-  (languages, picks) = (@targets, @chosen)
-  if not await change_marks(marks => progress.marked(marks, manual, languages, picks)) {
-    refuse("{manual} wasn't marked")
-  }
+pub live scope = Scope { loaded_id: ours.id, seed: @seed, targets: @targets, chosen: @chosen }
+
+// These return false if another tab has moved on to another release.
+pub fn mark_translated(manual: Manual, meant: Scope) -> Bool {
+  await change_marks(meant, marks => progress.marked(marks, manual, meant.targets, meant.chosen))
 }
 
-pub action put_back(manual: Manual) {
-  overlap if running
-
-  (languages, picks) = (@targets, @chosen)
-  if not await change_marks(marks => progress.put_back(marks, manual, languages, picks)) {
-    refuse("{manual} wasn't put back")
-  }
+pub fn put_back(manual: Manual, meant: Scope) -> Bool {
+  await change_marks(meant, marks => progress.put_back(marks, manual, meant.targets, meant.chosen))
 }
 
-fn refuse(what: Str) {
-  toasts.show("{what}, because another tab has changed the release.", kind: :warning, duration: 0s)
-}
-
-// Returns false if another tab has moved on, and this one hadn't heard yet.
-fn change_marks(change: pure fn(List<Mark>) -> List<Mark>) -> Bool {
-  if ours.id is some(id) { return await ours.change_marks(id, change) }
-  shown = @seed
+fn change_marks(meant: Scope, change: pure fn(List<Mark>) -> List<Mark>) -> Bool {
+  if meant.loaded_id is some(id) { return await ours.change_marks(id, change) }
   @saved.change(it => {
-    if it.seed == shown { it.finished = change(it.finished) }
-    it.seed == shown
+    if it.seed == meant.seed { it.finished = change(it.finished) }
+    it.seed == meant.seed
   })
 }

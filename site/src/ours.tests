@@ -132,7 +132,11 @@ test "another tab follows a load, drops its picks, and shares the marks" {
   expect_left(other, "237", 4)
   tab.click("German")
   other.click("Polish")
-  for it in [tab, other] { it.click("Mark Arm translated") }
+  for it in [tab, other] {
+    it.click("Mark Arm translated")
+    wait(1s)
+  }
+
   expect tab.texts(css(".marks")) == ["Arm: German and Polish"]
 }
 
@@ -190,7 +194,11 @@ test "the samples share the invented release's names, and none of its marks" {
   tab = open_tab("/")
   press(tab, ["German", "Mark Safety translated", "Load our manuals", "Sample files", "Cancel"])
   load(tab, tab.downloads()[0].body, tab.downloads()[1].body)
-  press(tab, ["Mark Safety translated", "Mark Operation translated", "Put Safety back"])
+  for label in ["Mark Safety translated", "Mark Operation translated", "Put Safety back"] {
+    tab.click(label)
+    wait(1s)
+  }
+
   expect tab.texts(css(".marks b")) == ["Operation"]
   press(tab, ["Back to the demo", "Discard"])
   expect tab.texts(css(".marks")) == ["Safety: German"]

@@ -17,6 +17,8 @@
   transition: background-color var(--glide);
 }
 
+.working { opacity: 0.5; cursor: progress; }
+
 #coverage { margin: 0; }
 .progress { display: grid; gap: 0.4rem; }
 .progress button { min-width: 12.5rem; max-width: 100%; height: auto; justify-content: start; text-align: start; white-space: normal; }

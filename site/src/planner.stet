@@ -2,6 +2,7 @@
 import icons { Icon }
 import extra/data_table { Column }
 import ./dashboard
+import ./presses
 import ./progress
 import ./release { Manual, names_of }
 import ./savings { Saving }
@@ -104,7 +105,8 @@ view MarkButton(manual: Manual) {
     class="small"
     aria-label="Mark {manual} translated"
     title="Into {@coverage}"
-    on.click={dashboard.mark_translated(manual)}
+    class.working={presses.under_way.has(:mark(manual))}
+    on.click={presses.make(:mark(manual), event)}
   >
     "Mark translated"
   </button>
@@ -122,7 +124,8 @@ view Finished() {
           class="small"
           title="In {@coverage}"
           disabled={not languages.any(it => @covered.has(it))}
-          on.click={dashboard.put_back(manual)}
+          class.working={presses.under_way.has(:put_back(manual))}
+          on.click={presses.make(:put_back(manual), event)}
         >
           <Icon name={icons.undo_2}/>"Put {manual} back"
         </button>

@@ -4,6 +4,7 @@ import ./changes
 import ./dashboard
 import ./estimate { Line }
 import ./inspector { Inspector }
+import ./presses
 import ./release { Language }
 import ./rows { Row }
 
@@ -32,6 +33,13 @@ pub view Sentences() {
 
     @opened = none
     @query = @query.with_page(1)
+  }
+
+  // The planner is below this list.
+  task follow_the_query {
+    restart on @query
+
+    presses.note_that_rows_may_move()
   }
 
   <section class="panel stack" id="sentences">
