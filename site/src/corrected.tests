@@ -120,7 +120,7 @@ test "new wording in a manual that keeps its mark counts as translated only if w
   load_correction(tab, next, last_csv)
   expect question(tab) == [
     "Count 2 added or reworded sentences as translated?",
-    "Their manuals stay marked, so this wording won't be left to translate: "
+    "This wording is in a manual that stays marked, so it won't be left to translate: "
       + "Arm 3 in German: Never open the door. Arm 4 in German: Never reach into the cell.",
   ]
   tab.click(css("dialog.confirm button", text: "Cancel"))
@@ -140,7 +140,7 @@ test "lost marks go in the same question, which gives only the languages that st
   expect question(tab) == [
     "Discard 1 mark that can't be kept, and count 1 added or reworded sentence as translated?",
     "Arm in Polish: these files have no such language. "
-      + "Their manuals stay marked, so this wording won't be left to translate: "
+      + "This wording is in a manual that stays marked, so it won't be left to translate: "
       + "Arm 4 in German: Stand clear.",
   ]
   discard(tab)

@@ -87,7 +87,7 @@ pub fn Carried.details(self) -> Text {
   var parts = List<Text>()
   if not @lost.is_empty() { parts.push(listed(@lost)) }
   if not @new_wording.is_empty() {
-    parts.push("Their manuals stay marked, so this wording won't be left to translate:")
+    parts.push("This wording is in a manual that stays marked, so it won't be left to translate:")
   }
 
   for it in @new_wording {
