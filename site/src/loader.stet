@@ -124,7 +124,8 @@ pub view Loader(on.close) {
         advice = if is_correction { "try again" } else { "replace them" }
         @problem = "Another tab has just changed the release or its marks. Press Load to {advice}."
       }
-      :not_stored(:no_room) => @problem = "This browser has no room to store the correction. Free some space, and press Load to try again."
+      :not_stored(:no_room) => @problem = "This browser has no room to store the correction. "
+        + "Free some space, and press Load to try again."
       :not_stored(:refused) =>
         @problem = "This browser wouldn't store the correction. Press Load to try again."
     }

@@ -31,13 +31,16 @@ live old_slot = storage.slot(old_slot_key, Shelf {}, shows_notice: false)
 var stored: Text? = none
 var has_heard = false
 
+// Something has been saved there, and the vault wouldn't open.
+var is_out_of_reach = false
+
 // This tab's own shelf, while it has a change that couldn't be saved.
 var unsaved: Shelf? = none
 
 // It's none if it can't be read.
 live saved: Shelf? = match @stored {
   some(text) => json.decode_saved<Shelf>(text) catch _ { none }
-  none => if @old_slot.is_unreadable { none } else { @old_slot.value }
+  none => if @old_slot.is_unreadable or @is_out_of_reach { none } else { @old_slot.value }
 }
 
 live shown = @unsaved else @saved
@@ -77,7 +80,9 @@ task look_at_first { look_in_vault() }
 action look_in_vault() {
   queue if running
 
-  if await Vault.shelf() is :found(text) { hear(text) }
+  answer = await Vault.shelf()
+  @is_out_of_reach = answer is not :found(_) and Storage.get(:local, bell_key) is not none
+  if answer is :found(text) { hear(text) }
   @has_heard = true
 }
 
@@ -153,7 +158,7 @@ fn save(
       :saved => {
         if contents is not :keep { erase_old_copies() }
         _ = Storage.set(:local, bell_key, page.uuid())
-        (@stored, @unsaved) = (text, none)
+        (@stored, @unsaved, @is_out_of_reach) = (text, none, false)
         return :done
       }
       :changed(latest) => hear(latest)

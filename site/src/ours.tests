@@ -270,3 +270,14 @@ test "a correction that can't be stored is refused, and can be loaded once there
   reload(tab)
   expect_left(tab, "128", 3)
 }
+
+test "a vault that won't open isn't taken for an empty one, and loses nothing"
+    with Vault = FakeVault {} {
+  tab = steps.with_arm_in_german()
+  Vault.shelf.answer_next(:failed)
+  reload(tab)
+  expect tab.has_text(role(:alert), "couldn't read back")
+  tab.click("Back to the demo")
+  wait(1s)
+  expect_left(tab, "169", 3)
+}
