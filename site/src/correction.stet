@@ -307,9 +307,6 @@ pub proof fn no_added_review_is_hidden(
   (now, language) = (segment.sentence, segment.language)
   prove corrected.next.sentences.has(now)
   prove not hides(Mark { manual: now.manual, language }, now, finished, loaded, corrected)
-  prove has_changed(now.previous, now)
-    or now.corrected_from(language) is not none
-    or is_mismatched(now, language, corrected, others)
   one_manual_decides(now, language, corrected, finished, others)
 }
 

@@ -39,5 +39,4 @@ proof fn an_outdated_wording_is_reviewed(
   claim segment.needs_review
 
   prove corrected.next.sentences.has(segment.sentence)
-  prove segment.sentence.outdated.has(was)
 }
