@@ -1,5 +1,7 @@
 # Reviews
 
+Bugs 1, 2, 3, 5 and 6 have since been fixed. README.md gives 4, 7, 8 and 9 as known limits.
+
 ## 2027-01-08, of b33a3b8 (after "Keep our marks")
 
 Everything here was seen in the built page, in Chromium. "The ticket's start" is TICKET.md's next.csv and last.csv, loaded, with Arm marked in German alone. A "correction" is a load with **Keep our marks** ticked.

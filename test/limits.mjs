@@ -39,6 +39,7 @@ await withBrowser(async (browser) => {
     if (reworded) {
       assert.equal(await page.text("dialog.confirm h2"), `Count ${reworded.length} added or reworded sentences as translated?`);
       correction += await press("Count as translated", "body:not(:has(.loader)), .alert");
+      correction = Math.round(10 * correction) / 10;
     }
     assert.equal(await page.text("dialog"), undefined);
     assert.match(await page.text(".context"), / of the 1,100,000 /);
