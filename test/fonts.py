@@ -3,8 +3,6 @@
 
 Page tests fake the check for a Japanese font, so only this runs the real one.
 """
-import functools
-import http.server
 import os
 import pathlib
 import re
@@ -13,7 +11,6 @@ import struct
 import subprocess
 import sys
 import tempfile
-import threading
 
 EM = 1000
 
@@ -64,25 +61,18 @@ def source_at_start(only_font):
             f"<fontconfig><dir>{device}/fonts</dir><cachedir>{device}/cache</cachedir></fontconfig>"
         )
 
-        # Chromium's own sandbox doesn't start for root.
-        flags = ["--no-sandbox"] if os.geteuid() == 0 else []
         page = subprocess.run(
-            [chromium, "--headless", f"--user-data-dir={device}/profile", *flags]
-            + ["--virtual-time-budget=5000", "--dump-dom", f"http://127.0.0.1:{server.server_port}/"],
+            ["node", pathlib.Path(__file__).parent / "shared/source_at_start.mjs"],
             env={**os.environ, "FONTCONFIG_FILE": str(device / "fonts.conf")},
             capture_output=True, encoding="utf-8", timeout=60, check=True,
         ).stdout
-    return re.findall(r'aria-pressed="true"[^>]*>From (\w+)', page)
+    return re.findall(r"From (\w+)", page)
 
 
 chromium = os.environ.get("CHROME_PATH") or shutil.which("chromium")
 if not chromium or sys.platform != "linux":
     pathlib.Path(os.environ["SKIP_FILE"]).write_text("It needs Chromium on Linux.")
     sys.exit()
-
-handler = functools.partial(http.server.SimpleHTTPRequestHandler, directory=os.environ["SITE"])
-server = http.server.ThreadingHTTPServer(("127.0.0.1", 0), handler)
-threading.Thread(target=server.serve_forever, daemon=True).start()
 
 for has_japanese, source in [(False, "English"), (True, "Japanese")]:
     for box_width in [EM // 2, EM * 3 // 4, EM]:
