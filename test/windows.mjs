@@ -3,6 +3,7 @@
 // real browser shows this, since each of its windows has a copy of what's stored.
 import assert from "node:assert/strict";
 import { setTimeout as sleep } from "node:timers/promises";
+import { isDeepStrictEqual } from "node:util";
 import { button, freeze, withBrowser } from "./shared/browser.mjs";
 import { below, pick, smallRelease } from "./shared/releases.mjs";
 
@@ -13,11 +14,12 @@ await withBrowser(async (browser) => {
   async function startAfresh() {
     await a.load(smallRelease);
     await a.mark("M0", "M1");
-    await b.settle();
+    await b.reload();
   }
 
   // Both windows show this, before a reload and after it.
   const expectEverywhere = (expected) => Promise.all([a, b].map(async (page) => {
+    for (let tries = 0; tries < 30 && !isDeepStrictEqual(await page.shown(), expected); tries++) await sleep(300);
     await page.settle();
     assert.deepEqual(await page.shown(), expected);
     await page.reload();

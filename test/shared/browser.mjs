@@ -183,7 +183,7 @@ class Page {
   // Waits until the page has had nothing in hand, and nothing new to show, for a while.
   async settle(quiet = 300) {
     for (let before, since; !(Date.now() - since > quiet); await sleep(30)) {
-      await this.waitFor("body:not(:has(.spinner))");
+      await this.waitFor("body:not(:has(.spinner, .chooser :disabled))");
       const now = await this.text("body");
       if (now !== before) [before, since] = [now, Date.now()];
     }
