@@ -73,7 +73,10 @@ await withBrowser(async (browser) => {
     release();
     await Promise.all([a.settle(), b.settle()]);
     for (const { page, apply } of changes) {
-      if (!/Nothing was loaded|wasn't marked|wasn't put back/.test(await page.text("body"))) apply();
+      // A window that hears of the other's correction first unticks its box, and so asks to discard that.
+      const question = await page.text("dialog.confirm h2");
+      if (question) assert.deepEqual([inA.label, inB.label, question], ["Load", "Load", `Discard fixed-${round}.csv?`]);
+      else if (!/Nothing was loaded|wasn't marked|wasn't put back/.test(await page.text("body"))) apply();
     }
     console.log(`${inA.label} in A, and ${inB.label} in B, busy after ${delay} ms`);
     await expectEverywhere(expected);

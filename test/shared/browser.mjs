@@ -180,10 +180,10 @@ class Page {
     await this.waitFor("body:not(:has(.loader)) .total, .loader .alert");
   }
 
-  // Waits until the page has had nothing in hand, and nothing new to show, for a while.
+  // Waits until the page has had nothing in hand but a question, and nothing new to show, for a while.
   async settle(quiet = 300) {
     for (let before, since; !(Date.now() - since > quiet); await sleep(30)) {
-      await this.waitFor("body:not(:has(.spinner, .chooser :disabled))");
+      await this.waitFor("body:not(:has(.spinner, .chooser :disabled)), dialog.confirm");
       const now = await this.text("body");
       if (now !== before) [before, since] = [now, Date.now()];
     }
