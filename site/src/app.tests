@@ -1,5 +1,5 @@
-import csv
 import test_tabs { css, open_tab }
+import ./exported
 import ./named
 import ./fake_fonts { FakeFonts }
 import ./fake_vault { FakeVault }
@@ -117,16 +117,12 @@ test "there's another release after the largest that can be saved" {
   expect tab.texts(css(".total strong")) == [model.work(model.first_entries).with_commas()]
 }
 
-data Exported { language: Text, work: Int }
-
-Exported is csv.Csv { language as "Language", work as "Work" }
-
 test "the export has the selection, and adds up to its work" {
   tab = open_tab("/")
-  for label in ["French", "Export"] { tab.click(label) }
-  exported = csv.decode<Exported>(tab.downloads()[0].text(), ',')
-  expect exported.all(it => it.language == "French")
-  expect exported.sum(it => it.work)
+  tab.click("French")
+  rows = exported.rows_from(tab)
+  expect rows.all(it => it.language == "French")
+  expect rows.sum(it => it.work)
     == model.work(model.first_entries.filter(it => it.language == named.french))
 }
 

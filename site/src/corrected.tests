@@ -2,6 +2,7 @@
 // cases.
 import test_tabs { BrowserTab, css, open_tab, wait }
 import ./cases { last_csv, next_csv }
+import ./exported
 import ./fake_fonts { FakeFonts }
 import ./fake_vault { FakeVault }
 import ./fonts { Fonts }
@@ -89,8 +90,8 @@ test "the list and the export give the numbers that were translated, in the mark
   tab.type("Find a sentence", "bolts")
   expect tab.texts(css(".numbers, .tile"))
     == ["translated: 30 N·m → 25 N·m", "German 100%", "Polish New #"]
-  press(tab, ["3 to review for changed numbers", "Arm", "Export"])
-  expect tab.downloads()[0].text().replace("\"", "").lines()[1..]
+  press(tab, ["3 to review for changed numbers", "Arm"])
+  expect exported.rows_from(tab).map(it => it.line())
     == ["1,Polish,Tighten the bolts to 25 Nm.,New,,,translated: 30 N·m → 25 N·m,27,27,Arm"]
 }
 

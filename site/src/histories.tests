@@ -1,8 +1,8 @@
 // Draws runs of marks, corrections and reloads, and compares the page with a note of what the
 // translators saw when they marked each manual.
-import csv
 import random { Rng }
 import test_tabs { BrowserTab, css, open_tab, wait }
+import ./exported
 import ./fake_fonts { FakeFonts }
 import ./fake_vault { FakeVault }
 import ./fonts { Fonts }
@@ -100,21 +100,11 @@ fn History.correct(edit self, tab: BrowserTab, edit rng: Rng) {
   }
 }
 
-data Exported { id: Text, language: Text, numbers: Text }
-
-Exported is csv.Csv {
-  id as "Sentence", language as "Language", numbers as "Numbers to review"
-}
-
 fn History.expect_reviews(self, tab: BrowserTab) {
-  // A browser drops downloads after the tenth in a burst.
-  wait(2s)
-  tab.click("Export")
-  sheet = tab.downloads().last() else panic("it was just exported")
-  exported = csv.decode<Exported>(sheet.text(), ',')
+  sheet = exported.rows_from(tab)
   for row, now in @rows {
     for language in languages {
-      review = exported.first_where(it => it.id == row.name and it.language == language)?.numbers
+      review = sheet.first_where(it => it.id == row.name and it.language == language)?.numbers
       if @translated.get((row, language)) is some(was) and was.number != now.number {
         expect review == "translated: {was.number} mm → {now.number} mm"
       } else if (review else "") != "" {

@@ -1,5 +1,6 @@
 import test_tabs { BrowserTab, css, open_tab, wait }
 import ./demo
+import ./exported
 import ./named
 import ./steps { expect_left, press }
 import ./fake_fonts { FakeFonts }
@@ -110,26 +111,17 @@ test "finishing the German leaves the French as it was" {
   expect_left(tab, "3,518", 17)
 }
 
-// Each row has a sentence's language, class, match, review and charge.
-fn exported_rows(tab: BrowserTab) -> List<Text> {
-  // A browser drops downloads after the tenth in a burst.
-  wait(2s)
-  tab.click("Export")
-  sheet = tab.downloads().last() else panic("it was just exported")
-  sheet.text().replace("\"", "").lines()[1..].map(row => "{row}")
-}
-
 test "no mark in one language, made or taken back, changes a row of another" {
   set_time_limit(120s)
   tab = open_tab("/")
   for at, language in first_release.languages {
     manual = demo.manuals[at]
     for button in ["Mark {manual} translated", "Put {manual} back", "Mark Vision kit translated"] {
-      before = exported_rows(tab)
+      before = exported.rows_from(tab)
       press(tab, ["{language}", button, "Clear selection"])
-      after = exported_rows(tab)
+      after = exported.rows_from(tab)
       changed = before.filter(it => not after.has(it)) + after.filter(it => not before.has(it))
-      expect Set.of(changed.map(row => "{row.split(',').list()[1]}")) == Set.of(["{language}"])
+      expect Set.of(changed.map(row => row.language)) == Set.of(["{language}"])
     }
   }
 }
@@ -142,8 +134,8 @@ test "a mark in one language outlasts a reload and a change of source" {
   expect saving_of(tab, "Safety") == "2,172"
   tab.click("Safety")
   expect tab.texts(css(".total strong")) == ["2,555"]
-  rows = exported_rows(tab)
-  expect rows.size == 96 and rows.all(row => row.starts_with("SAF") and not row.contains("German"))
+  rows = exported.rows_from(tab)
+  expect rows.size == 96 and rows.all(row => row.id.starts_with("SAF") and row.language != "German")
   press(tab, ["Clear selection", "From Japanese"])
   expect_left(tab, "9,643", 85)
 }
@@ -190,7 +182,7 @@ test "a manual keeps its bar and its pick until it's finished in every language 
 
   // Its English is still to do.
   press(tab, ["Clear selection", "From Japanese", "Safety"])
-  expect exported_rows(tab).all(row => row.contains(",English,"))
+  expect exported.rows_from(tab).all(row => row.language == "English")
   tab.click("From English")
   expect tab.count(css(".pick")) == 0
 }

@@ -1,5 +1,6 @@
 import ./cases
 import ./demo
+import ./exported { rows_in }
 import ./invent { Source }
 import ./loading { read_release }
 import ./named
@@ -11,7 +12,7 @@ import ./selection { Selection }
 
 test "each line is a row, with its match, its review and its charge" {
   lines = estimate.lines(backlog_of(small_release()), Selection { picked: [:review] }, Rates {})
-  expect as_csv(lines).replace("\"", "").lines()[1..] == [
+  expect rows_in(as_csv(lines)).map(it => it.line()) == [
     "SAF-03,German,Tighten to 30 N·m,Similar,94,Tighten to 20 N·m,20 N·m → 30 N·m,17,9,Safety",
     "SAF-03,French,Tighten to 30 N·m,New,,,20 N·m → 30 N·m,17,17,Safety",
   ]
@@ -33,32 +34,12 @@ test "a review gives the match's numbers as well as the last release's" {
   )
 
   sheet = as_csv(estimate.lines(backlog_of(next), Selection {}, Rates {}))
-  expect csv.decode<Exported>(sheet, ',').map(it => it.numbers) == ["6 → 4; match: 8 → 4"]
-}
-
-data Exported {
-  source: Text,
-  class: Text,
-  closest: Text,
-  numbers: Text,
-  characters: Int,
-  work: Int,
-}
-
-Exported is csv.Csv {
-  source as "Source",
-  class as "Class",
-  closest as "Closest match",
-  numbers as "Numbers to review",
-  characters as "Characters",
-  work as "Work"
+  expect rows_in(sheet).map(it => it.numbers) == ["6 → 4; match: 8 → 4"]
 }
 
 test "any estimate reads back with the plain model's reviews and charges" (scene: Scene) {
-  exported = csv.decode<Exported>(as_csv(scene.lines()), ',')
-  expect exported.map(
-    it => (it.source, it.class.lower_ascii(), it.numbers != "", it.characters, it.work)
-  )
+  expect rows_in(as_csv(scene.lines()))
+      .map(it => (it.source, it.class.lower_ascii(), it.numbers != "", it.characters, it.work))
     == scene.expected()
       .map(it => (it.sentence.text, it.class, it.needs_review, it.characters(), it.work))
 }
@@ -70,7 +51,7 @@ fn written(text: Str) -> Text {
 
 test "any review gives all the earlier numbers, and says whose they were" (scene: Scene) {
   expected = scene.expected()
-  for at, row in csv.decode<Exported>(as_csv(scene.lines()), ',') {
+  for at, row in rows_in(as_csv(scene.lines())) {
     now = written(row.source)
     last = written(expected[at].sentence.previous else row.source)
     matched = if row.closest.is_empty() { now } else { written(row.closest) }
@@ -86,11 +67,9 @@ fn export_of(next: Release) -> Text {
 }
 
 test "a loaded sentence is exported with its Id first, and its manual last" {
-  rows = export_of(read_release(cases.next_csv, cases.last_csv)).replace("\"", "").lines()
-  expect rows[0].starts_with("Sentence,") and rows[0].ends_with(",Work,Manual")
-  expect rows[1..].map(row => "{row.cut_last(',').1 else ""}")
-    == List<Text>.filled(6, "Arm") + List<Text>.filled(6, "Gripper")
-  expect [1, 3, 7, 9, 10].map(at => "{rows[at]}") == [
+  rows = rows_in(export_of(read_release(cases.next_csv, cases.last_csv)))
+  expect rows.map(it => it.manual) == List<Text>.filled(6, "Arm") + List<Text>.filled(6, "Gripper")
+  expect [0, 2, 6, 8, 9].map(at => rows[at].line()) == [
     "1,German,Tighten the bolts to 30 Nm.,Similar,92,Tighten the bolts to 25 Nm.,25 N·m → 30 N·m,27,14,Arm",
     "2,German,Wipe the lens with a dry cloth.,New,,,,31,31,Arm",
     "1,German,Wipe the lens with a dry cloth.,Repeated,,,,31,4,Gripper",
@@ -101,8 +80,8 @@ test "a loaded sentence is exported with its Id first, and its manual last" {
 
 test "nothing that was loaded can run as a formula in the export" {
   loaded = read_release("Manual,Id,Source\n=A1,@B1,+C1()", "Manual,Id,Source,-D1()")
-  row = csv.rows(export_of(loaded), ',')[1]
-  expect [0, 1, 2, 9].map(at => row[at]) == ["'@B1", "'-D1()", "'+C1()", "'=A1"]
+  row = rows_in(export_of(loaded))[0]
+  expect (row.id, row.language, row.source, row.manual) == ("'@B1", "'-D1()", "'+C1()", "'=A1")
 }
 
 test "the sample files load to the invented release's own estimate and translations" {
