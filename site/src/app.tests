@@ -6,6 +6,7 @@ import ./fake_vault { FakeVault }
 import ./model
 import ./progress { Mark }
 import ./rates { Rates }
+import ./steps { press }
 
 with test_tabs, Fonts = FakeFonts {}, Vault = FakeVault {}
 
@@ -21,7 +22,7 @@ test "another release and another source language are each sized afresh" {
 
 test "a stray click on Invent another loses no progress" {
   tab = open_tab("/")
-  for label in ["Mark Safety translated", "Invent another"] { tab.click(label) }
+  press(tab, ["Mark Safety translated", "Invent another"])
   tab.press("escape")
   expect tab.is_visible("Put Safety back") and tab.has_text(css("hgroup"), "invented release 1")
 }
@@ -43,18 +44,15 @@ test "no one press loses a mark, but for the button that puts it back" {
 
 test "agreeing to discard one release doesn't discard the next" {
   (tab, other) = (open_tab("/"), open_tab("/"))
-  for label in ["Mark Safety translated", "Invent another"] { tab.click(label) }
-  for label in ["Invent another", "Discard", "Mark Operation translated"] { other.click(label) }
+  press(tab, ["Mark Safety translated", "Invent another"])
+  press(other, ["Invent another", "Discard", "Mark Operation translated"])
   tab.click("Discard")
   expect tab.is_visible("Put Operation back") and tab.has_text(css("hgroup"), "invented release 2")
 }
 
 test "Invent another asks first, even if the only mark is in a language that isn't on the page" {
   tab = open_tab("/")
-  for label in ["English", "Mark Safety translated", "From English", "Invent another"] {
-    tab.click(label)
-  }
-
+  press(tab, ["English", "Mark Safety translated", "From English", "Invent another"])
   expect tab.is_visible("Discard release 1?")
 }
 
@@ -63,7 +61,7 @@ test "two tabs mark one manual in their own languages, and neither loses the oth
   first.click("German")
   second.click("French")
   for tab in [first, second] { tab.click("Mark Safety translated") }
-  for label in ["Put Safety back", "Clear selection"] { first.click(label) }
+  press(first, ["Put Safety back", "Clear selection"])
   left = model.matched(model.first_release, finished: [
     Mark { manual: named.safety, language: named.french },
   ])
@@ -89,7 +87,7 @@ test "the second version's marks are kept" {
 
 test "two tabs share their progress, and keep their own selections" {
   (first, second) = (open_tab("/"), open_tab("/"))
-  for label in ["Safety", "German"] { first.click(label) }
+  press(first, ["Safety", "German"])
   second.click("Mark Safety translated")
   first.click("Mark Operation translated")
   expect first.texts(css(".pick")) == ["German"]

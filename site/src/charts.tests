@@ -6,6 +6,7 @@ import ./fake_vault { FakeVault }
 import ./fonts { Fonts }
 import ./model { Entry, first_entries, first_release }
 import ./rates { Rates }
+import ./steps { press }
 import ./vault { Vault }
 
 with test_tabs, Fonts = FakeFonts {}, Vault = FakeVault {}
@@ -102,13 +103,10 @@ test "the bars of a chart are drawn to one scale" {
 
 test "the bars follow the picks, the rates and the finished manuals together" {
   tab = open_tab("/")
-  for label in ["Mark Safety translated", "Operation", "Vision kit", "French", "Italian", "Rates"] {
-    tab.click(label)
-  }
-
+  press(tab, ["Mark Safety translated", "Operation", "Vision kit", "French", "Italian", "Rates"])
   tab.type("Unchanged", "5")
   tab.type("But if its numbers changed, at least", "99")
-  for label in ["Done", "100%", "Under 75%"] { tab.click(label) }
+  press(tab, ["Done", "100%", "Under 75%"])
 
   entries = model.matched(first_release, finished: model.everywhere([named.safety])).filter(
     it => [named.operation, named.vision].has(it.sentence.manual)

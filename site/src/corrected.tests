@@ -6,7 +6,10 @@ import ./exported
 import ./fake_fonts { FakeFonts }
 import ./fake_vault { FakeVault }
 import ./fonts { Fonts }
-import ./steps { discard, expect_left, load, load_correction, press, question, with_arm_in_german }
+import ./steps {
+  agree, expect_left, load, load_correction, loaded_tab, press, question, reload,
+  with_arm_in_german,
+}
 import ./vault { Vault }
 
 with test_tabs, Fonts = FakeFonts {}, Vault = FakeVault {}
@@ -18,7 +21,7 @@ fn with_torque_corrected() -> BrowserTab {
   load_correction(tab, at_25_nm, last_csv)
   expect question(tab)
     == ["Discard 1 mark that can't be kept?", "Arm in German: the numbers in Arm 1 have changed."]
-  discard(tab)
+  agree(tab, "Discard")
   tab
 }
 
@@ -43,8 +46,7 @@ test "a number that's corrected to the last release's goes to review, until it's
     expect_left(tab, "237", 3)
     expect findings(tab, "Arm 1 German") == ["German 100% #", corrected("30 N·m", "25 N·m"), "14"]
     expect findings(tab, "Arm 1 Polish") == ["Polish New", "27"]
-    tab.reload()
-    wait(1s)
+    reload(tab)
   }
 
   press(tab, ["German", "Mark Arm translated", "Clear selection"])
@@ -61,7 +63,7 @@ test "that review outlasts a later correction, and other files ask before they d
   expect_left(tab, "181", 3)
   load(tab, at_25_nm.replace("soft", "dry"), last_csv)
   expect question(tab)[0] == "Discard next.csv?"
-  discard(tab)
+  agree(tab, "Discard")
   expect_left(tab, "167", 2)
 }
 
@@ -74,7 +76,7 @@ test "each corrected number goes to review in the marked language, even in a new
   press(tab, ["German", "Mark Arm translated", "Clear selection"])
   expect_left(tab, "217", 4)
   load_correction(tab, next.replace("0.8", "0.5").replace("5 kg", "3 kg"), last)
-  discard(tab)
+  agree(tab, "Discard")
   expect tab.count(css(".marks")) == 0
   expect_left(tab, "319", 6)
   expect findings(tab, "Arm 4 German") == ["German 100% #", corrected("0.8 MPa", "0.5 MPa"), "14"]
@@ -83,10 +85,10 @@ test "each corrected number goes to review in the marked language, even in a new
 }
 
 test "the list and the export give the numbers that were translated, in the marked language" {
-  tab = steps.loaded_tab()
+  tab = loaded_tab()
   press(tab, ["Polish", "Mark Arm translated"])
   load_correction(tab, at_25_nm, last_csv)
-  discard(tab)
+  agree(tab, "Discard")
   tab.type("Find a sentence", "bolts")
   expect tab.texts(css(".numbers, .tile"))
     == ["translated: 30 N·m → 25 N·m", "German 100%", "Polish New #"]
@@ -129,13 +131,13 @@ test "new wording in a manual that keeps its mark counts as translated only if w
   tab.click("Load")
   wait(1s)
   expect not tab.has_text(css("dialog.confirm"), "iscard")
-  steps.agree(tab)
+  agree(tab, "Count as translated")
   expect tab.texts(css(".marks")) == ["Arm: German"]
   expect_left(tab, "212", 3)
 }
 
 test "lost marks go in the same question, which gives only the languages that stay marked" {
-  tab = steps.loaded_tab()
+  tab = loaded_tab()
   tab.click("Mark Arm translated")
   load_correction(tab, next_csv + "\nArm,4,Stand clear.", last_csv.replace("Polish", "French"))
   expect question(tab) == [
@@ -144,7 +146,7 @@ test "lost marks go in the same question, which gives only the languages that st
       + "This wording is in a manual that stays marked, so it won't be left to translate: "
       + "Arm 4 in German: Stand clear.",
   ]
-  discard(tab)
+  agree(tab, "Discard")
   expect tab.count(css("dialog")) == 0 and tab.texts(css(".marks")) == ["Arm: German"]
 }
 

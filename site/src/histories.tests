@@ -6,7 +6,7 @@ import ./exported
 import ./fake_fonts { FakeFonts }
 import ./fake_vault { FakeVault }
 import ./fonts { Fonts }
-import ./steps { choose_files, load, press }
+import ./steps { agree, choose_files, load, press, question }
 import ./vault { Vault }
 
 with test_tabs, Fonts = FakeFonts {}, Vault = FakeVault {}
@@ -85,8 +85,10 @@ fn History.correct(edit self, tab: BrowserTab, edit rng: Rng) {
   if has_progress { tab.click("Keep our marks") } else { self = History { rows: @rows } }
   tab.click("Load")
   wait(1s)
-  asked = steps.question(tab).join(" ")
-  if asked != "" { steps.agree(tab) }
+  asked = question(tab).join(" ")
+  if asked != "" {
+    agree(tab, if asked.starts_with("Discard") { "Discard" } else { "Count as translated" })
+  }
 
   // Just the wording that's new, and now counts as translated, was asked about.
   for row, now in @rows {

@@ -5,7 +5,7 @@ import ./fake_fonts { FakeFonts }
 import ./fake_vault { FakeVault }
 import ./fonts { Fonts }
 import ./steps {
-  choose_files, discard, expect_left, load, load_correction, loaded_tab, press, question,
+  agree, choose_files, expect_left, load, load_correction, loaded_tab, press, question, reload,
   with_arm_in_german,
 }
 import ./vault { Vault }
@@ -34,8 +34,7 @@ test "the same files keep their marks if the box is ticked, and it starts untick
   for _ in 0..2 {
     expect_settled(tab, ["Arm: German"])
     expect_left(tab, "169", 3)
-    tab.reload()
-    wait(1s)
+    reload(tab)
   }
 
   press(tab, ["Load our manuals", "Keep our marks", "Cancel"])
@@ -43,7 +42,7 @@ test "the same files keep their marks if the box is ticked, and it starts untick
   expect not tab.is_checked("Keep our marks")
   tab.click("Load")
   expect tab.is_visible("Discard next.csv?")
-  discard(tab)
+  agree(tab, "Discard")
   expect_settled(tab, [])
   expect_left(tab, "237", 4)
 }
@@ -90,7 +89,7 @@ test "a manual that has gone takes its mark with it, but only if we agree" {
   expect_left(tab, "146", 2)
   tab.click("Load")
   wait(1s)
-  discard(tab)
+  agree(tab, "Discard")
   expect_settled(tab, [])
   expect_left(tab, "155", 2)
 }
@@ -111,7 +110,7 @@ test "a language that has gone takes just its own mark, which doesn't come back 
   load_correction(tab, next_csv, last_csv.lines().map(it => it.cut_last(',').0).join("\n"))
   expect question(tab)
     == ["Discard 1 mark that can't be kept?", "Arm in Polish: these files have no such language."]
-  discard(tab)
+  agree(tab, "Discard")
   expect_left(tab, "23", 1)
   load_correction(tab, next_csv, last_csv)
   expect_settled(tab, ["Arm: German"])
@@ -141,7 +140,7 @@ test "a number that's corrected in a marked manual goes to review" {
     "Discard 2 marks that can't be kept?",
     "Arm in German and Polish: the numbers in Arm 1 have changed.",
   ]
-  discard(tab)
+  agree(tab, "Discard")
   expect_settled(tab, ["Gripper: German and Polish"])
   expect_left(tab, "74", 2)
   tab.click("Arm 1 German")
@@ -193,12 +192,11 @@ test "a correction of a release that can't be read back asks before it drops eve
   tab = with_arm_in_german()
   tab.click("Mark Gripper translated")
   Vault.files.clear()
-  tab.reload()
-  wait(1s)
+  reload(tab)
   load_correction(tab, next_csv, last_csv)
   expect question(tab)[0] == "Discard 3 marks that can't be kept?"
   expect tab.has_text(css("dialog.confirm"), "Arm in German: this browser can't read the loaded")
-  discard(tab)
+  agree(tab, "Discard")
   expect_left(tab, "237", 4)
 }
 
@@ -226,7 +224,7 @@ test "agreeing to drop some marks doesn't drop one that another tab has made sin
   wait(1s)
   load_correction(tab, "Manual,Id,Source" + rows_of("Gripper"), last_csv)
   other.click("Mark Arm translated")
-  discard(tab)
+  agree(tab, "Discard")
   expect tab.texts(css(".marks")) == ["Arm: German and Polish"]
   tab.click("Load")
   wait(1s)
@@ -240,7 +238,7 @@ test "a box that was ticked for one release doesn't keep the marks of another" {
   choose_files(tab, next_csv, last_csv)
   tab.click("Keep our marks")
   load(other, cases.copies(1, "Go."), last_csv, name: "other.csv")
-  discard(other)
+  agree(other, "Discard")
   other.click("Mark Arm translated")
   expect not tab.is_checked("Keep our marks")
   tab.click("Load")

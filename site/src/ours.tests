@@ -4,14 +4,12 @@ import ./cases { copies, last_csv, next_csv, nothing_in_german }
 import ./fake_fonts { FakeFonts }
 import ./fake_vault { FakeVault }
 import ./fonts { Fonts }
-import ./steps { choose_files, expect_left, load, loaded_tab, press }
+import ./steps {
+  agree, choose_files, expect_left, load, load_correction, loaded_tab, press, question, reload,
+  with_arm_in_german,
+}
 
 with test_tabs, Fonts = FakeFonts {}
-
-fn reload(tab: BrowserTab) {
-  tab.reload()
-  wait(1s)
-}
 
 fn id_on(shelf: Text?) -> Text {
   json.decode_saved<Shelf>(shelf else "").loaded?.id else panic("a release is loaded")
@@ -82,7 +80,7 @@ test "a release that the browser couldn't keep can be corrected until a reload" 
   tab.set_storage_full(true)
   load(tab, next_csv, last_csv)
   press(tab, ["German", "Mark Arm translated"])
-  steps.load_correction(tab, next_csv, last_csv)
+  load_correction(tab, next_csv, last_csv)
   expect tab.count(css("dialog")) == 0 and tab.texts(css(".pick, .marks")) == ["Arm: German"]
   expect tab.has_text(css(".alert"), "couldn't keep this release or its marks")
 
@@ -167,8 +165,7 @@ test "agreeing to discard one loaded release doesn't discard the next" {
   (tab, other) = (loaded_tab(), open_tab("/"))
   press(tab, ["Mark Arm translated", "Back to the demo"])
   load(other, copies(1, "Go."), nothing_in_german)
-  other.click("Discard")
-  wait(1s)
+  agree(other, "Discard")
   tab.click("Discard")
   expect_left(tab, "3", 0)
 }
@@ -206,13 +203,13 @@ test "the samples share the invented release's names, and none of its marks" {
 
 test "a correction of a release that can't be read back asks before it loses a review"
     with Vault = FakeVault {} {
-  tab = steps.with_arm_in_german()
-  steps.load_correction(tab, next_csv.replace("30 Nm", "25 Nm"), last_csv)
-  steps.discard(tab)
+  tab = with_arm_in_german()
+  load_correction(tab, next_csv.replace("30 Nm", "25 Nm"), last_csv)
+  agree(tab, "Discard")
   Vault.files.clear()
   reload(tab)
-  steps.load_correction(tab, next_csv, last_csv)
-  expect steps.question(tab)[1].ends_with("their reviews will be lost.")
+  load_correction(tab, next_csv, last_csv)
+  expect question(tab)[1].ends_with("their reviews will be lost.")
 }
 
 test "what one tab couldn't save gives way to what another could, and the page says so" {
@@ -246,7 +243,7 @@ test "a release that an earlier version saved opens, takes marks, and is erased 
   expect_left(tab, "55", 2)
   is_corrected = each(true, false)
   if is_corrected {
-    steps.load_correction(tab, next_csv, last_csv)
+    load_correction(tab, next_csv, last_csv)
   } else {
     press(tab, ["Back to the demo", "Discard"])
   }
@@ -257,9 +254,9 @@ test "a release that an earlier version saved opens, takes marks, and is erased 
 }
 
 test "a correction that can't be stored is refused, and can be loaded once there's room" {
-  tab = steps.with_arm_in_german()
+  tab = with_arm_in_german()
   tab.set_storage_full(true)
-  steps.load_correction(tab, next_csv.replace("soft", "dry"), last_csv)
+  load_correction(tab, next_csv.replace("soft", "dry"), last_csv)
   expect tab.texts(css(".alert")) == [
     "Nothing was loaded. This browser has no room to store the correction. Free some space, and press Load to try again.",
   ]
@@ -273,7 +270,7 @@ test "a correction that can't be stored is refused, and can be loaded once there
 
 test "a vault that won't open isn't taken for an empty one, and loses nothing"
     with Vault = FakeVault {} {
-  tab = steps.with_arm_in_german()
+  tab = with_arm_in_german()
   Vault.shelf.answer_next(:failed)
   reload(tab)
   expect tab.has_text(role(:alert), "couldn't read back")

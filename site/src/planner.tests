@@ -2,7 +2,7 @@ import test_tabs { BrowserTab, css, open_tab, wait }
 import ./demo
 import ./exported
 import ./named
-import ./steps { expect_left, press }
+import ./steps { expect_left, mark_every_manual, press }
 import ./fake_fonts { FakeFonts }
 import ./fake_vault { FakeVault }
 import ./fonts { Fonts }
@@ -74,9 +74,9 @@ test "a double click marks one manual" {
 
 test "nothing is left once every manual is translated, until there's another release" {
   tab = open_tab("/")
-  for manual in demo.manuals { tab.click("Mark {manual} translated") }
+  mark_every_manual(tab)
   expect tab.texts(css(".total strong")) == ["0"] and tab.is_visible("Every manual is translated.")
-  for label in ["Invent another", "Discard"] { tab.click(label) }
+  press(tab, ["Invent another", "Discard"])
   expect tab.count(css("#planner .first")) == 6
 }
 
@@ -220,6 +220,6 @@ test "each manual's finished languages are named, whatever is picked" {
 test "a language that's all finished isn't passed off as the whole release" {
   tab = open_tab("/")
   tab.click("German")
-  for manual in demo.manuals { tab.click("Mark {manual} translated") }
+  mark_every_manual(tab)
   expect tab.texts(css(".advice")) == ["Every manual is translated into German."]
 }

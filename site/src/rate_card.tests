@@ -3,6 +3,7 @@ import ./fake_fonts { FakeFonts }
 import ./fake_vault { FakeVault }
 import ./fonts { Fonts }
 import ./model { Entry, first_entries }
+import ./steps { press }
 import ./vault { Vault }
 
 with test_tabs, Fonts = FakeFonts {}, Vault = FakeVault {}
@@ -23,7 +24,7 @@ test "each slider sets its own rate, which lasts until the usual ones are chosen
   tab.reload()
   expect tab.texts(css(".total strong")) == [expected.with_commas()]
 
-  for label in ["Rates", "Use the usual rates", "Done"] { tab.click(label) }
+  press(tab, ["Rates", "Use the usual rates", "Done"])
   expect tab.texts(css(".total strong")) == [model.work(first_entries).with_commas()]
 }
 

@@ -4,7 +4,7 @@ import ./fake_fonts { FakeFonts }
 import ./fake_vault { FakeVault }
 import ./fonts { Fonts }
 import ./model { first_entries }
-import ./demo
+import ./steps { mark_every_manual, press }
 import ./vault { Vault }
 
 with test_tabs, Fonts = FakeFonts {}, Vault = FakeVault {}
@@ -23,7 +23,7 @@ test "a row marks the changed characters, and has a tile for each language" {
 
 test "the rows are the selection's sentences, each with its own charge" {
   tab = open_tab("/")
-  for label in ["Operation", "Spanish"] { tab.click(label) }
+  press(tab, ["Operation", "Spanish"])
   tab.type("Rows per page", "50")
   tab.click("Sentence")
   priced = model.charged(
@@ -75,7 +75,7 @@ test "a row shows the changes for a language that has some" {
 test "the list says so when everything is translated" {
   tab = open_tab("/")
   tab.click("From English")
-  for manual in demo.manuals { tab.click("Mark {manual} translated") }
+  mark_every_manual(tab)
   expect tab.has_text(css("#sentences"), "Everything is translated.")
   expect not tab.has_text(css("#sentences"), "Remove a pick")
 }
@@ -87,8 +87,8 @@ test "an empty list asks to remove a pick just when that would bring back some w
 
   // In the last round, all that's left is the English, which isn't on the page.
   for languages in ["German", "French Spanish Italian"] {
-    for label in languages.words() { tab.click(label) }
-    for manual in demo.manuals { tab.click("Mark {manual} translated") }
+    press(tab, languages.words().list())
+    mark_every_manual(tab)
     with_picks = tab.texts(css("#sentences"))
     tab.click("Clear selection")
     has_work = tab.count(css("td .id")) > 0

@@ -1,9 +1,20 @@
-// What the page tests of loaded releases share.
+// The steps that page tests share.
 import test_tabs { BrowserTab, css, open_tab, wait }
 import ./cases
+import ./demo
 
 pub fn press(tab: BrowserTab, labels: [Str]) {
   for label in labels { tab.click(label) }
+}
+
+pub fn mark_every_manual(tab: BrowserTab) {
+  for manual in demo.manuals { tab.click("Mark {manual} translated") }
+}
+
+// Waits for a loaded release to be matched again.
+pub fn reload(tab: BrowserTab) {
+  tab.reload()
+  wait(1s)
 }
 
 // Opens the dialog, and gives it both files.
@@ -47,13 +58,8 @@ pub fn with_arm_in_german() -> BrowserTab {
 
 pub fn question(tab: BrowserTab) -> List<Text> { tab.texts(css("dialog.confirm :is(h2, p)")) }
 
-pub fn discard(tab: BrowserTab) {
-  tab.click("Discard")
-  wait(1s)
-}
-
-// Says yes to the question, whatever its button is called.
-pub fn agree(tab: BrowserTab) {
-  tab.click(tab.texts(css("dialog.confirm button")).filter(it => it != "Cancel")[0])
+// Says yes to the question, by the button with this label.
+pub fn agree(tab: BrowserTab, label: Str) {
+  tab.click(label)
   wait(1s)
 }
