@@ -1,4 +1,5 @@
 import ./cases { last_csv, next_csv }
+import ./drawn
 import ./loading { read_release }
 import ./model
 
@@ -118,26 +119,6 @@ test "no mark is kept if there's nothing to compare its numbers with" {
     == Carried { kept: [], lost: [Loss { mark: arm_german, reason: :unreadable }] }
 }
 
-// With so few, two generated releases share most of their names, Ids and wordings.
-type Few = Int where 0 <= it <= 2
-data Row { manual: Few, id: Few, wording: Few, number: Few }
-
-fn file_of(headings: Str, rows: [Row], end: Str) -> Text {
-  wordings = ["Fit # bolts to the base.", "Fit # bolts to the case.", "Wait # s."]
-  by_place = Map.of(rows, it => ((it.manual, it.id), it))
-  headings
-    + by_place.values()
-      .map(it => "\nM{it.manual},{it.id},{wordings[it.wording].replace("#", "{it.number}")}{end}")
-      .join("")
-}
-
-fn release_of(next: [Row], last: [Row]) -> Release {
-  read_release(
-    file_of("Manual,Id,Source", next, "") + "\nOther,1,Go.",
-    file_of("Manual,Id,Source,A,B", last, ",,b"),
-  )
-}
-
 fn has_changed(from: Text?, to: Str) -> Bool {
   model.numbers_in(from else to) != model.numbers_in(to)
 }
@@ -166,31 +147,16 @@ fn would_hide_a_change(mark: Mark, finished: [Mark], loaded: Release, corrected:
     })
 }
 
-data Drawn { next: List<Row>, last: List<Row>, edits: (Row, Row?, Row?), marks: List<(Few, Bool)> }
-
-// The marks, the release that they were made on, and the corrected files' release.
-fn Drawn.parts(self) -> (List<Mark>, Release, Release) {
-  loaded = release_of(@next, @last)
-  corrected = release_of(
-    @next + [@edits.0] + [@edits.1].filter_map(it => it),
-    @last + [@edits.2].filter_map(it => it),
-  )
-  finished = Set.of(@marks.map(it => mark_of("M{it.0}", if it.1 { "A" } else { "B" })))
-    .keys()
-    .filter(it => loaded.manuals.has(it.manual))
-  (finished, loaded, corrected)
-}
-
-test "the marks that are kept are those that the slow model keeps" (drawn: Drawn) {
-  (finished, loaded, corrected) = drawn.parts()
+test "the marks that are kept are those that the slow model keeps" (sample: drawn.Correction) {
+  (finished, loaded, corrected) = sample.parts()
   expect carry_over(finished, loaded, Neighbors(following(finished, loaded, corrected))).kept
     == finished.filter(it => not would_hide_a_change(it, finished, loaded, corrected))
 }
 
 test "a correction adds a review for each marked number that it changes, and no other" (
-  drawn: Drawn,
+  sample: drawn.Correction,
 ) {
-  (finished, loaded, corrected) = drawn.parts()
+  (finished, loaded, corrected) = sample.parts()
   remaining = Backlog(Neighbors(following(finished, loaded, corrected)), [])
   expect remaining.segments.map(it => it.needs_review) == model.matched(corrected).map(entry => {
     now = entry.sentence

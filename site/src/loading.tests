@@ -1,5 +1,7 @@
 import ./cases { copies, last_csv, next_csv, nothing_in_german }
+import ./drawn { Row }
 import ./estimate { Line }
+import ./model
 import ./rates { Rates }
 import ./refusal { Fault }
 import ./sample { backlog_of }
@@ -87,19 +89,11 @@ test "there can be 8 languages, 12 manuals to translate, and any number of old o
     == Refusal { side: :next, problem: Problem { fault: :too_many_manuals, row: 14 } }
 }
 
-// With so few, a generated file has repeats, and shares Ids with the other.
-type Name = Int where 0 <= it <= 2
-data Written { manual: Name, id: Name, source: Name }
-
-fn file_of(headings: Str, rows: [Written], end: Str) -> Text {
-  headings + rows.map(it => "\nM{it.manual},{it.id},Fit {it.source} bolts.{end}").join("")
-}
-
 test "a load is refused, or sizes each row once in each language" (
-  next: List<Written>,
-  last: List<Written>,
+  next: List<Row>,
+  last: List<Row>,
 ) {
-  files = (file_of("Manual,Id,Source", next, ""), file_of("Manual,Id,Source,A,B", last, ",,b"))
+  files = (drawn.next_file(next), drawn.last_file(last))
   has_repeat = [next, last].any(rows => Set.of(rows.map(it => (it.manual, it.id))).size < rows.size)
   if next.is_empty() or has_repeat {
     expect refusal_of(files.0, files.1) is not none
@@ -111,8 +105,9 @@ test "a load is refused, or sizes each row once in each language" (
   for row in next {
     own = lines.filter(it => it.segment.sentence.name() == "M{row.manual} {row.id}")
     expect own.map(it => "{it.segment.language}: {it.segment.sentence.text}")
-      == ["A: Fit {row.source} bolts.", "B: Fit {row.source} bolts."]
+      == ["A: {row.source()}", "B: {row.source()}"]
+    was = last.first_where(it => it.manual == row.manual and it.id == row.id) else row
     expect own[0].segment.needs_review
-      == last.any(it => it.manual == row.manual and it.id == row.id and it.source != row.source)
+      == (model.numbers_in(was.source()) != model.numbers_in(row.source()))
   }
 }
