@@ -156,3 +156,90 @@ test "a removed sentence, or a change to a manual with no mark, brings no questi
   load_correction(tab, next + "\nCart,1,Push the cart.", last_csv)
   expect tab.count(css("dialog")) == 0 and tab.texts(css(".marks")) == ["Arm: German"]
 }
+
+// Loads a correction that costs a mark.
+fn correct(tab: BrowserTab, next: Str, last: Str = last_csv) {
+  load_correction(tab, next, last)
+  agree(tab, "Discard")
+}
+
+// What the export says of one of Arm's sentences, in German and then in Polish.
+fn exported_arm(tab: BrowserTab, id: Str) -> List<(Text, Text, Int, Text)> {
+  exported.rows_from(tab)
+    .filter(it => it.manual == "Arm" and it.id == id)
+    .map(it => (it.class, it.score, it.work, it.numbers))
+}
+
+test "a number that's corrected after its mark has gone, and after a reload, goes to review" {
+  set_time_limit(120s)
+  next = next_csv + "\nArm,4,The payload is 5 kg."
+  tab = open_tab("/")
+  load(tab, next, last_csv)
+  press(tab, ["German", "Mark Arm translated", "Clear selection"])
+  expect_left(tab, "189", 3)
+  correct(tab, next.replace("30 Nm", "25 Nm"))
+  expect tab.count(css(".marks")) == 0
+  expect_left(tab, "277", 3)
+  reload(tab)
+  load_correction(tab, next.replace("30 Nm", "25 Nm").replace("5 kg", "3 kg"), last_csv)
+  expect tab.count(css("dialog")) == 0
+  expect_left(tab, "277", 4)
+  expect exported_arm(tab, "4") == [("New", "", 20, "translated: 5 kg → 3 kg"), ("New", "", 20, "")]
+}
+
+test "a review gives the latest numbers that were marked and aren't today's" {
+  set_time_limit(120s)
+  tab = with_torque_corrected()
+  press(tab, ["German", "Mark Arm translated"])
+  correct(tab, next_csv)
+  expect_left(tab, "237", 4)
+  expect exported_arm(tab, "1").map(it => it.3)
+    == ["25 N·m → 30 N·m; translated: 25 N·m → 30 N·m", "25 N·m → 30 N·m"]
+}
+
+test "a review gives the last release's numbers, then its match's, then those that were translated" {
+  set_time_limit(120s)
+  (next, last) =
+    (next_csv + "\nArm,4,Keep a gap of 7 mm.", last_csv + "\nArm,4,Keep a gap of 6 mm.,,")
+  tab = open_tab("/")
+  load(tab, next, last)
+  press(tab, ["German", "Mark Arm translated"])
+  correct(tab, next.replace("7 mm", "9 mm"), last: last)
+  expect_left(tab, "266", 6)
+  expect exported_arm(tab, "4") == [
+    ("Similar", "94", 10, "6 mm → 9 mm; match: 5 mm → 9 mm; translated: 7 mm → 9 mm"),
+    ("New", "", 19, "6 mm → 9 mm"),
+  ]
+  expect findings(tab, "Arm 4 German") == [
+    "German 94% #",
+    "Its numbers changed: 6 mm → 9 mm.",
+    "Its match has other numbers: 5 mm → 9 mm.",
+    corrected("7 mm", "9 mm"),
+    "10",
+  ]
+}
+
+test "a row speaks for a language whose number was corrected, before one that has a close match" {
+  set_time_limit(120s)
+  tab = loaded_tab()
+  press(tab, ["Polish", "Mark Arm translated"])
+  correct(tab, next_csv.replace("30 Nm", "35 Nm"))
+  expect_left(tab, "237", 4)
+  tab.type("Find a sentence", "bolts")
+  expect tab.texts(css(".numbers, .tile"))
+    == ["25 N·m → 35 N·m; translated: 30 N·m → 35 N·m", "German 96% #", "Polish New #"]
+  tab.click(css(".marked"))
+  expect tab.texts(css(`[role="tab"][aria-selected="true"]`)) == ["Polish"]
+}
+
+test "the question before a discard names both the marks and the reviews that would be lost" {
+  tab = with_torque_corrected()
+  press(tab, ["Mark Gripper translated", "Back to the demo"])
+  expect question(tab) == [
+    "Discard next.csv?",
+    "You've marked some of it as translated, and those marks will be lost. "
+      + "Some numbers were corrected after they were translated, and their reviews will be lost.",
+  ]
+  tab.click("Cancel")
+  expect_left(tab, "74", 1)
+}

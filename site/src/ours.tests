@@ -278,3 +278,46 @@ test "a vault that won't open isn't taken for an empty one, and loses nothing"
   wait(1s)
   expect_left(tab, "169", 3)
 }
+
+test "a correction that the browser refuses once, though it has room, can be loaded again"
+    with Vault = FakeVault {} {
+  tab = with_arm_in_german()
+  Vault.swap.answer_next(:failed(:refused))
+  load_correction(tab, next_csv.replace("soft", "dry"), last_csv)
+  expect tab.texts(css(".alert"))
+    == ["Nothing was loaded. This browser wouldn't store the correction. Press Load to try again."]
+  expect_left(tab, "169", 3)
+  tab.click("Load")
+  wait(1s)
+  expect tab.texts(css(".total strong, .marks, .alert")) == ["128", "Arm: German"]
+}
+
+test "a discard that can't be saved shows the demo with a warning, and a reload undoes it"
+    with Vault = FakeVault {} {
+  tab = with_arm_in_german()
+  Vault.swap.answer_next(:failed(:refused))
+  tab.click("Back to the demo")
+  agree(tab, "Discard")
+  expect tab.is_visible("Invent another")
+    and tab.texts(css(".alert")) == [
+      "This browser couldn't save that change, so a release that you discarded may be back after a reload.",
+    ]
+  reload(tab)
+  expect tab.texts(css(".total strong, .marks, .alert")) == ["169", "Arm: German"]
+}
+
+// This is written out, so that no change of a name in the code can change it too.
+test "a correction's notes open, and are saved again, under the names that they've always had"
+    with Vault = FakeVault {} {
+  (next, last) = (next_csv.replace("30 Nm", "25 Nm"), Text(last_csv))
+  note = `{"manual":"Arm","id":{"loaded":"1"},"text":"Tighten the bolts to 30 Nm.","languages":["German"]}`
+  texts = "\{\"next\":{json.encode(next)},\"last\":{json.encode(last)},\"translated\":[{note}]}"
+  Vault.files["7"] = texts
+  Vault.on_shelf =
+    `{"loaded":{"id":"7","name":"old.csv","finished":[],"has_corrected_numbers":true}}`
+  tab = open_tab("/")
+  wait(1s)
+  expect_left(tab, "237", 3)
+  load_correction(tab, next, last)
+  expect Vault.files.keys() != ["7"] and Vault.files.values() == [texts]
+}
