@@ -1,17 +1,17 @@
 import ./model
 
-fn marked(before: Str, after: Str) -> Text {
+fn bracketed(before: Str, after: Str) -> Text {
   stretches(before, after)
     .map(it => if it.has_change() { "{it.kept}[{it.removed}|{it.added}]" } else { it.kept })
     .join("")
 }
 
-expect marked("25N·mで締める", "28N·mで締める") == "2[5|8]N·mで締める"
-expect marked("モータを交換", "モーターを交換") == "モータ[|ー]を交換"
-expect marked("the cable.", "the cable in use.") == "the cable[| in use]."
-expect marked("Test the gate now", "Test the cage now") == "Test the [gat|cag]e now"
-expect marked("Stop arm at gate", "Stop the arm at the gate") == "Stop [|the ]arm at[| the] gate"
-expect marked("same", "same") == "same" and marked("gone", "") == "[gone|]"
+expect bracketed("25N·mで締める", "28N·mで締める") == "2[5|8]N·mで締める"
+expect bracketed("モータを交換", "モーターを交換") == "モータ[|ー]を交換"
+expect bracketed("the cable.", "the cable in use.") == "the cable[| in use]."
+expect bracketed("Test the gate now", "Test the cage now") == "Test the [gat|cag]e now"
+expect bracketed("Stop arm at gate", "Stop the arm at the gate") == "Stop [|the ]arm at[| the] gate"
+expect bracketed("same", "same") == "same" and bracketed("gone", "") == "[gone|]"
 
 // Sentences are short, and the table for two long texts would make the test slow.
 type Letters = List<u8> where it.size <= 150

@@ -228,7 +228,7 @@ test "a row speaks for a language whose number was corrected, before one that ha
   tab.type("Find a sentence", "bolts")
   expect tab.texts(css(".numbers, .tile"))
     == ["25 N·m → 35 N·m; translated: 30 N·m → 35 N·m", "German 96% #", "Polish New #"]
-  tab.click(css(".marked"))
+  tab.click(css(".changed-text"))
   expect tab.texts(css(`[role="tab"][aria-selected="true"]`)) == ["Polish"]
 }
 

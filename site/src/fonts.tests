@@ -22,5 +22,5 @@ test "a device with no Japanese font is warned just if our files are in Japanese
   load(tab, cases.copies(1, "扉を開ける。"), cases.nothing_in_german)
   expect tab.texts(css(".alert"))
     == ["This device has no Japanese font, so the sentences show as boxes."]
-  expect tab.attribute(css(".marked"), "lang") == "ja"
+  expect tab.attribute(css(".changed-text"), "lang") == "ja"
 }

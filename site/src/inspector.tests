@@ -80,7 +80,7 @@ test "a sentence's own past is shown when it's matched with another" {
 
 test "a sentence that another tab takes away doesn't open again by itself" {
   (tab, other) = (open_tab("/"), open_tab("/"))
-  tab.click(css("tbody tr:first-child .marked"))
+  tab.click(css("tbody tr:first-child .changed-text"))
   expect tab.is_visible("Safety manual, sentence 1")
   other.click("Mark Safety translated")
   other.click("Put Safety back")

@@ -4,7 +4,10 @@ import ./cases { last_csv, next_csv }
 import ./fake_fonts { FakeFonts }
 import ./fake_vault { FakeVault }
 import ./fonts { Fonts }
-import ./steps { agree, choose_files, expect_left, load, load_correction, loaded_tab, press, question, reload, with_arm_in_german }
+import ./steps {
+  agree, choose_files, expect_left, load, load_correction, loaded_tab, press, question, reload,
+  with_arm_in_german,
+}
 import ./vault { Vault }
 
 with test_tabs, Fonts = FakeFonts {}, Vault = FakeVault {}

@@ -161,7 +161,7 @@ test "long names fit a phone and a tablet, wherever they're shown" {
     expect not tab.overflows_horizontally(css(part))
   }
 
-  for part in [".tile", ".id", ".marked", ".work", ".first", "#planner button", ".marks"] {
+  for part in [".tile", ".id", ".changed-text", ".work", ".first", "#planner button", ".marks"] {
     expect tab.bounding_boxes(css(part)).all(box => box.x + box.width <= F64(width))
   }
 

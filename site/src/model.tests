@@ -41,9 +41,9 @@ pub const numerals = Set.of(
 )
 
 pub const signs = "+＋⁺±∓-－⁻−\u{2010}\u{2011}\u{2012}\u{2013}/\u{ff0f}\u{2044}~～〜".chars.list()
-pub const marks = Set.of(signs + ".．,，:：".chars.list())
+pub const signs_and_points = Set.of(signs + ".．,，:：".chars.list())
 
-// The owner's lists.
+// The units and bounds that the translators asked for. The page knows a few more.
 pub const units: List<Text> = [
   "µm", "mm", "cm", "m", "mm/s", "m/s", "g", "kg", "N", "N·m", "Nm", "V", "A", "mA", "W", "kW",
   "Hz", "kPa", "MPa", "°C", "°F", "℃", "°", "%", "ms", "s", "min", "h", "seconds", "minutes",
@@ -84,7 +84,7 @@ pub fn numbers_in(text: Str) -> List<Text> {
   chars = text.chars.list()
   var spans = List<(Int, Int)>(), is_inside = false, is_leading_up = false
   for at, c in reverse chars {
-    if is_inside and (numerals.has(c) or marks.has(c)) {
+    if is_inside and (numerals.has(c) or signs_and_points.has(c)) {
       spans[0].0 = at
       continue
     }

@@ -26,14 +26,14 @@ fn is_sign(c: Char) -> Bool {
   }
 }
 
-// A mark is a sign or a point.
-fn is_mark(c: Char) -> Bool { is_sign(c) or c is '.' | '．' | ',' | '，' | ':' | '：' }
+// Commas and colons count as points.
+fn is_sign_or_point(c: Char) -> Bool { is_sign(c) or c is '.' | '．' | ',' | '，' | ':' | '：' }
 
-// Marks belong to the numeral that they lead up to, so 2.5 isn't 25, and -.5 isn't .5. A full stop
-// after a number is no part of it.
+// Signs and points belong to the numeral that they lead up to, so 2.5 isn't 25, and -.5 isn't .5. A
+// full stop after a number is no part of it.
 spec fn starts_with_number(chars: [Char]) -> Bool {
   first = chars.first() else return false
-  is_numeral(first) or is_mark(first) and starts_with_number(chars[1..])
+  is_numeral(first) or is_sign_or_point(first) and starts_with_number(chars[1..])
 }
 
 // The numbers that are in numerals, as they're written, in order, with a space after each.
@@ -54,7 +54,7 @@ fn is_in_number(chars: [Char], at: Int) -> Bool {
 
   for ahead in at..chars.size {
     if is_numeral(chars[ahead]) { return true }
-    if not is_mark(chars[ahead]) { return false }
+    if not is_sign_or_point(chars[ahead]) { return false }
   }
 
   false
@@ -68,7 +68,7 @@ fn word_at(chars: [Char], at: Int) -> [Char]? {
   chars[at..at + 1]
 }
 
-// Where the numerals and marks from `from` onward end.
+// Where the numerals, signs and points from `from` onward end.
 fn end_of_numerals(chars: [Char], from: Int) -> Int {
   require 0 <= from <= chars.size
   claim from <= result <= chars.size and not starts_with_number(chars[result..])
@@ -184,7 +184,7 @@ pub fn Readings.differ(self, a: Str, b: Str) -> Bool {
 spec fn is_number(chars: [Char]) -> Bool {
   chars.last() is some(last)
     and is_numeral(last)
-    and every c in chars { is_numeral(c) or is_mark(c) }
+    and every c in chars { is_numeral(c) or is_sign_or_point(c) }
 }
 
 // A number can't be replaced by another unnoticed, even if only a sign or a point changes, whatever
@@ -215,7 +215,7 @@ pub proof fn a_break_is_noticed(
 }
 
 spec fn is_plain(chars: [Char]) -> Bool {
-  chars.size > 0 and every c in chars { not is_numeral(c) and not is_mark(c) }
+  chars.size > 0 and every c in chars { not is_numeral(c) and not is_sign_or_point(c) }
 }
 
 // The words round the numerals don't change how those are read.

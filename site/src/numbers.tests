@@ -56,7 +56,7 @@ expect list("Setup to 5 or lessen it, at most by 6 bolts or more") == ["5", "6"]
 expect list("From 5以上10以下 to at least twenty-five mm")
   == ["5 以上", "10 以下", "at least twenty", "-", "five mm"]
 
-test "the units and bounds that were added to the owner's lists are noticed" {
+test "the units and bounds that the model doesn't list are noticed" {
   for unit in ["\u{3bc}m", "％", "minute", "hour", "day"] {
     expect list("1 {unit} or less") == ["1 {unit} or less"]
   }
@@ -74,11 +74,11 @@ test "each numeral is a number by itself" {
   for numeral in model.numerals { expect list("約{numeral}本") == ["{numeral}"] }
 }
 
-test "each mark counts before a numeral, and only a sign does across a space" {
-  for mark in model.marks {
-    var expected: List<Text> = ["{mark}1{mark}{mark}2", "3"]
-    if model.signs.has(mark) { expected.insert(1, "{mark}") }
-    expect list("a{mark}b {mark}1{mark}{mark}2{mark} 3") == expected
+test "each sign or point counts before a numeral, and only a sign does across a space" {
+  for c in model.signs_and_points {
+    var expected: List<Text> = ["{c}1{c}{c}2", "3"]
+    if model.signs.has(c) { expected.insert(1, "{c}") }
+    expect list("a{c}b {c}1{c}{c}2{c} 3") == expected
   }
 }
 

@@ -1,7 +1,7 @@
 #sentences > header { align-items: center; }
 .id { color: var(--muted-foreground); font-size: 0.8rem; font-weight: 400; white-space: normal; overflow-wrap: anywhere; }
 
-.marked { display: block; width: 100%; text-align: start; color: var(--foreground); font-size: 0.95rem; white-space: pre-wrap; overflow-wrap: anywhere; }
+.changed-text { display: block; width: 100%; text-align: start; color: var(--foreground); font-size: 0.95rem; white-space: pre-wrap; overflow-wrap: anywhere; }
 del, ins { padding: 0.1em 1px; border-radius: 2px; }
 del { background: var(--removed); color: var(--destructive); }
 ins { background: var(--added); color: var(--foreground); text-decoration-color: var(--success); text-underline-offset: 0.25em; }

@@ -60,7 +60,7 @@ pub view Sentences() {
       view cell(row, field) {
         match field {
           "name" => <span class="id">{row.name}</span>
-          "text" => <MarkedText row={row} on.click={@opened = (row.id, row.language)}/>
+          "text" => <ChangedText row={row} on.click={@opened = (row.id, row.language)}/>
           "work" => <b class="work">"{row.work}"</b>
           else => if @gathered.get(row.id) is some(lines) {
             <Tiles
@@ -79,8 +79,8 @@ pub view Sentences() {
   }
 }
 
-view MarkedText(row: Row, ...button) {
-  <button class="plain marked" lang={dashboard.source_code} ...>
+view ChangedText(row: Row, ...button) {
+  <button class="plain changed-text" lang={dashboard.source_code} ...>
     for at, stretch in changes.stretches(row.earlier else row.text, row.text) key at {
       {stretch.kept}
       if not stretch.removed.is_empty() { <del>{stretch.removed}</del> }

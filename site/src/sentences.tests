@@ -9,7 +9,7 @@ import ./vault { Vault }
 
 with test_tabs, Fonts = FakeFonts {}, Vault = FakeVault {}
 
-test "a row marks the changed characters, and has a tile for each language" {
+test "a row shows the changed characters, and has a tile for each language" {
   tab = open_tab("/")
   tab.click("From English")
   tab.type("Find a sentence", "SAF-07")

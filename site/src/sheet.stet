@@ -74,8 +74,8 @@ fn sheet_of(rows: [Cells]) -> Sheet {
 
 // The rows that have anything in them. They're all as long as the first.
 fn filled_rows(text: Str) -> List<Cells> {
-  unmarked = text.strip_prefix("\u{feff}") else text
-  strict = csv.repair(unmarked, ',', csv.Leniency { trim_around_quotes: true })
+  body = text.strip_prefix("\u{feff}") else text
+  strict = csv.repair(body, ',', csv.Leniency { trim_around_quotes: true })
   var reader = csv.reader_with_blank_lines(strict, ','), rows = List<Cells>(), number = 0
 
   // One sentence too many is enough to refuse a file, however large it is.

@@ -30,11 +30,11 @@ pub fn as_csv(lines: [Line]) -> Text {
   for_excel(sheet.take_text())
 }
 
-// Without this mark, Excel misreads the Japanese.
+// Without a byte order mark, Excel misreads the Japanese.
 fn for_excel(text: Str) -> Text { "\u{feff}{text}" }
 
 // The next and last releases' files, as `loading` reads them. Only invented text is written this
-// way, so no cell needs a mark to stop it from running as a formula.
+// way, so no cell needs an apostrophe to stop it from running as a formula.
 pub fn sample_files(invented: Release) -> (Text, Text) {
   columns: List<Text> = ["Manual", "Id", "Source"]
   var next = csv.Writer.for_programs(','), last = csv.Writer.for_programs(',')
