@@ -47,7 +47,7 @@ pub type Segment {
   claim @needs_review
     == (@sentence.previous is some(previous) and numbers.differ(previous, @sentence.text)
       or @closest is some(found) and numbers.differ(found.source, @sentence.text)
-      or @sentence.corrected_from(@language) is not none)
+      or @sentence.differing_note(@language) is not none)
 
 // `readings` only saves time.
 pub fn Segment.new(
@@ -60,7 +60,7 @@ pub fn Segment.new(
 
   needs_review = sentence.previous is some(previous) and readings.differ(previous, sentence.text)
     or closest is some(found) and readings.differ(found.source, sentence.text)
-    or sentence.corrected_from(language) is not none
+    or sentence.differing_note(language) is not none
   Segment { sentence, language, closest, characters: sentence.text.char_count(), needs_review }
 }
 
@@ -80,8 +80,8 @@ pub fn Segment.match_change(self) -> Text? {
 
 // The numbers that it was translated with, and today's, if a correction has changed them.
 pub fn Segment.corrected_numbers(self) -> (Text, Text)? {
-  translated = try @sentence.corrected_from(@language)
-  (numbers_or_none(translated), numbers_or_none(@sentence.text))
+  note = try @sentence.differing_note(@language)
+  (numbers_or_none(note.text), numbers_or_none(@sentence.text))
 }
 
 // All of those, as in "25 → 30; match: 20 → 30; translated: 35 → 30".

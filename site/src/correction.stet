@@ -3,39 +3,9 @@ import ./backlog { Backlog, Segment }
 import ./memory { Memory, Neighbors }
 import ./numbers { Readings }
 import ./progress { Mark }
-import ./release { Language, Manual, Release, Sentence, Translated, is_outdated, names_of }
+import ./release { Language, Manual, Release, Sentence, is_same_row, names_of }
 
 part proofs/correction
-
-// Makes `next` a correction of `loaded`. A mark may be dropped now or later, so this notes what
-// each one covered, for as long as the release lasts.
-pub fn following(finished: [Mark], loaded: Release, next: Release) -> Release {
-  claim every it in loaded.translated { result.translated.has(it) }
-  claim every was in loaded.sentences {
-    every mark in finished {
-      mark.manual != was.manual or result.translated.any(it => is_note_of(it, was, mark.language))
-    }
-  }
-
-  claim result.knows_what_is_outdated()
-
-  marked = loaded.sentences.map(it => translated_as(it, finished))
-  next.remembering(
-    Set.of(marked.filter(it => not it.languages.is_empty()) + loaded.translated).keys()
-  )
-}
-
-spec fn is_note_of(note: Translated, was: Sentence, language: Language) -> Bool {
-  note.manual == was.manual
-    and note.id == was.id
-    and note.text == was.text
-    and note.languages.has(language)
-}
-
-fn translated_as(sentence: Sentence, finished: [Mark]) -> Translated {
-  languages = finished.filter(it => it.manual == sentence.manual).map(it => it.language)
-  Translated { manual: sentence.manual, id: sentence.id, text: sentence.text, languages }
-}
 
 // `changed_numbers` has the name of the first sentence that the mark would keep from review.
 pub type Reason = no_manual | no_language | unreadable | changed_numbers(Text)
@@ -177,8 +147,6 @@ spec fn is_named_in(next: Release, mark: Mark) -> Bool {
   next.manuals.has(mark.manual) and next.languages.has(mark.language)
 }
 
-spec fn is_same_row(a: Sentence, b: Sentence) -> Bool { a.manual == b.manual and a.id == b.id }
-
 spec fn has_changed(wording: Text?, now: Sentence) -> Bool {
   wording is some(text) and not numbers.are_same(text, now.text)
 }
@@ -226,7 +194,7 @@ spec fn hides(
   }
 
   has_changed(now.previous, now)
-    or now.corrected_from(mark.language) is not none
+    or now.differing_note(mark.language) is not none
     or not was_translated(now.text, mark.language, finished, loaded)
       and could_be_mismatched(now, mark.language, corrected, finished)
 }
@@ -244,48 +212,6 @@ pub proof fn no_changed_number_stays_finished(
   claim every mark in carry_over(finished, loaded, corrected).kept { mark.manual != now.manual }
 
   prove loaded.sentences.first_where(it => is_same_row(it, now)) == was
-}
-
-// And there it goes to review, whatever it matches, for as long as it's left to do.
-pub proof fn a_corrected_number_goes_to_review(
-  finished: List<Mark>,
-  loaded: Release,
-  next: Release,
-  corrected: Neighbors,
-  was: Sentence,
-  later_marks: List<Mark>,
-  segment: Segment,
-) {
-  require corrected.next == following(finished, loaded, next)
-  require loaded.sentences.has(was) and is_same_row(was, segment.sentence)
-  require finished.has(Mark { manual: was.manual, language: segment.language })
-  require numbers.differ(was.text, segment.sentence.text)
-  require Backlog(corrected, later_marks).segments.has(segment)
-  claim segment.needs_review
-
-  if corrected.next.translated.first_where(it => is_note_of(it, was, segment.language))
-      is some(note) {
-    an_outdated_wording_is_reviewed(corrected, note, later_marks, segment)
-  }
-}
-
-// So does one that's corrected after its mark has gone, however many corrections later.
-pub proof fn a_number_that_is_corrected_later_goes_to_review(
-  finished: List<Mark>,
-  loaded: Release,
-  next: Release,
-  corrected: Neighbors,
-  was: Translated,
-  later_marks: List<Mark>,
-  segment: Segment,
-) {
-  require corrected.next == following(finished, loaded, next)
-  require loaded.translated.has(was) and was.languages.has(segment.language)
-  require is_outdated(was, segment.sentence)
-  require Backlog(corrected, later_marks).segments.has(segment)
-  claim segment.needs_review
-
-  an_outdated_wording_is_reviewed(corrected, was, later_marks, segment)
 }
 
 // Put a kept mark back, with any of the others, and each review that appears is of a sentence that
@@ -392,7 +318,7 @@ fn marks_in_the_way(
     }
 
     // Its row may have gone, and come back with other numbers.
-    if sentence.corrected_from(mark.language) is not none {
+    if sentence.differing_note(mark.language) is not none {
       in_the_way.push(mark)
       continue
     }

@@ -2,6 +2,7 @@ import ./cases { last_csv, next_csv }
 import ./drawn
 import ./loading { read_release }
 import ./model
+import ./notes
 
 fn mark_of(manual: Str, language: Str) -> Mark {
   Mark { manual: Manual(manual), language: Language(language) }
@@ -108,9 +109,10 @@ test "a sentence that's copied from a manual that's finished in that language ne
 
 test "a row that goes, and comes back with other numbers, costs the marks that covered it" {
   with_payload = read_release(next_csv + "\nArm,4,Lift 5 kg.", last_csv)
-  without = following([arm_german], with_payload, read_release(next_csv, last_csv))
+  without = notes.pass_on([arm_german], with_payload, read_release(next_csv, last_csv))
   (load, lost) = each(("3 kg", List<Text>.filled(1, "Arm 4 German")), ("5 kg", List<Text>()))
-  back = following(three_marks, without, read_release(next_csv + "\nArm,4,Lift {load}.", last_csv))
+  back =
+    notes.pass_on(three_marks, without, read_release(next_csv + "\nArm,4,Lift {load}.", last_csv))
   expect losses_in(carry_over(three_marks, without, Neighbors(back))) == lost
 }
 
@@ -149,7 +151,7 @@ fn would_hide_a_change(mark: Mark, finished: [Mark], loaded: Release, corrected:
 
 test "the marks that are kept are those that the slow model keeps" (sample: drawn.Correction) {
   (finished, loaded, corrected) = sample.parts()
-  expect carry_over(finished, loaded, Neighbors(following(finished, loaded, corrected))).kept
+  expect carry_over(finished, loaded, Neighbors(notes.pass_on(finished, loaded, corrected))).kept
     == finished.filter(it => not would_hide_a_change(it, finished, loaded, corrected))
 }
 
@@ -157,7 +159,7 @@ test "a correction adds a review for each marked number that it changes, and no 
   sample: drawn.Correction,
 ) {
   (finished, loaded, corrected) = sample.parts()
-  remaining = Backlog(Neighbors(following(finished, loaded, corrected)), [])
+  remaining = Backlog(Neighbors(notes.pass_on(finished, loaded, corrected)), [])
   expect remaining.segments.map(it => it.needs_review) == model.matched(corrected).map(entry => {
     now = entry.sentence
     was = loaded.sentences.first_where(it => it.name() == now.name())

@@ -6,6 +6,7 @@ import widgets/dialog
 import ./correction { Carried }
 import ./dashboard
 import ./loading { Side }
+import ./notes
 import ./ours { Texts }
 import ./shelf { Loaded }
 import ./worksheet
@@ -99,9 +100,7 @@ pub view Loader(on.close) {
     is_discarding = not is_correction or earlier is none and seen?.has_corrected_numbers == true
     if is_discarding and not await may_discard(seen) { return }
     @is_matching = true
-    found = await ours.matched(
-      earlier.map(it => correction.following(finished, it, release)) else release
-    )
+    found = await ours.matched(earlier.map(it => notes.pass_on(finished, it, release)) else release)
     carried = if is_discarding {
       Carried {}
     } else {
@@ -113,7 +112,7 @@ pub view Loader(on.close) {
     texts = Texts {
       next: next_bytes.utf8_lossy(),
       last: last_bytes.utf8_lossy(),
-      translated: found.next.translated,
+      notes: found.next.notes,
     }
 
     @is_saving = true

@@ -10,15 +10,19 @@ import ./correction { Carried }
 import ./loading
 import ./memory { Neighbors, Share }
 import ./progress { Mark }
-import ./release { Release, Translated }
+import ./release { Note, Release }
 import ./shelf { Loaded, Shelf }
 import ./vault { Contents, Trouble, Vault }
 
-// The two files' text, and what was translated before each correction. It's read and matched again
-// each time that the page opens.
-pub data Texts { next: Text, last: Text, translated: List<Translated> = [] }
+// The two files' text, and the notes of any corrections. It's read and matched again each time
+// that the page opens.
+pub data Texts { next: Text, last: Text, notes: List<Note> = [] }
 
-Texts is Json { is_saved = true }
+// "translated" is the name that earlier versions saved the notes under.
+Texts is Json {
+  is_saved = true
+  notes as "translated"
+}
 
 // Earlier versions of the page kept the shelf in this slot, and the files in this folder. The slot
 // counts until the vault has a shelf, and both stay until their release is replaced.
@@ -113,7 +117,7 @@ task reopen {
 fn read_back(wanted: Str) -> Release? {
   texts = json.decode_saved<Texts>(try await saved_texts(wanted)) catch _ { return none }
   next = loading.read_release(texts.next, texts.last) catch _ { return none }
-  next.remembering(texts.translated)
+  next.with_notes(texts.notes)
 }
 
 fn saved_texts(wanted: Str) -> Text? {

@@ -26,23 +26,31 @@ pub fn Id.text(self) -> Text {
 }
 
 // How a sentence read before a correction, while its manual was marked in these languages.
-pub data Translated { manual: Manual, id: Id, text: Text, languages: List<Language> }
+pub data Note { manual: Manual, id: Id, text: Text, languages: List<Language> }
 
-pub Translated is Json
+pub Note is Json
 
-// `previous` is how this sentence read in the last release, if it was there. `outdated` has the
-// wordings that it was translated from and that had other numbers, latest first.
+// It's a note of this sentence, with other numbers than it has now.
+pub fn Note.differs_from(self, now: Sentence) -> Bool {
+  @manual == now.manual and @id == now.id and numbers.differ(@text, now.text)
+}
+
+// `previous` is how this sentence read in the last release, if it was there. `differing_notes` are
+// the release's notes of it that have other numbers, latest first.
 pub data Sentence {
   manual: Manual,
   id: Id,
   text: Text,
   previous: Text? = none,
-  outdated: List<Translated> = [],
+  differing_notes: List<Note> = [],
 }
 
-pub fn Sentence.corrected_from(self, language: Language) -> Text? {
-  @outdated.first_where(it => it.languages.has(language))?.text
+// It has one if its numbers were corrected after it was translated into this language.
+pub fn Sentence.differing_note(self, language: Language) -> read Note? {
+  @differing_notes.first_where(it => it.languages.has(language))
 }
+
+pub spec fn is_same_row(a: Sentence, b: Sentence) -> Bool { a.manual == b.manual and a.id == b.id }
 
 // What the page calls it, such as "SAF-07" or "Arm 3".
 pub fn Sentence.name(self) -> Text {
@@ -51,14 +59,14 @@ pub fn Sentence.name(self) -> Text {
 
 pub data Translation { language: Language, source: Text, target: Text }
 
-// The sentences are in reading order, which decides where a repeated one is first met. `translated`
+// The sentences are in reading order, which decides where a repeated one is first met. `notes`
 // has what the marks covered at each correction so far, latest first.
 pub type Release {
   pub readonly manuals: List<Manual>,
   pub readonly languages: List<Language>,
   pub readonly sentences: List<Sentence>,
   pub readonly past: List<Translation>,
-  pub readonly translated: List<Translated> = [],
+  pub readonly notes: List<Note> = [],
 }
   claim has_none_twice(@manuals) and has_none_twice(@languages) and has_no_id_twice(@sentences)
   claim every it in @sentences { @manuals.has(it.manual) }
@@ -91,33 +99,30 @@ pub fn Release.new(
   Release { manuals, languages, sentences, past }
 }
 
-pub fn is_outdated(was: Translated, now: Sentence) -> Bool {
-  was.manual == now.manual and was.id == now.id and numbers.differ(was.text, now.text)
-}
-
-pub spec fn Release.knows_what_is_outdated(self) -> Bool {
+pub spec fn Release.sentences_have_their_notes(self) -> Bool {
   every now in @sentences {
-    now.outdated == @translated.filter(was => is_outdated(was, now))
+    now.differing_notes == @notes.filter(it => it.differs_from(now))
   }
 }
 
-pub fn Release.remembering(self, translated: List<Translated>) -> Release {
+pub fn Release.with_notes(self, notes: List<Note>) -> Release {
   claim result.manuals == @manuals and result.languages == @languages and result.past == @past
-  claim result.translated == translated and result.sentences.size == @sentences.size
+  claim result.notes == notes and result.sentences.size == @sentences.size
   claim every at, now in @sentences {
-    result.sentences[at] == Sentence { ..now, outdated: result.sentences[at].outdated }
+    result.sentences[at]
+      == Sentence { ..now, differing_notes: result.sentences[at].differing_notes }
   }
 
-  claim result.knows_what_is_outdated()
+  claim result.sentences_have_their_notes()
 
   sentences = @sentences.map(now => Sentence {
     ..now,
-    outdated: translated.filter(was => is_outdated(was, now)),
+    differing_notes: notes.filter(it => it.differs_from(now)),
   })
 
-  Release { ..self, sentences, translated }
+  Release { ..self, sentences, notes }
 }
 
 pub fn Release.has_corrected_numbers(self) -> Bool {
-  @sentences.any(it => @languages.any(language => it.corrected_from(language) is not none))
+  @sentences.any(it => @languages.any(language => it.differing_note(language) is not none))
 }

@@ -42,7 +42,7 @@ pub fn rows_for(gathered: Map<Text, List<Line>>) -> List<Row> {
 fn has_close_match(line: Line) -> Bool { line.segment.band() is :high | :medium | :low }
 
 fn was_corrected(line: Line) -> Bool {
-  line.segment.sentence.corrected_from(line.segment.language) is not none
+  line.segment.sentence.differing_note(line.segment.language) is not none
 }
 
 fn row_for(lines: [Line]) -> Row {

@@ -24,19 +24,3 @@ proof fn one_manual_decides(
     could_be_mismatched(now, language, corrected, finished)
   }
 }
-
-proof fn an_outdated_wording_is_reviewed(
-  corrected: Neighbors,
-  was: Translated,
-  marks: [Mark],
-  segment: Segment,
-) {
-  require corrected.next.knows_what_is_outdated()
-  require corrected.next.translated.has(was) and was.languages.has(segment.language)
-  require was.manual == segment.sentence.manual and was.id == segment.sentence.id
-  require numbers.differ(was.text, segment.sentence.text)
-  require Backlog(corrected, marks).segments.has(segment)
-  claim segment.needs_review
-
-  prove corrected.next.sentences.has(segment.sentence)
-}
