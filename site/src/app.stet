@@ -10,6 +10,7 @@ import ./loader { Loader }
 import ./ours
 import ./planner { Planner }
 import ./presses
+import ./questions
 import ./rate_card { RateCard }
 import ./sentences { Sentences }
 import ./summary { Summary }
@@ -84,13 +85,7 @@ action leave_release() {
   skip if running
 
   seed = dashboard.seed
-  is_wanted = dashboard.finished.is_empty()
-    or await dialog.confirm(
-      "Discard release {seed}?",
-      detail: "You've marked some of it as translated, and you can't come back to it.",
-      accept: "Discard",
-      is_destructive: true,
-    )
+  is_wanted = dashboard.finished.is_empty() or await questions.about_leaving(seed).ask()
 
   // Another tab may have moved on while this one was asking.
   if is_wanted and dashboard.seed == seed { dashboard.invent_another() }

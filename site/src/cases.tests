@@ -1,4 +1,6 @@
-// The two files of the owner's cases.
+// Files and marks that are small enough to work out by hand.
+import ./progress { Mark }
+import ./release { Language, Manual }
 
 pub const next_csv = """
   Manual,Id,Source
@@ -27,3 +29,12 @@ pub fn copies(count: Size, source: Str) -> Text {
 pub const japanese_csv =
   "\u{feff}source,Notes,ID,manual\r\n 𠮷田製の治具を使う。 ,check,A-1,本体\r\n,,,\r\n"
     + "\"電源を切る。\r\n扉を開ける。\",,A-2,本体\r\n"
+
+pub fn mark_of(manual: Str, language: Str) -> Mark {
+  Mark { manual: Manual(manual), language: Language(language) }
+}
+
+pub const arm_german = mark_of("Arm", "German")
+pub const arm_polish = mark_of("Arm", "Polish")
+pub const gripper_polish = mark_of("Gripper", "Polish")
+pub const three_marks: List<Mark> = [arm_german, arm_polish, gripper_polish]

@@ -1,17 +1,9 @@
-import ./cases { last_csv, next_csv }
+import ./cases { arm_german, arm_polish, gripper_polish, last_csv, mark_of, next_csv, three_marks }
 import ./drawn
 import ./loading { read_release }
 import ./model
 import ./notes
-
-fn mark_of(manual: Str, language: Str) -> Mark {
-  Mark { manual: Manual(manual), language: Language(language) }
-}
-
-const arm_german = mark_of("Arm", "German")
-const arm_polish = mark_of("Arm", "Polish")
-const gripper_polish = mark_of("Gripper", "Polish")
-const three_marks: List<Mark> = [arm_german, arm_polish, gripper_polish]
+import ./release { names_of }
 
 // What becomes of marks on the owner's two files.
 fn corrected_to(next: Str, last: Str, finished: [Mark] = three_marks) -> Carried {
@@ -167,18 +159,4 @@ test "a correction adds a review for each marked number that it changes, and no 
       or finished.has(Mark { manual: now.manual, language: entry.language })
         and has_changed(was?.text, now.text)
   })
-}
-
-test "the question lists each lost mark under its manual and reason" {
-  lost: List<Loss> = [
-    Loss { mark: arm_german, reason: :changed_numbers("Arm 1") },
-    Loss { mark: gripper_polish, reason: :no_manual },
-    Loss { mark: arm_polish, reason: :no_language },
-    Loss { mark: mark_of("Arm", "French"), reason: :changed_numbers("Arm 1") },
-  ]
-  expect listed(lost).split_text("\n\n").list() == [
-    "Arm in German and French: the numbers in Arm 1 have changed.",
-    "Arm in Polish: these files have no such language.",
-    "Gripper in Polish: these files have no such manual to translate.",
-  ]
 }

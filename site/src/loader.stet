@@ -8,6 +8,7 @@ import ./dashboard
 import ./loading { Side }
 import ./notes
 import ./ours { Texts }
+import ./questions
 import ./shelf { Loaded }
 import ./worksheet
 
@@ -15,34 +16,11 @@ import ./worksheet
 // has any.
 fn may_discard(loaded: Loaded?) -> Bool {
   it = loaded else return true
-  var losses = List<Text>()
-  if not it.finished.is_empty() {
-    losses.push("You've marked some of it as translated, and those marks will be lost.")
-  }
-
-  if it.has_corrected_numbers {
-    losses.push(
-      "Some numbers were corrected after they were translated, and their reviews will be lost."
-    )
-  }
-
-  losses.is_empty()
-    or await dialog.confirm(
-      "Discard {it.name}?",
-      detail: losses.join(" "),
-      accept: "Discard",
-      is_destructive: true,
-    )
+  not it.has_progress() or await questions.about_discarding(it).ask()
 }
 
 fn may_correct(carried: Carried) -> Bool {
-  not carried.needs_asking()
-    or await dialog.confirm(
-      carried.question(),
-      detail: carried.details(),
-      accept: if carried.lost.is_empty() { "Count as translated" } else { "Discard" },
-      is_destructive: true,
-    )
+  not carried.needs_asking() or await questions.about_correcting(carried).ask()
 }
 
 pub action back_to_the_demo() {
