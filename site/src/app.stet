@@ -12,6 +12,7 @@ import ./planner { Planner }
 import ./presses
 import ./questions
 import ./rate_card { RateCard }
+import ./saving
 import ./sentences { Sentences }
 import ./summary { Summary }
 import ./vault { BrowserVault, Vault }
@@ -40,7 +41,7 @@ view Page() {
     on.pointerup={presses.note_pointer_up()}
   >
     if ours.stage != :opening { <Masthead/> }
-    if not ours.is_kept {
+    if saving.has_unsaved_change {
       <p class="alert warning" role="alert">
         if dashboard.is_demo {
           "This browser couldn't save that change, so a release that you discarded may be back after a reload."

@@ -10,7 +10,7 @@ pub FakeVault is Vault {
 
   fn swap(edit self, expected: Text?, next: Text?, contents: Contents) -> Vault.swap {
     if @on_shelf != expected { return :changed(@on_shelf) }
-    if contents is not :keep { @files.clear() }
+    if contents is not :unchanged { @files.clear() }
     if contents is :replace(id, texts) { @files[id] = texts }
     @on_shelf = next
     :saved

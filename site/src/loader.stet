@@ -6,9 +6,11 @@ import widgets/dialog
 import ./correction { Carried }
 import ./dashboard
 import ./loading { Side }
+import ./matching
 import ./notes
-import ./ours { Texts }
+import ./ours
 import ./questions
+import ./saving { Texts }
 import ./shelf { Loaded }
 import ./worksheet
 
@@ -78,7 +80,9 @@ pub view Loader(on.close) {
     is_discarding = not is_correction or earlier is none and seen?.has_corrected_numbers == true
     if is_discarding and not await may_discard(seen) { return }
     @is_matching = true
-    found = await ours.matched(earlier.map(it => notes.pass_on(finished, it, release)) else release)
+    found = await matching.neighbors_of(
+      earlier.map(it => notes.pass_on(finished, it, release)) else release
+    )
     carried = if is_discarding {
       Carried {}
     } else {
@@ -101,9 +105,9 @@ pub view Loader(on.close) {
         advice = if is_correction { "try again" } else { "replace them" }
         @problem = "Another tab has just changed the release or its marks. Press Load to {advice}."
       }
-      :not_stored(:no_room) => @problem = "This browser has no room to store the correction. "
+      :not_saved(:no_room) => @problem = "This browser has no room to store the correction. "
         + "Free some space, and press Load to try again."
-      :not_stored(:refused) =>
+      :not_saved(:refused) =>
         @problem = "This browser wouldn't store the correction. Press Load to try again."
     }
   }

@@ -4,10 +4,12 @@ import ./cases { copies, last_csv, next_csv, nothing_in_german }
 import ./fake_fonts { FakeFonts }
 import ./fake_vault { FakeVault }
 import ./fonts { Fonts }
+import ./shelf { Shelf }
 import ./steps {
   agree, choose_files, expect_left, load, load_correction, loaded_tab, press, question, reload,
   with_arm_in_german,
 }
+import ./vault { Vault }
 
 with test_tabs, Fonts = FakeFonts {}
 

@@ -6,6 +6,7 @@ import widgets/toasts
 import ./dashboard
 import ./ours
 import ./release { Manual }
+import ./saving
 
 pub type Press = mark(Manual) | put_back(Manual)
 
@@ -35,7 +36,7 @@ task follow_the_estimate {
     dashboard.seed,
     dashboard.source,
     ours.stage,
-    ours.is_kept,
+    saving.has_unsaved_change,
     @under_way
 
   note_that_rows_may_move()

@@ -5,8 +5,8 @@
 // Nor will Storage's files, which can't be tested and changed in one step.
 import browser
 
-// What becomes of the saved files. They're kept under their load's id.
-pub type Contents = keep | replace(id: Text, texts: Text) | erase
+// What becomes of the saved files. They're saved under their load's id.
+pub type Contents = unchanged | replace(id: Text, texts: Text) | erase
 
 pub type Trouble = no_room | refused
 
@@ -46,7 +46,7 @@ fn swap_in_one_step(expected: Text?, next: Text?, contents: Contents) -> Vault.s
   store = transaction.object_store(store_name)
   found = (await store.get(shelf_key).finished())?.as_text()
   if found != expected { return :changed(found) }
-  if contents is not :keep { _ = store.clear() }
+  if contents is not :unchanged { _ = store.clear() }
   if contents is :replace(id, texts) { _ = store.put(texts, id) }
   if next is some(text) { _ = store.put(text, shelf_key) }
   await transaction.finished()
