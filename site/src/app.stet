@@ -21,17 +21,18 @@ import ./worksheet
 with Fonts = DeviceFonts {}, Vault = BrowserVault {}
 
 // No load finishes anything that wasn't finished, or loses a mark without asking.
-claim before ours.switch_to(seen, _, _, _, carried, _) {
-  every mark in carried.kept { seen is some(loaded) and loaded.finished.has(mark) }
+claim before ours.switch_to(load) {
+  every mark in load.carried.kept { load.seen is some(loaded) and loaded.finished.has(mark) }
 }
 
-claim before ours.switch_to(seen, _, _, _, carried, _) {
-  (every mark in seen?.finished else [] { carried.kept.has(mark) }) or dialog.confirm returned true
+claim before ours.switch_to(load) {
+  (every mark in load.seen?.finished else [] { load.carried.kept.has(mark) })
+    or dialog.confirm returned true
 }
 
 // Nor does one keep a mark over new wording without asking.
-claim before ours.switch_to(_, _, _, _, carried, _) {
-  carried.new_wording.is_empty() or dialog.confirm returned true
+claim before ours.switch_to(load) {
+  load.carried.new_wording.is_empty() or dialog.confirm returned true
 }
 
 view Page() {

@@ -18,7 +18,7 @@ pub data Carried {
 pub fn Carried.needs_asking(self) -> Bool { not @lost.is_empty() or not @new_wording.is_empty() }
 
 // `loaded` is none if it couldn't be read back.
-pub fn carry_over(finished: [Mark], loaded: Release?, neighbors: Neighbors) -> Carried {
+pub fn carry_over(finished: [Mark], loaded: read Release?, neighbors: Neighbors) -> Carried {
   // Nothing becomes finished, and no mark goes without being named.
   claim every mark in result.kept { finished.has(mark) }
   claim every mark: Mark {

@@ -5,12 +5,13 @@ import uploads
 import widgets/dialog
 import ./correction { Carried }
 import ./dashboard
+import ./incoming { BadFile }
 import ./loading { Side }
 import ./matching
 import ./notes
 import ./ours
 import ./questions
-import ./saving { Texts }
+import ./saving { Outcome }
 import ./shelf { Loaded }
 import ./worksheet
 
@@ -19,10 +20,6 @@ import ./worksheet
 fn may_discard(loaded: Loaded?) -> Bool {
   it = loaded else return true
   not it.has_progress() or await questions.about_discarding(it).ask()
-}
-
-fn may_correct(carried: Carried) -> Bool {
-  not carried.needs_asking() or await questions.about_correcting(carried).ask()
 }
 
 pub action back_to_the_demo() {
@@ -38,6 +35,24 @@ fn download_samples() {
   Files.download(File([last], "sample-last.csv"))
 }
 
+fn problem_with_file(bad: BadFile) -> Text {
+  bad.refusal?.message(bad.name)
+    else "{bad.name} couldn't be read. If you've changed it, choose it again."
+}
+
+fn problem_with_save(outcome: Outcome, is_correction: Bool) -> Text? {
+  match outcome {
+    :done => none
+    :overtaken => {
+      advice = if is_correction { "try again" } else { "replace them" }
+      "Another tab has just changed the release or its marks. Press Load to {advice}."
+    }
+    :not_saved(:no_room) => "This browser has no room to store the correction. "
+      + "Free some space, and press Load to try again."
+    :not_saved(:refused) => "This browser wouldn't store the correction. Press Load to try again."
+  }
+}
+
 pub view Loader(on.close) {
   var next: File? = none
   var last: File? = none
@@ -48,68 +63,33 @@ pub view Loader(on.close) {
   // The load that "Keep our marks" was ticked for, since another tab may put another in its place.
   var ticked_for: Text? = none
 
-  fn read(file: File) -> List<u8>? {
-    bytes = await Files.read_bytes(file)
-    if bytes is none {
-      @problem = "{Files.name(file)} couldn't be read. If you've changed it, choose it again."
-    }
-
-    bytes
-  }
-
   // Nothing changes until both files have been read and every sentence has been matched.
   action load() {
     skip if running
 
     (@problem, @is_matching) = (none, false)
-    (next_file, last_file) = (@next else return, @last else return)
-    next_bytes = await read(next_file) else return
-    last_bytes = await read(last_file) else return
-    release = loading.read_release(next_bytes, last_bytes) catch refusal {
-      @problem =
-        refusal.message(Files.name(if refusal.side == :next { next_file } else { last_file }))
+    chosen = await incoming.read(@next else return, @last else return) catch bad {
+      @problem = problem_with_file(bad)
       return
     }
 
     seen = ours.loaded
-    is_correction = seen is some(it) and @ticked_for == it.id
-    finished = seen?.finished else []
-    earlier = if is_correction and seen is some(it) { await ours.release_of(it) } else { none }
-
-    // A release that can't be read back takes its reviews with it.
-    is_discarding = not is_correction or earlier is none and seen?.has_corrected_numbers == true
-    if is_discarding and not await may_discard(seen) { return }
+    kind = await incoming.kind_of(seen, @ticked_for)
+    if kind.is_a_discard() and not await may_discard(seen) { return }
     @is_matching = true
-    found = await matching.neighbors_of(
-      earlier.map(it => notes.pass_on(finished, it, release)) else release
-    )
-    carried = if is_discarding {
-      Carried {}
-    } else {
-      correction.carry_over(finished, earlier, found)
-    }
+    ready = await incoming.matched(chosen, seen, kind)
 
-    @is_matching = not carried.needs_asking()
-    if not await may_correct(carried) { return }
-    texts = Texts {
-      next: next_bytes.utf8_lossy(),
-      last: last_bytes.utf8_lossy(),
-      notes: found.next.notes,
+    // The page isn't working while it waits for an answer. With nothing to ask, it goes on saying
+    // that it's matching until the load is saved.
+    if ready.carried.needs_asking() {
+      @is_matching = false
+      if not await questions.about_correcting(ready.carried).ask() { return }
     }
 
     @is_saving = true
     on_exit(() => @is_saving = false)
-    match await ours.switch_to(seen, Files.name(next_file), found, texts, carried, is_correction) {
-      :done => await on.close()
-      :overtaken => {
-        advice = if is_correction { "try again" } else { "replace them" }
-        @problem = "Another tab has just changed the release or its marks. Press Load to {advice}."
-      }
-      :not_saved(:no_room) => @problem = "This browser has no room to store the correction. "
-        + "Free some space, and press Load to try again."
-      :not_saved(:refused) =>
-        @problem = "This browser wouldn't store the correction. Press Load to try again."
-    }
+    @problem = problem_with_save(await ours.switch_to(ready), ready.is_correction)
+    if @problem is none { await on.close() }
   }
 
   // Once it's being saved, it can't be taken back.

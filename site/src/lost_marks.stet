@@ -13,7 +13,7 @@ pub type Reason = no_manual | no_language | unreadable | changed_numbers(Text)
 pub data Loss { mark: Mark, reason: Reason }
 
 // `loaded` is none if it couldn't be read back.
-pub fn among(finished: [Mark], loaded: Release?, neighbors: Neighbors) -> List<Loss> {
+pub fn among(finished: [Mark], loaded: read Release?, neighbors: Neighbors) -> List<Loss> {
   to_numbers = loaded.map(it => lost_to_numbers(finished, it, neighbors))
   finished.filter_map(mark => loss_of(mark, neighbors.next, to_numbers))
 }

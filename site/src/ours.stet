@@ -3,6 +3,7 @@
 import json
 import page
 import ./correction { Carried }
+import ./incoming { Incoming }
 import ./matching
 import ./memory { Neighbors }
 import ./progress { Mark }
@@ -52,29 +53,25 @@ pub fn release_of(wanted: Loaded) -> Release? {
   await saving.read_back(wanted.id)
 }
 
-// Puts the release and its marks in the place of `seen`, in one step. A correction of a saved
-// release has to be saved too, or marks would go on being made on files that a reload takes away.
-pub fn switch_to(
-  seen: Loaded?,
-  name: Text,
-  found: Neighbors,
-  texts: Texts,
-  carried: Carried,
-  is_correction: Bool,
-) -> Outcome {
+// Saves the release and its marks in one step. A correction of a saved release has to be saved too,
+// or marks would go on being made on files that a reload takes away.
+pub fn switch_to(ready: Incoming) -> Outcome {
   fresh = Loaded {
     id: page.uuid(),
-    name,
-    finished: carried.kept,
-    has_corrected_numbers: found.next.has_corrected_numbers(),
+    name: ready.name,
+    finished: ready.carried.kept,
+    has_corrected_numbers: ready.neighbors.next.has_corrected_numbers(),
   }
 
   outcome = await saving.save(
-    :replace(fresh.id, json.encode(texts)),
-    it => it.replace(seen, fresh),
-    must_be_saved: is_correction and saving.is_saved(seen),
+    :replace(fresh.id, json.encode(ready.texts)),
+    it => it.replace(ready.seen, fresh),
+    must_be_saved: ready.is_correction and saving.is_saved(ready.seen),
   )
-  if outcome is :done { @opened = Opened { id: fresh.id, neighbors: found } }
+  if outcome is :done {
+    @opened = Opened { id: fresh.id, neighbors: ready.neighbors }
+  }
+
   outcome
 }
 
