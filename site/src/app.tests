@@ -68,7 +68,7 @@ test "two tabs mark one manual in their own languages, and neither loses the oth
   expect first.texts(css(".total strong")) == [model.work(left).with_commas()]
 }
 
-test "the first version's release, source and rates are kept" {
+test "the first version's release, source and rates still open" {
   tab = open_tab("/")
   tab.store(:local, "translation-work", `{"seed":2,"source":"english","prices":{"high":5}}`)
   tab.reload()
@@ -77,7 +77,7 @@ test "the first version's release, source and rates are kept" {
     == [model.charged(entries, prices: Rates { high: 5 }).sum(it => it.work).with_commas()]
 }
 
-test "the second version's marks are kept" {
+test "the second version's marks still open" {
   tab = open_tab("/")
   marks = `[{"manual":"vision","language":"german"},{"manual":"safety","language":"english"}]`
   tab.store(:local, "translation-work", "\{\"stet_version\":2,\"finished\":{marks}}")

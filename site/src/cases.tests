@@ -20,6 +20,12 @@ pub const last_csv = """
   Cart,7,Keep a gap of 5 mm.,5 mm Abstand halten.,
   """
 
+pub const at_25_nm = next_csv.replace("30 Nm", "25 Nm")
+
+pub fn rows_of(manual: Str) -> Text {
+  next_csv.lines().filter(it => it.starts_with(manual)).map(it => "\n{it}").join("")
+}
+
 pub const nothing_in_german = "Manual,Id,Source,German"
 
 pub fn copies(count: Size, source: Str) -> Text {

@@ -1,12 +1,22 @@
-import ./cases { arm_german, arm_polish, gripper_polish, last_csv, mark_of, next_csv, three_marks }
-import ./drawn
+// "Keep our marks": when it's offered, and that marks carry over. A correction's other rules are
+// tested in lost_marks, new_wording and notes, and all of them together in correction_runs.
+import test_tabs { css, open_tab, wait }
+import ./cases { last_csv, next_csv, rows_of, three_marks }
+import ./fake_fonts { FakeFonts }
+import ./fake_vault { FakeVault }
+import ./fonts { Fonts }
 import ./loading { read_release }
-import ./model
-import ./notes
 import ./release { names_of }
+import ./steps {
+  agree, choose_files, expect_left, expect_settled, load, load_correction, press, reload,
+  with_arm_everywhere, with_arm_in_german,
+}
+import ./vault { Vault }
 
-// What becomes of marks on the owner's two files.
-fn corrected_to(next: Str, last: Str, finished: [Mark] = three_marks) -> Carried {
+with Fonts = FakeFonts {}, Vault = FakeVault {}
+
+// What becomes of marks on the two files in `cases`.
+pub fn corrected_to(next: Str, last: Str, finished: [Mark] = three_marks) -> Carried {
   carry_over(finished, read_release(next_csv, last_csv), Neighbors(read_release(next, last)))
 }
 
@@ -18,145 +28,114 @@ test "marks are kept whatever the order of rows and columns, and new names get n
     == ["Arm 2 Polish and German"]
 }
 
-test "a mark is lost with its manual or its language, whose names are compared exactly" {
-  expect corrected_to(next_csv.replace("Gripper", "gripper"), last_csv.replace("German", "german"))
-    == Carried {
-      kept: [arm_polish],
-      lost: [
-        Loss { mark: arm_german, reason: :no_language },
-        Loss { mark: gripper_polish, reason: :no_manual },
-      ],
-    }
-}
-
-test "a manual that only the last release names has gone" {
-  next = next_csv.lines().filter(it => not it.starts_with("Arm")).join("\n")
-  expect corrected_to(next, last_csv).kept == [gripper_polish]
-}
-
-fn losses_in(carried: Carried) -> List<Text> {
-  carried.lost.map(it => {
-    :changed_numbers(name) = it.reason else panic("only numbers have changed")
-    "{name} {it.mark.language}"
-  })
-}
-
-test "a changed number, unit or bound costs its manual's marks, and no other's" {
-  now = each("35 Nm", "25 Nm", "30 N", "at least 30 Nm", "thirty Nm", "the usual torque")
-  carried = corrected_to(next_csv.replace("30 Nm", now), last_csv)
-  expect losses_in(carried) == ["Arm 1 German", "Arm 1 Polish"] and carried.kept == [gripper_polish]
-}
-
-test "so does a number that's put into a sentence that the last release doesn't have" {
-  next = next_csv.replace("a soft cloth", "2 soft cloths")
-  expect losses_in(corrected_to(next, last_csv)) == ["Gripper 3 Polish"]
-}
-
-test "other words, and sentences that bring no review, cost no mark" {
-  (next, asked) = each(
-    (next_csv.replace("the bolts to 30 Nm", "each bolt to 30 N·m"), "Arm 1"),
-    (next_csv.replace("Arm,1,Tighten the bolts to 30 Nm.\n", ""), ""),
-    (next_csv.replace("Arm,1,", "Arm,9,"), "Arm 9"),
-    (next_csv + "\nArm,4,Close the door.", "Arm 4"),
-    (next_csv + "\nArm,4,Wait 10 seconds.", "Arm 4"),
-    (next_csv + "\nCart,1,Tighten the bolts to 40 Nm.", ""),
-  )
-  carried = corrected_to(next, last_csv)
-  expect carried.kept == three_marks and carried.lost == []
-  expect carried.new_wording.map(it => it.sentence.name()).join(", ") == asked
-}
-
-test "a corrected last release costs a mark only if it brings a review that wasn't there" {
-  expect corrected_to(next_csv, last_csv.replace("25 Nm", "20 Nm")).kept == three_marks
-  expect losses_in(corrected_to(next_csv, last_csv.replace("the door", "door 2")))
-    == ["Arm 3 German", "Arm 3 Polish"]
-}
-
-test "an added sentence is compared with its last wording" {
-  expect losses_in(corrected_to(next_csv + "\nArm,4,Wait 9 s.", last_csv + "\nArm,4,Pause 3 s.,,"))
-    == ["Arm 4 German", "Arm 4 Polish"]
-}
-
-test "an added sentence costs a mark in just the languages where its match has other numbers" {
-  next = next_csv + "\nArm,4,Keep a gap of 9 mm."
-  expect losses_in(corrected_to(next, last_csv, finished: [arm_german, arm_polish]))
-    == ["Arm 4 German"]
-
-  // In Polish, only the finished Gripper has a match for it.
-  expect losses_in(corrected_to(next, last_csv)) == ["Arm 4 German", "Arm 4 Polish"]
-}
-
-test "a sentence that's added to two marked manuals isn't its own translation" {
-  next = next_csv + "\nArm,4,Keep a gap of 9 mm.\nGripper,4,Keep a gap of 9 mm."
-  expect corrected_to(next, last_csv, finished: [arm_german, mark_of("Gripper", "German")]).kept
-    == []
-}
-
-test "a sentence that's copied from a manual that's finished in that language needs no review" {
-  (next, gripper_german) =
-    (next_csv + "\nGripper,4,Tighten the bolts to 30 Nm.", mark_of("Gripper", "German"))
-  expect corrected_to(next, last_csv, finished: [arm_german, gripper_german]).lost == []
-  expect corrected_to(next, last_csv, finished: [arm_polish, gripper_german]).kept == [arm_polish]
-}
-
-test "a row that goes, and comes back with other numbers, costs the marks that covered it" {
-  with_payload = read_release(next_csv + "\nArm,4,Lift 5 kg.", last_csv)
-  without = notes.pass_on([arm_german], with_payload, read_release(next_csv, last_csv))
-  (load, lost) = each(("3 kg", List<Text>.filled(1, "Arm 4 German")), ("5 kg", List<Text>()))
-  back =
-    notes.pass_on(three_marks, without, read_release(next_csv + "\nArm,4,Lift {load}.", last_csv))
-  expect losses_in(carry_over(three_marks, without, Neighbors(back))) == lost
-}
-
-test "no mark is kept if there's nothing to compare its numbers with" {
-  expect carry_over([arm_german], none, Neighbors(read_release(next_csv, last_csv)))
-    == Carried { kept: [], lost: [Loss { mark: arm_german, reason: :unreadable }] }
-}
-
-fn has_changed(from: Text?, to: Str) -> Bool {
-  model.numbers_in(from else to) != model.numbers_in(to)
-}
-
-// It tries every choice of the other marks, with the slow model's matching.
-fn would_hide_a_change(mark: Mark, finished: [Mark], loaded: Release, corrected: Release) -> Bool {
-  var choices: List<List<Mark>> = [[]]
-  for other in finished.filter(it => it.language == mark.language and it != mark) {
-    choices = choices + choices.map(it => it + [other])
+test "the same files keep their marks if the box is ticked, and it starts unticked" with test_tabs {
+  tab = with_arm_in_german()
+  load_correction(tab, next_csv, last_csv)
+  for _ in 0..2 {
+    expect_settled(tab, ["Arm: German"])
+    expect_left(tab, "169", 3)
+    reload(tab)
   }
 
-  entries = choices.flat_map(marks => model.matched(corrected, finished: marks))
-  entries
-    .filter(it => it.sentence.manual == mark.manual and it.language == mark.language)
-    .any(entry => {
-      now = entry.sentence
-      if loaded.sentences.first_where(it => it.name() == now.name()) is some(was) {
-        return has_changed(was.text, now.text)
-          or has_changed(now.previous, now.text) and not has_changed(was.previous, was.text)
-      }
-
-      was_translated = loaded.sentences.any(
-        it => it.text == now.text and finished.has(Mark { ..mark, manual: it.manual })
-      )
-      has_changed(now.previous, now.text) or entry.needs_review and not was_translated
-    })
+  press(tab, ["Load our manuals", "Keep our marks", "Cancel"])
+  choose_files(tab, next_csv, last_csv)
+  expect not tab.is_checked("Keep our marks")
+  tab.click("Load")
+  expect tab.is_visible("Discard next.csv?")
+  agree(tab, "Discard")
+  expect_settled(tab, [])
+  expect_left(tab, "237", 4)
 }
 
-test "the marks that are kept are those that the slow model keeps" (sample: drawn.Correction) {
-  (finished, loaded, corrected) = sample.parts()
-  expect carry_over(finished, loaded, Neighbors(notes.pass_on(finished, loaded, corrected))).kept
-    == finished.filter(it => not would_hide_a_change(it, finished, loaded, corrected))
+test "corrected sentences are matched against a kept manual, which can be put back" with test_tabs {
+  set_time_limit(120s)
+  tab = with_arm_in_german()
+  tab.click("Polish")
+  fixed = next_csv.replace("soft", "dry") + "\nGripper,4,Close the door."
+  load_correction(tab, fixed, last_csv, name: "fixed.csv")
+  expect_settled(tab, ["Arm: German"])
+  expect tab.texts(css("hgroup p")) == ["Our manuals · fixed.csv"]
+  expect_left(tab, "158", 3)
+  expect tab.texts(css("#languages .figure b")) == ["25", "133"]
+  expect tab.has_text("Gripper 3 German", "100%")
+  tab.click("Gripper 3 German")
+  expect tab.texts(css(".charge b")) == ["0"]
+  tab.press("escape")
+  tab.click("Put Arm back")
+  expect_settled(tab, [])
 }
 
-test "a correction adds a review for each marked number that it changes, and no other" (
-  sample: drawn.Correction,
-) {
-  (finished, loaded, corrected) = sample.parts()
-  remaining = Backlog(Neighbors(notes.pass_on(finished, loaded, corrected)), [])
-  expect remaining.segments.map(it => it.needs_review) == model.matched(corrected).map(entry => {
-    now = entry.sentence
-    was = loaded.sentences.first_where(it => it.name() == now.name())
-    entry.needs_review
-      or finished.has(Mark { manual: now.manual, language: entry.language })
-        and has_changed(was?.text, now.text)
-  })
+test "a new language starts unmarked, and the order of the rows doesn't matter" with test_tabs {
+  tab = with_arm_everywhere()
+  with_french = last_csv.lines().map(it => "{it},").join("\n").replace("Polish,", "Polish,French")
+  load_correction(tab, "Manual,Id,Source" + rows_of("Gripper") + rows_of("Arm"), with_french)
+  expect_settled(tab, ["Arm: German and Polish"])
+  expect_left(tab, "201", 4)
+  expect tab.texts(css("#languages .name, #languages .figure b"))
+    == ["German", "23", "Polish", "32", "French", "146"]
+  expect tab.texts(css("#manuals .name, #manuals .figure b")) == ["Gripper", "137", "Arm", "64"]
+}
+
+test "the box is there only once a loaded release has a mark" with test_tabs {
+  tab = open_tab("/")
+  press(tab, ["From English", "German", "Mark Safety translated", "Load our manuals"])
+  expect not tab.is_visible("Keep our marks")
+  press(tab, ["Sample files", "Cancel"])
+  load(tab, tab.downloads()[0].body, tab.downloads()[1].body)
+  expect_settled(tab, [])
+  expect_left(tab, "15,841", 77)
+  tab.click("Load our manuals")
+  expect not tab.is_visible("Keep our marks")
+  press(tab, ["Cancel", "Mark Operation translated", "Load our manuals"])
+  expect tab.is_visible("Keep our marks")
+}
+
+test "a box that's ticked and then unticked keeps nothing" with test_tabs {
+  tab = with_arm_in_german()
+  choose_files(tab, next_csv, last_csv)
+  press(tab, ["Keep our marks", "Keep our marks", "Load"])
+  expect tab.is_visible("Discard next.csv?")
+}
+
+test "a refused correction changes nothing" with test_tabs {
+  tab = with_arm_in_german()
+  tab.click("Polish")
+  load_correction(tab, next_csv + "\nArm,2,Close the door.", last_csv)
+  expect tab.has_text(css(".loader .alert"), "next.csv, row 8: ")
+  expect tab.is_checked("Keep our marks")
+  tab.click("Cancel")
+  expect_settled(tab, ["Polish", "Arm: German"])
+  expect_left(tab, "146", 2)
+}
+
+test "a correction that's canceled while it's matching, or declined, changes nothing that's saved"
+    with test_tabs {
+  tab = with_arm_in_german()
+  tab.click("Polish")
+  (screen, saved) = (tab.screen(), Vault.on_shelf)
+  choose_files(tab, next_csv.replace("30 Nm", "35 Nm"), last_csv)
+  press(tab, ["Keep our marks", "Load"])
+  expect tab.has_text(css(".loader"), "Matching the sentences")
+    and tab.is_disabled("Keep our marks")
+  if each(false, true) {
+    wait(1s)
+    expect tab.is_visible("Discard") and not tab.has_text(css(".loader"), "Matching the sentences")
+    tab.press("escape")
+  }
+
+  tab.click("Cancel")
+  wait(1s)
+  expect tab.screen() == screen and Vault.on_shelf == saved
+}
+
+test "a correction can be loaded while the page is still matching after a reload" with test_tabs {
+  tab = with_arm_in_german()
+  tab.reload()
+  choose_files(tab, next_csv, last_csv, name: "fixed.csv")
+  tab.click("Keep our marks")
+  expect tab.count(css(".total")) == 0
+  tab.click("Load")
+  wait(1s)
+  expect_settled(tab, ["Arm: German"])
+  expect tab.has_text(css("hgroup"), "fixed.csv")
 }

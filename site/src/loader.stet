@@ -3,7 +3,7 @@ import browser
 import icons { Icon }
 import uploads
 import widgets/dialog
-import ./correction { Carried }
+import ./correction
 import ./dashboard
 import ./incoming { BadFile }
 import ./loading { Side }

@@ -107,7 +107,6 @@ test "a load is refused, or sizes each row once in each language" (
     expect own.map(it => "{it.segment.language}: {it.segment.sentence.text}")
       == ["A: {row.source()}", "B: {row.source()}"]
     was = last.first_where(it => it.manual == row.manual and it.id == row.id) else row
-    expect own[0].segment.needs_review
-      == (model.numbers_in(was.source()) != model.numbers_in(row.source()))
+    expect own[0].segment.needs_review == model.has_changed(was.source(), row.source())
   }
 }

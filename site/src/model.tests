@@ -103,6 +103,8 @@ pub fn numbers_in(text: Str) -> List<Text> {
   )
 }
 
+pub fn has_changed(from: Text?, to: Str) -> Bool { numbers_in(from else to) != numbers_in(to) }
+
 pub fn everywhere(manuals: [Manual]) -> List<Mark> {
   manuals.flat_map(manual => demo.targets.map(language => Mark { manual, language }))
 }

@@ -2,13 +2,13 @@
 // invented release and its marks are in `dashboard`.
 import json
 import page
-import ./correction { Carried }
+import ./correction
 import ./incoming { Incoming }
 import ./matching
 import ./memory { Neighbors }
 import ./progress { Mark }
 import ./release { Release }
-import ./saving { Outcome, Texts }
+import ./saving { Outcome }
 import ./shelf { Loaded }
 
 // What this tab made of one load. It has no `neighbors` if the files couldn't be read back.

@@ -5,7 +5,7 @@ import ./release { Release, Sentence, Translation }
 import ./sample { Scene, backlog_of }
 import ./selection { Selection }
 
-test "a row's language, changes and numbers all come from its first close match" {
+test "with no corrected number, a row's language, changes and numbers come from its first close match" {
   next = Release(
     manuals: demo.manuals,
     languages: [named.german, named.french, named.spanish],

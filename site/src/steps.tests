@@ -63,3 +63,25 @@ pub fn agree(tab: BrowserTab, label: Str) {
   tab.click(label)
   wait(1s)
 }
+
+pub fn with_arm_everywhere() -> BrowserTab {
+  tab = loaded_tab()
+  tab.click("Mark Arm translated")
+  expect_left(tab, "55", 2)
+  tab
+}
+
+// No question is open, and these are the picks and then the marks.
+pub fn expect_settled(tab: BrowserTab, shown: List<Text>) {
+  expect tab.count(css("dialog")) == 0 and tab.texts(css(".pick, .marks")) == shown
+}
+
+// Arm 1 was marked in German at 30 Nm, and then corrected to the last release's 25.
+pub fn with_torque_corrected() -> BrowserTab {
+  tab = with_arm_in_german()
+  load_correction(tab, cases.at_25_nm, cases.last_csv)
+  expect question(tab)
+    == ["Discard 1 mark that can't be kept?", "Arm in German: the numbers in Arm 1 have changed."]
+  agree(tab, "Discard")
+  tab
+}
