@@ -3,16 +3,16 @@
 import assert from "node:assert/strict";
 import { setTimeout as sleep } from "node:timers/promises";
 import { withBrowser } from "./shared/browser.mjs";
-import { below, bulkyRelease, ownersRelease, withDryCloth } from "./shared/releases.mjs";
+import { below, bulkyRelease, exampleRelease, withDryCloth } from "./shared/releases.mjs";
 
-// The owner's case.
+// A kill soon after a correction leaves a release that can be read, with its mark.
 await Promise.all([0, 1, 3, 8].map((seconds) => withBrowser(async (browser) => {
   let page = await browser.openWindow();
-  await page.load(ownersRelease);
+  await page.load(exampleRelease);
   await page.markArmInGerman();
   await browser.quit();
   page = await browser.reopen();
-  await page.load(withDryCloth(ownersRelease), { isCorrection: true });
+  await page.load(withDryCloth(exampleRelease), { isCorrection: true });
   assert.equal(await page.summary(), "128; Arm: German");
   await sleep(1000 * seconds);
   await browser.kill();

@@ -3,12 +3,12 @@
 import assert from "node:assert/strict";
 import { setTimeout as sleep } from "node:timers/promises";
 import { button, freeze, withBrowser } from "./shared/browser.mjs";
+import { checkQuickPresses } from "./shared/checks.mjs";
 import { pick, smallRelease } from "./shared/releases.mjs";
 
 await withBrowser(async (browser) => {
   const page = await browser.openWindow();
   await page.showAll();
-  await page.load(smallRelease);
   const finished = async () => (await page.shown()).finished;
 
   // Does `first`, holds the page between working out the result and showing it, and does `second`.
@@ -38,22 +38,12 @@ await withBrowser(async (browser) => {
     return page.evaluate("window.lastShown");
   }
 
-  async function pressBoth(first, second) {
+  await checkQuickPresses([page], smallRelease, async (first, second) => {
     const spots = [await page.spotOf(first), await page.spotOf(second)];
-    return whileBusy(() => page.pressAt(spots[0]), () => page.pressAt(spots[1]));
-  }
-
-  // The owner's case.
-  const shown = await pressBoth("Mark M0 translated", "Mark M3 translated");
-  assert.match(`${await finished()}`, /^M0(,M3)?$/);
-  assert.match(shown, /Marking M0…/);
-  const before = await finished();
-  await pressBoth("Mark M7 translated", "Mark M7 translated");
-  assert.deepEqual(await finished(), [...before, "M7"]);
-  await page.load(smallRelease);
-  await page.mark("M2", "M3");
-  assert.match(await pressBoth("Put M3 back", "Put M3 back"), /Putting M3 back…/);
-  assert.deepEqual(await finished(), ["M2"]);
+    const shown = await whileBusy(() => page.pressAt(spots[0]), () => page.pressAt(spots[1]));
+    const [verb, manual] = first.split(" ");
+    assert.match(shown, new RegExp(verb === "Mark" ? `Marking ${manual}…` : `Putting ${manual} back…`));
+  });
 
   // Whatever moves the rows, and however the next press is made, only the manuals that were aimed at
   // change. The page says so if that press did nothing.

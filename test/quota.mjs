@@ -6,7 +6,7 @@ import { bulkyRelease, withDryCloth } from "./shared/releases.mjs";
 
 const files = bulkyRelease();
 
-// Gives `script` a page that has the owner's start saved, and room for so many such releases.
+// Gives `script` a page that has those files saved with one mark, and room for so many such releases.
 const withRoomFor = (releases, script) => withBrowser(async (browser) => {
   const first = await browser.openWindow();
   await first.load(files);
@@ -18,7 +18,7 @@ const withRoomFor = (releases, script) => withBrowser(async (browser) => {
   await script(page);
 });
 
-// The owner's case.
+// A correction needs room for both releases, and without it the saved one is left alone.
 await withRoomFor(1.5, async (page) => {
   await page.load(withDryCloth(files), { isCorrection: true });
   assert.match(await page.summary(), /^Nothing was loaded\. This browser has no room .*; 169; Arm: German$/);
@@ -44,7 +44,7 @@ for (const releases of [0.5, 1.02, 1.9, 3]) {
     // Room can always be made.
     await page.click("Back to the demo");
     await page.waitFor("dialog.confirm, .segmented");
-    if (await page.text("dialog.confirm")) await page.click("Discard");
+    await page.discardIfAsked();
     await page.waitFor(".segmented");
     await page.reload();
     assert.match(await page.text("hgroup p"), /invented release/);

@@ -3,49 +3,27 @@
 // real browser shows this, since each of its windows has a copy of what's stored.
 import assert from "node:assert/strict";
 import { setTimeout as sleep } from "node:timers/promises";
-import { isDeepStrictEqual } from "node:util";
 import { button, freeze, withBrowser } from "./shared/browser.mjs";
+import { checkBusyWindow, expectEverywhere, startAfresh } from "./shared/checks.mjs";
 import { below, pick, smallRelease } from "./shared/releases.mjs";
 
 await withBrowser(async (browser) => {
   const [a, b] = [await browser.openWindow(), await browser.openWindow()];
-  const correct = (page, name) => page.load({ ...smallRelease, name }, { isCorrection: true });
 
-  async function startAfresh() {
-    await a.load(smallRelease);
-    await a.mark("M0", "M1");
-    await b.reload();
-  }
-
-  // Both windows show this, before a reload and after it.
-  const expectEverywhere = (expected) => Promise.all([a, b].map(async (page) => {
-    for (let tries = 0; tries < 30 && !isDeepStrictEqual(await page.shown(), expected); tries++) await sleep(300);
-    await page.settle();
-    assert.deepEqual(await page.shown(), expected);
-    await page.reload();
-    assert.deepEqual(await page.shown(), expected);
-  }));
-
-  // The owner's case. A's change is saved while B is busy, and then B marks M5.
-  for (const [inA, name, finished] of [
-    [() => a.mark("M2"), "next.csv", ["M0", "M1", "M2"]],
-    [() => correct(a, "fixed.csv"), "fixed.csv", ["M0", "M1"]],
-  ]) {
-    await startAfresh();
+  await checkBusyWindow([a, b], smallRelease, async (changeInA) => {
     const frozen = browser.nextFreeze();
     const pressed = b.evaluate(`${freeze} ${button("Mark M5 translated")}.click()`);
     const release = await frozen;
-    await inA();
+    await changeInA();
     release();
     await pressed;
     await b.settle();
-    const isRefused = (await b.text("body")).includes("M5 wasn't marked");
-    await expectEverywhere({ name, finished: isRefused ? finished : [...finished, "M5"] });
-  }
+    return (await b.text("body")).includes("M5 wasn't marked");
+  });
 
   // Any two changes, with B busy from just before its own or from any moment within it. Each one
   // takes effect unless its window says that it didn't, and nothing else changes.
-  await startAfresh();
+  await startAfresh([a, b], smallRelease, ["M0", "M1"]);
   const manuals = Array.from({ length: 12 }, (_, at) => `M${at}`);
   let expected = await a.shown();
   for (let round = 0; round < 12; round++) {
@@ -79,6 +57,6 @@ await withBrowser(async (browser) => {
       else if (!/Nothing was loaded|wasn't marked|wasn't put back/.test(await page.text("body"))) apply();
     }
     console.log(`${inA.label} in A, and ${inB.label} in B, busy after ${delay} ms`);
-    await expectEverywhere(expected);
+    await expectEverywhere([a, b], expected);
   }
 });

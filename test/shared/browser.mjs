@@ -171,12 +171,17 @@ class Page {
   // Waits until a load has ended, been refused or asked something.
   waitForLoad() { return this.waitFor("body:not(:has(.loader)) .total, .loader .alert, dialog.confirm"); }
 
-  // Loads the files, and says yes to any question.
+  async discardIfAsked() {
+    if (await this.text("dialog.confirm")) await this.click("Discard");
+  }
+
+  // Loads the files, and presses Discard if the page asks. It fails at a question with no such button,
+  // which is one that's only about new wording.
   async load(files, options) {
     await this.chooseFiles(files, options);
     await this.click("Load");
     await this.waitForLoad();
-    if (await this.text("dialog.confirm")) await this.click("Discard");
+    await this.discardIfAsked();
     await this.waitFor("body:not(:has(.loader)) .total, .loader .alert");
   }
 
@@ -196,7 +201,7 @@ class Page {
     }
   }
 
-  // Where the owner's cases start.
+  // This takes `exampleRelease` from 237 left to 169.
   async markArmInGerman() {
     await this.click("German");
     await this.mark("Arm");

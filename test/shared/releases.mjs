@@ -47,8 +47,8 @@ export const smallRelease = {
   last: "Manual,Id,Source,German,Polish",
 };
 
-// The two files of the owner's cases.
-export const ownersRelease = {
+// The two files of README.md's example.
+export const exampleRelease = {
   next: `Manual,Id,Source
 Arm,1,Tighten the bolts to 30 Nm.
 Gripper,1,Wipe the lens with a dry cloth.
@@ -65,8 +65,8 @@ Cart,7,Keep a gap of 5 mm.,5 mm Abstand halten.,`,
 
 // The same, with a million random letters in one translation.
 export const bulkyRelease = () => ({
-  ...ownersRelease,
-  last: `${ownersRelease.last}\nCart,8,Push the cart.,${run(1e6, () => pick("abcdefghijklmnopqrstuvwxyz"))},`,
+  ...exampleRelease,
+  last: `${exampleRelease.last}\nCart,8,Push the cart.,${run(1e6, () => pick("abcdefghijklmnopqrstuvwxyz"))},`,
 });
 
 export const withDryCloth = (files) => ({ ...files, next: files.next.replace("soft", "dry") });
