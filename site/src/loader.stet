@@ -3,12 +3,9 @@ import browser
 import icons { Icon }
 import uploads
 import widgets/dialog
-import ./correction
 import ./dashboard
 import ./incoming { BadFile }
 import ./loading { Side }
-import ./matching
-import ./notes
 import ./ours
 import ./questions
 import ./saving { Outcome }

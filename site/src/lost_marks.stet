@@ -71,8 +71,7 @@ fn marks_in_the_way(
   if marks.is_empty() or has_new_numbers(now, was, neighbors.readings) { return marks }
   if was is not none { return [] }
 
-  // Its row isn't in the loaded release. An earlier correction may have removed it, and this one
-  // brought it back with other numbers. Either way, nobody has seen how it matches.
+  // It's been added. If an earlier correction removed its row, a note may have its old numbers.
   over_a_returned_row = marks.filter(it => now.differing_note(it.language) is not none)
   over_a_returned_row + marks_over_a_mismatch(marks, now, finished, loaded, neighbors, memories)
 }

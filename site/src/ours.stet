@@ -2,7 +2,6 @@
 // invented release and its marks are in `dashboard`.
 import json
 import page
-import ./correction
 import ./incoming { Incoming }
 import ./matching
 import ./memory { Neighbors }
